@@ -1,0 +1,25 @@
+// A small yard that the tests of the rules share, and can be worked through by hand.
+import ./way { Way }
+import ./yard { Place, Sight, Yard }
+
+// shed <-> oak -> tent <-> hedge -> barrel -> shed
+pub fn small_yard() -> Yard {
+  Yard {
+    places: [:shed, :oak, :tent, :hedge, :barrel],
+    sights: [
+      Sight { from: :shed, to: :oak },
+      Sight { from: :oak, to: :shed },
+      Sight { from: :oak, to: :tent },
+      Sight { from: :tent, to: :hedge },
+      Sight { from: :hedge, to: :tent },
+      Sight { from: :hedge, to: :barrel },
+      Sight { from: :barrel, to: :shed },
+    ],
+  }
+}
+
+// Ada is in the shed, Ben up the oak, Cleo in the tent, Dev behind the hedge and Elsie in the
+// barrel.
+pub fn in_order() -> Way {
+  Way { ada: :shed, ben: :oak, cleo: :tent, dev: :hedge, elsie: :barrel }
+}

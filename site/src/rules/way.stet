@@ -1,0 +1,82 @@
+// A way is one way that the five children could be hiding. All the reasoning in the game, by the
+// children and by the player, is a matter of ruling ways out.
+import ./yard { Child, Place, Yard }
+
+// Each hiding place holds at most one child, so a way that puts two together can't be made.
+pub data Way { ada: Place, ben: Place, cleo: Place, dev: Place, elsie: Place }
+  where are_apart(ada, ben, cleo, dev, elsie)
+
+fn are_apart(a: Place, b: Place, c: Place, d: Place, e: Place) -> Bool {
+  a != b
+    and a != c
+    and a != d
+    and a != e
+    and b != c
+    and b != d
+    and b != e
+    and c != d
+    and c != e
+    and d != e
+}
+
+pub fn Way.place_of(self, child: Child) -> Place {
+  match child {
+    :ada => @ada
+    :ben => @ben
+    :cleo => @cleo
+    :dev => @dev
+    :elsie => @elsie
+  }
+}
+
+pub fn Way.child_at(self, place: Place) -> Child? {
+  claim every child: Child { (result == child) == (@place_of(child) == place) }
+
+  Child.all.first_where(child => @place_of(child) == place)
+}
+
+pub proof fn nobody_shares_a_place(way: Way, one: Child, other: Child) {
+  claim one == other or way.place_of(one) != way.place_of(other)
+}
+
+pub spec fn is_in_yard(way: Way, yard: Yard) -> Bool {
+  every child: Child { yard.places.has(way.place_of(child)) }
+}
+
+pub fn all_ways(yard: Yard) -> List<Way> {
+  claim every way: Way { result.has(way) == is_in_yard(way, yard) }
+
+  places = yard.places
+  choices = pairs(places, pairs(places, pairs(places, pairs(places, places))))
+  var ways = List<Way>()
+  for at, choice in choices {
+    invariant every way: Way { ways.has(way) == choices[..at].has(as_choice(way)) }
+
+    (ada, (ben, (cleo, (dev, elsie)))) = choice
+    if are_apart(ada, ben, cleo, dev, elsie) { ways.push(Way { ada, ben, cleo, dev, elsie }) }
+  }
+
+  ways
+}
+
+spec fn as_choice(way: Way) -> (Place, (Place, (Place, (Place, Place)))) {
+  (way.ada, (way.ben, (way.cleo, (way.dev, way.elsie))))
+}
+
+// Pairs each of the places with each of the others.
+fn pairs<T: Equal + Copy + Owned>(places: [Place], others: [T]) -> List<(Place, T)> {
+  claim every pair: (Place, T) {
+    result.has(pair) == (places.has(pair.0) and others.has(pair.1))
+  }
+
+  var found = List<(Place, T)>()
+  for at, place in places {
+    invariant every pair: (Place, T) {
+      found.has(pair) == (places[..at].has(pair.0) and others.has(pair.1))
+    }
+
+    found.append(others.map(other => (place, other)))
+  }
+
+  found
+}
