@@ -1,6 +1,7 @@
 // A small yard that the tests of the rules share, and can be worked through by hand.
+import ./question { Question }
 import ./way { Way }
-import ./yard { Place, Sight, Yard }
+import ./yard { Child, Place, Sight, Yard }
 
 // shed <-> oak -> tent <-> hedge -> barrel -> shed
 pub fn small_yard() -> Yard {
@@ -22,4 +23,12 @@ pub fn small_yard() -> Yard {
 // barrel.
 pub fn in_order() -> Way {
   Way { ada: :shed, ben: :oak, cleo: :tent, dev: :hedge, elsie: :barrel }
+}
+
+pub fn where_is(asked: Child, sought: Child) -> Question {
+  Question { asked, topic: :where_is(sought) }
+}
+
+pub fn who_is_at(asked: Child, place: Place) -> Question {
+  Question { asked, topic: :who_is_at(place) }
 }
