@@ -35,6 +35,17 @@ pub spec fn knows(yard: Yard, said: [Exchange], way: Way, question: Question) ->
   }
 }
 
+// The seeker can't rule a way out if it fits what's been said, and has the right child, or nobody,
+// in each place that the seeker has looked into.
+pub spec fn is_open(yard: Yard, said: [Exchange], looked: [Place], truth: Way, way: Way) -> Bool {
+  fits(yard, said, way) and every place in looked { way.child_at(place) == truth.child_at(place) }
+}
+
+// Some talk settles a round if it leaves the seeker with the truth and nothing else.
+pub spec fn settles(yard: Yard, said: [Exchange], looked: [Place], truth: Way) -> Bool {
+  every way: Way { is_open(yard, said, looked, truth, way) == (way == truth) }
+}
+
 // An outlook holds all that a child can see, and nothing else.
 pub proof fn outlook_is_sight(yard: Yard, child: Child, one: Way, other: Way) {
   claim (outlook(yard, child, one) == outlook(yard, child, other))

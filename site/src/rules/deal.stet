@@ -1,0 +1,106 @@
+// Dealing a round. A seed always gives the same round, so that it can be saved and shared.
+import random
+import ./logic { settles }
+import ./question { Exchange }
+import ./seeker { best_question, open_ways }
+import ./talk { Talk }
+import ./way { Way }
+import ./yard { Child, Place, Sight, Yard }
+
+// `glimpses` is how many children the seeker sees hide, and `steps` is how far off the can is.
+pub table Level | label: Str | places: Int | glimpses: Int | steps: Int {
+  noon          | "Noon"     | 5           | 2             | 5
+  teatime       | "Teatime"  | 6           | 2             | 8
+  sunset        | "Sunset"   | 7           | 2             | 10
+  dusk          | "Dusk"     | 6           | 1             | 11
+  night         | "Night"    | 6           | 0             | 13
+}
+
+pub type Seed = Int where 0 <= it <= 999_999
+
+// Only this file can make a Deal, and only with questions in hand that settle it in time.
+pub type Deal {
+  pub readonly level: Level,
+  pub readonly seed: Seed,
+  pub readonly yard: Yard,
+  pub readonly truth: Way,
+  pub readonly glimpsed: List<Place>,
+  pub readonly solution: List<Exchange>,
+}
+  claim settles(@yard, @solution, @glimpsed, @truth)
+  claim @solution.size <= @level.steps
+
+// The hardest level turns down about 19 yards in 20, so this many tries all but never run out.
+const max_tries = 1000
+
+pub fn deal(level: Level, seed: Seed) -> Deal? {
+  claim if result is some(dealt) { dealt.level == level and dealt.seed == seed }
+
+  var rng = random.stream(seed, Int(level))
+  for _ in 0..max_tries {
+    yard = random_yard(edit rng, level.places)
+    start = Talk(yard)
+    truth = rng.choice(start.ways) else continue
+    glimpsed = rng.sample(Child.all, level.glimpses).map(child => truth.place_of(child))
+    solution = solve(start, glimpsed, truth, level.steps) else continue
+    if is_a_riddle(start, solution, truth) {
+      return Deal { level, seed, yard, truth, glimpsed, solution }
+    }
+  }
+
+  none
+}
+
+// Plays the round as a careful player would, with no look at the truth but for the answers.
+fn solve(start: Talk, glimpsed: [Place], truth: Way, steps: Int) -> List<Exchange>? {
+  claim if result is some(said) {
+    settles(start.yard, said, glimpsed, truth) and said.size <= steps
+  }
+
+  var talk = start
+  while talk.said.size <= steps {
+    invariant talk.yard == start.yard
+
+    open = open_ways(talk, glimpsed, truth)
+    if open == [truth] { return talk.said }
+    talk.ask(try best_question(talk, open), truth)
+  }
+
+  none
+}
+
+// A good round has someone admit ignorance, and someone know a thing only from listening.
+fn is_a_riddle(start: Talk, solution: [Exchange], truth: Way) -> Bool {
+  solution.any(exchange => not exchange.knew)
+    and solution.any(exchange => exchange.knew and not start.answer(exchange.question, truth))
+}
+
+// A place sees at least one other, and has at least two out of sight, so that nobody starts out
+// knowing everything.
+fn random_yard(edit rng: random.Rng, size: Int) -> Yard {
+  places = rng.sample(Place.all, size)
+  loop {
+    yard = Yard { places, sights: random_sights(edit rng, places) }
+    if places.all(place => 1 <= yard.seen_from(place).size <= min(3, size - 3)) { return yard }
+  }
+}
+
+// One more line than there are places is enough to reason with, and few enough to read on a map.
+fn random_sights(edit rng: random.Rng, places: [Place]) -> List<Sight> {
+  var lines = List<Sight>()
+  for at, from in places {
+    for to in places[at + 1..] { lines.push(Sight { from, to }) }
+  }
+
+  var sights = List<Sight>()
+  for line in rng.sample(lines, places.size + 1) {
+    back = Sight { from: line.to, to: line.from }
+    match rng.below(4) {
+      0 => sights.push(line)
+      1 => sights.push(back)
+      else => sights.extend([line, back])
+    }
+  }
+
+  sights
+}

@@ -1,0 +1,22 @@
+test "every level deals a round that its solution settles" {
+  set_time_limit(120s)
+  seed: Seed = each(0, 1, 2, 3, 4, 5, 6, 7, 48_211, 999_999)
+  for level in Level.all {
+    dealt = deal(level, seed) else panic("nothing was dealt")
+    expect dealt.yard.places.size == level.places and Set.of(dealt.glimpsed).size == level.glimpses
+
+    var talk = Talk(dealt.yard)
+    for exchange in dealt.solution {
+      expect open_ways(talk, dealt.glimpsed, dealt.truth).size > 1
+      talk.ask(exchange.question, dealt.truth)
+    }
+
+    expect talk.said == dealt.solution
+    expect open_ways(talk, dealt.glimpsed, dealt.truth) == [dealt.truth]
+  }
+}
+
+test "a seed always deals the same round, and another seed a different one" {
+  expect deal(:teatime, 7) == deal(:teatime, 7)
+  expect deal(:teatime, 7)?.yard != deal(:teatime, 8)?.yard
+}
