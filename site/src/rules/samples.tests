@@ -1,5 +1,7 @@
 // A small yard that the tests of the rules share, and can be worked through by hand.
+import ./deal { deal }
 import ./question { Question }
+import ./round { Round }
 import ./way { Way }
 import ./yard { Child, Place, Sight, Yard }
 
@@ -32,3 +34,12 @@ pub fn where_is(asked: Child, sought: Child) -> Question {
 pub fn who_is_at(asked: Child, place: Place) -> Question {
   Question { asked, topic: :who_is_at(place) }
 }
+
+// The first level's round for seed 2, in which the seeker has seen Ben and Dev hide.
+//
+//     Ada    tent     sees the shed
+//     Ben    kennel   sees the oak
+//     Cleo   oak      sees the shed and the tent
+//     Dev    laundry  sees the oak and the tent
+//     Elsie  shed     sees the oak and the tent
+pub fn sample_round() -> Round { Round(deal(:noon, 2) else panic("nothing was dealt")) }
