@@ -1,0 +1,41 @@
+.map {
+  margin: 0;
+
+  & > svg {
+    display: block;
+    width: 100%;
+    height: auto;
+    border-radius: 22px;
+    box-shadow: 0 12px 40px #0006;
+    user-select: none;
+  }
+}
+
+figcaption {
+  min-height: 1.5em;
+  margin-top: 0.6rem;
+  color: var(--muted-foreground);
+  font-size: 0.9rem;
+  text-align: center;
+}
+
+.sight {
+  color: #fffbe8;
+  filter: drop-shadow(0 2px 0 #0004);
+  transition: opacity 0.15s, color 0.15s;
+
+  & line { stroke: currentColor; stroke-width: 5; stroke-linecap: round; stroke-dasharray: 1 10; }
+  & path { fill: currentColor; stroke: currentColor; stroke-width: 2; stroke-linejoin: round; }
+  &.mutual line { stroke-width: 4; stroke-dasharray: none; }
+  &.lit { color: #ffdf3d; }
+  &.dim { opacity: 0.25; }
+}
+
+.place { outline: none; }
+.picture { filter: var(--light); }
+.glow { fill: #fff2a8; fill-opacity: 0; transition: fill-opacity 0.15s; }
+.seen .glow { fill-opacity: 0.3; }
+.place:focus-visible .glow { stroke: #fff; stroke-width: 3; }
+.sign { fill: #fff8e3; }
+.name { fill: #33281c; font-size: 20px; font-weight: 700; text-anchor: middle; }
+.hider { filter: drop-shadow(0 0 1px #fff) drop-shadow(0 2px 2px #0008); }

@@ -1,0 +1,74 @@
+// The map of the yard, with its hiding places and the sight lines between them.
+import ./game
+import ./picture/faces { Face }
+import ./picture/layout { Line }
+import ./picture/places { PlacePicture }
+import ./picture/scenery { Scenery }
+import ./rules/yard { Place }
+import ./words
+
+// The place whose view is lit up, because the pointer or the focus is on it.
+var pointed: Place? = none
+
+live lit = if @pointed is some(place) and game.yard.places.has(place) { @pointed } else { none }
+
+pub view YardMap() {
+  <figure class="map level-{game.current.deal.level.name}">
+    <svg viewBox="0 0 {layout.width} {layout.height}" role="group" aria-label="Map of the yard">
+      <Scenery/>
+      for line in layout.lines(game.yard) key (line.from, line.to) { <SightLine line={line}/> }
+      for place in game.yard.places { <HidingPlace place={place}/> }
+    </svg>
+    <figcaption>
+      if @lit is some(place) {
+        {words.view_from(game.yard, place)}
+      } else {
+        "An arrow points at what a hiding place can see. Some views go only one way."
+      }
+    </figcaption>
+  </figure>
+}
+
+view SightLine(line: Line) {
+  live is_lit = @lit == line.from or (line.is_mutual and @lit == line.to)
+
+  <g
+    class="sight"
+    class.lit={@is_lit}
+    class.dim={@lit is not none and not @is_lit}
+    class.mutual={line.is_mutual}
+    data-from={line.from.name}
+    data-to={line.to.name}
+    transform="translate({line.start.x} {line.start.y}) rotate({line.degrees()})"
+  >
+    <line x1={if line.is_mutual { 12 } else { 0 }} x2={line.length() - 12.0}/>
+    <path transform="translate({line.length()})" d="M0 0L-20-10L-16 0L-20 10Z"/>
+    if line.is_mutual { <path d="M0 0L20-10L16 0L20 10Z"/> }
+  </g>
+}
+
+view HidingPlace(place: Place) {
+  live point = layout.position(game.yard, place)
+
+  <g
+    class="place"
+    class.seen={@lit is some(from) and game.yard.sees(from, place)}
+    data-place={place.name}
+    transform="translate({@point.x} {@point.y})"
+    tabindex="0"
+    role="img"
+    aria-label={words.view_from(game.yard, place)}
+    on.pointerenter={@pointed = place}
+    on.pointerleave={@pointed = none}
+    on.focus={@pointed = place}
+    on.blur={@pointed = none}
+  >
+    <circle class="glow" r={layout.place_radius}/>
+    <g class="picture"><PlacePicture place={place}/></g>
+    <rect class="sign" x="-50" y="22" width="100" height="28" rx="14"/>
+    <text class="name" y="43">{place.label}</text>
+    if game.current.looked().has(place) and game.current.deal.truth.child_at(place) is some(child) {
+      <g class="hider" transform="translate(0 -14) scale(1.2)"><Face child={child}/></g>
+    }
+  </g>
+}
