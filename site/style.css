@@ -74,3 +74,8 @@ body { background: #151d33 radial-gradient(120% 80% at 50% 0, #26335a, #151d33) 
 }
 
 .map { grid-area: map; }
+.radio-column { grid-area: radio; display: grid; gap: 0.9rem; }
+
+@media (prefers-reduced-motion: reduce) {
+  *, ::before, ::after { animation: none !important; transition: none !important; }
+}

@@ -1,5 +1,7 @@
 // The page: a map of the yard, between the radio and the notebook.
 import ./map { YardMap }
+import ./radio { Radio }
+import ./transcript { Transcript }
 
 view Page() {
   <div class="page">
@@ -11,6 +13,7 @@ view Page() {
     </header>
     <main class="table">
       <YardMap/>
+      <div class="radio-column"><Radio/><Transcript/></div>
     </main>
   </div>
 }

@@ -31,11 +31,12 @@ figcaption {
   &.dim { opacity: 0.25; }
 }
 
-.place { outline: none; }
+.place { outline: none; cursor: pointer; }
 .picture { filter: var(--light); }
 .glow { fill: #fff2a8; fill-opacity: 0; transition: fill-opacity 0.15s; }
 .seen .glow { fill-opacity: 0.3; }
 .place:focus-visible .glow { stroke: #fff; stroke-width: 3; }
 .sign { fill: #fff8e3; }
+.chosen .sign { fill: var(--yellow); }
 .name { fill: #33281c; font-size: 20px; font-weight: 700; text-anchor: middle; }
 .hider { filter: drop-shadow(0 0 1px #fff) drop-shadow(0 2px 2px #0008); }

@@ -1,9 +1,11 @@
 // The map of the yard, with its hiding places and the sight lines between them.
+import ./draft
 import ./game
 import ./picture/faces { Face }
 import ./picture/layout { Line }
 import ./picture/places { PlacePicture }
 import ./picture/scenery { Scenery }
+import ./rules/question { Topic }
 import ./rules/yard { Place }
 import ./words
 
@@ -53,15 +55,19 @@ view HidingPlace(place: Place) {
   <g
     class="place"
     class.seen={@lit is some(from) and game.yard.sees(from, place)}
+    class.chosen={draft.topic == Topic.who_is_at(place)}
     data-place={place.name}
     transform="translate({@point.x} {@point.y})"
     tabindex="0"
-    role="img"
+    role="button"
     aria-label={words.view_from(game.yard, place)}
     on.pointerenter={@pointed = place}
     on.pointerleave={@pointed = none}
     on.focus={@pointed = place}
     on.blur={@pointed = none}
+    on.click={draft.choose_topic(:who_is_at(place))}
+    on.keydown.enter={draft.choose_topic(:who_is_at(place))}
+    on.keydown.space.prevent={draft.choose_topic(:who_is_at(place))}
   >
     <circle class="glow" r={layout.place_radius}/>
     <g class="picture"><PlacePicture place={place}/></g>

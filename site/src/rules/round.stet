@@ -51,6 +51,18 @@ pub fn Round.open(self) -> List<Way> {
   open_ways(@talk, @looked(), @deal.truth)
 }
 
+// The ways that were open after this many turns.
+pub fn Round.open_after(self, turns: Int) -> List<Way> {
+  if turns > 0 { return @turns[turns - 1].open }
+  open_ways(Talk(@deal.yard), @deal.glimpsed, @deal.truth)
+}
+
+// The answer that was heard on the turn before this one, if that was a question.
+pub fn Round.said_before(self, turn: Int) -> Exchange? {
+  :heard(exchange) = (try @turns.get(turn - 1)).event else return none
+  exchange
+}
+
 pub fn Round.steps_left(self) -> Int {
   claim result >= 0
 

@@ -1,0 +1,37 @@
+// The question that the player is putting together.
+import ./game
+import ./rules/question { Question, Topic }
+import ./rules/yard { Child }
+
+pub var asked: Child? = none
+pub var topic: Topic? = none
+
+pub live is_blank = @asked is none and @topic is none
+
+pub live ready: Question? = if @asked is some(asked) and @topic is some(topic) {
+  Question { asked, topic }
+} else {
+  none
+}
+
+pub fn choose_child(child: Child) {
+  @asked = child
+
+  // Children aren't asked where they are themselves.
+  if @topic == Topic.where_is(child) { @topic = none }
+}
+
+pub fn choose_topic(chosen: Topic) {
+  if game.current.can_ask() { @topic = chosen }
+}
+
+pub fn clear() {
+  @asked = none
+  @topic = none
+}
+
+// The draft is cleared, so that a double click can't spend two steps.
+pub fn send() {
+  game.ask(@ready else return)
+  clear()
+}

@@ -1,0 +1,115 @@
+// The toy radio, on which the player puts a question together and hears the answer.
+import icons { Icon }
+import widgets/menus
+import ./draft
+import ./game
+import ./picture/faces { Portrait }
+import ./rules/question { Topic }
+import ./rules/round { peek_steps }
+import ./rules/yard { Child, Place }
+import ./words
+
+pub view Radio() {
+  <section class="radio" aria-label="Radio">
+    <Screen/>
+    <fieldset class="keys" id="children" tabindex="-1" disabled={not game.current.can_ask()}>
+      <legend>"Call"</legend>
+      for child in Child.all { <ChildKey child={child}/> }
+    </fieldset>
+    <fieldset class="keys" disabled={not game.current.can_ask()}>
+      <legend>"and ask about"</legend>
+      for child in Child.all {
+        <TopicKey topic={:where_is(child)} disabled={draft.asked == child}>
+          <Portrait child={child}/>
+          {child.label}
+        </TopicKey>
+      }
+      <div class="places">
+        for place in game.yard.places {
+          <TopicKey topic={:who_is_at(place)}>{place.label}</TopicKey>
+        }
+        <TopicKey topic={:everyone}>"Everyone"</TopicKey>
+      </div>
+    </fieldset>
+    <div class="controls">
+      <button class="plain ask" disabled={draft.ready is none} on.click={send()}>
+        <Icon name={icons.radio}/>
+        "Ask"
+      </button>
+      <PeekMenu/>
+    </div>
+  </section>
+}
+
+view ChildKey(child: Child) {
+  <button
+    class="plain key"
+    aria-label="Call {child.label}"
+    aria-pressed={draft.asked == child}
+    on.click={draft.choose_child(child)}
+  >
+    <Portrait child={child}/>
+    {child.label}
+  </button>
+}
+
+view TopicKey(topic: Topic, children: view(), ...button) {
+  <button
+    class="plain key"
+    aria-label="Ask {words.about(topic)}"
+    aria-pressed={draft.topic == topic}
+    on.click={draft.choose_topic(topic)}
+    ...
+  >
+    children()
+  </button>
+}
+
+// The button is disabled once it's pressed, so the focus goes back to the top of the keys.
+fn send() {
+  draft.send()
+  Window.focus("children")
+}
+
+fn peek(place: Place) {
+  game.peek(place)
+  draft.clear()
+}
+
+view PeekMenu() {
+  live places = game.yard.places.filter(place => game.current.can_peek(place))
+
+  <menus.Menu class="plain minor" disabled={@places.is_empty()}>
+    view label() { <Icon name={icons.eye}/> "Peek" }
+    <p class="price">"Once a round, for {peek_steps} steps"</p>
+    for place in @places {
+      <menus.MenuItem on.click={peek(place)}>"Look {words.at(place)}"</menus.MenuItem>
+    }
+  </menus.Menu>
+}
+
+// The screen shows the question that's being put together, or else what happened last.
+view Screen() {
+  <div class="screen" role="status">
+    if not draft.is_blank {
+      about = draft.topic.map(words.about) else "…"
+      <p class="line">"{draft.asked?.label else "…"}, do you know {about}?"</p>
+    } else if game.current.turns.last() is some(turn) {
+      match turn.event {
+        :heard(exchange) => {
+          <p class="small">{words.asking(exchange.question)}</p>
+          <p class="line reply" key={game.current.turns.size}>
+            <Portrait child={exchange.question.asked}/>
+            {words.reply(exchange, game.current.said_before(game.current.turns.size - 1))}
+          </p>
+        }
+        :peeked(place, child) => {
+          <p class="small">"You run and look."</p>
+          <p class="line reply">{words.found_at(place, child)}</p>
+        }
+      }
+    } else {
+      <p class="line">"Pick a child to call, and something to ask about."</p>
+    }
+  </div>
+}

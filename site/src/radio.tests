@@ -1,0 +1,73 @@
+import test_tabs { css }
+import ./playing { ask, look, open_sample }
+
+with test_tabs
+
+test "a question needs both a child and a topic" {
+  tab = open_sample()
+  expect tab.is_disabled("Ask")
+  tab.click("Call Ben")
+  expect tab.is_disabled("Ask") and tab.is_visible("Ben, do you know …?")
+  tab.click("Ask where Ada is")
+  expect not tab.is_disabled("Ask") and tab.is_visible("Ben, do you know where Ada is?")
+}
+
+test "nobody can be asked where they are themselves" {
+  tab = open_sample()
+  tab.click("Ask where Ada is")
+  tab.click("Call Ada")
+  expect tab.is_disabled("Ask") and tab.is_disabled("Ask where Ada is")
+}
+
+test "a place on the map can be clicked to ask about it" {
+  tab = open_sample()
+  tab.click("Call Ben")
+  tab.click(css("[data-place=oak]"))
+  tab.click("Ask")
+  expect tab.texts(css(".screen p")) == ["Ben, do you know who is up the oak?", "Yes, I know!"]
+}
+
+// Ben sees only the oak, so his no takes away the two ways with Ada up it. Of the other four,
+// Ada would see Cleo in all but one. Dev sees neither Ben nor Elsie, but Ben would have seen Ada
+// from the shed, so Dev knows that it's Elsie who is there.
+test "the transcript lists each answer, and how many ways it left" {
+  tab = open_sample()
+  ask(tab, "Ben", "where Ada is")
+  ask(tab, "Ada", "where Cleo is")
+  ask(tab, "Dev", "where Elsie is")
+  expect tab.texts(css(".turn .question")) == [
+    "3. Dev, do you know where Elsie is?",
+    "2. Ada, do you know where Cleo is?",
+    "1. Ben, do you know where Ada is?",
+  ]
+  expect tab.texts(css(".turn .answer"))
+    == ["Yes, I know!", "I don’t know either.", "I don’t know."]
+  expect tab.texts(css(".turn .narrowed")) == ["nothing new", "4 → 1 way", "6 → 4 ways"]
+  expect tab.texts(css(".opening p")) == [
+    "You saw Ben hide in the kennel and Dev hide behind the laundry. The children don’t know what you saw.",
+  ]
+}
+
+test "a double click asks once" {
+  tab = open_sample()
+  tab.click("Call Ben")
+  tab.click("Ask where Ada is")
+  tab.double_click("Ask")
+  expect tab.count(css(".turn")) == 1
+}
+
+test "a peek shows who is there, and there's only one" {
+  tab = open_sample()
+  look(tab, "up the oak")
+  expect tab.texts(css(".turn p")) == ["1. You peeked.", "Cleo is up the oak.", "6 → 2 ways"]
+  expect tab.count(css("[data-place=oak] .hider .child-cleo")) == 1
+  expect tab.is_disabled("Peek")
+}
+
+test "the radio goes dead when the steps run out" {
+  tab = open_sample()
+  for _ in 0..5 { ask(tab, "Ben", "where Ada is") }
+  tab.click(css("[data-place=oak]"))
+  expect tab.is_disabled("Call Ada") and tab.is_disabled("Ask") and tab.is_disabled("Peek")
+  expect tab.count(css(".chosen")) == 0
+}

@@ -1,0 +1,27 @@
+.transcript { display: grid; gap: 0.4rem; margin: 0; padding: 0; list-style: none; font-size: 0.88rem; }
+
+li {
+  display: grid;
+  grid-template-columns: auto 1fr auto;
+  gap: 0.05rem 0.6rem;
+  margin: 0;
+  padding: 0.5rem 0.7rem;
+  border-radius: 14px;
+  background: #ffffff10;
+
+  & > :global(:first-child) { grid-row: span 2; align-self: center; }
+}
+
+p { margin: 0; line-height: 1.35; }
+.turn { animation: arrive 0.3s; }
+.question { grid-column: 2 / -1; color: #c9d1e6; }
+.answer { color: #ffb3a8; font-weight: 700; }
+.yes { color: #9be8a8; }
+.sight { color: var(--yellow); }
+.narrowed { align-self: end; color: #a9b3cd; font-size: 0.78rem; }
+.eye { display: grid; place-items: center; width: 1.75rem; height: 1.75rem; color: var(--yellow); }
+.opening p { grid-area: 1 / 2 / 3 / -1; color: #c9d1e6; }
+
+@keyframes arrive {
+  from { opacity: 0; translate: 0 -0.5rem; }
+}

@@ -1,0 +1,44 @@
+// Everything that's been said or seen so far, with the newest first.
+import icons { Icon }
+import ./game
+import ./picture/faces { Portrait }
+import ./rules/round { Turn }
+import ./words
+
+pub view Transcript() {
+  <ol class="transcript" aria-label="What’s happened so far" reversed>
+    for index, turn in reverse game.current.turns key index { <Entry index={index} turn={turn}/> }
+    <li class="opening">
+      <span class="eye"><Icon name={icons.eye}/></span>
+      <p>{words.opening(game.current.deal)}</p>
+    </li>
+  </ol>
+}
+
+view Entry(index: Int, turn: Turn) {
+  live before = game.current.open_after(index).size
+
+  <li class="turn">
+    match turn.event {
+      :heard(exchange) => {
+        <Portrait child={exchange.question.asked}/>
+        <p class="question">"{index + 1}. {words.asking(exchange.question)}"</p>
+        <p class="answer" class.yes={exchange.knew}>
+          {words.reply(exchange, game.current.said_before(index))}
+        </p>
+      }
+      :peeked(place, child) => {
+        <span class="eye"><Icon name={icons.eye}/></span>
+        <p class="question">"{index + 1}. You peeked."</p>
+        <p class="answer sight">{words.found_at(place, child)}</p>
+      }
+    }
+    <p class="narrowed">
+      if turn.open.size == @before {
+        "nothing new"
+      } else {
+        "{@before} → {words.ways(turn.open.size)}"
+      }
+    </p>
+  </li>
+}
