@@ -79,3 +79,20 @@ body { background: #151d33 radial-gradient(120% 80% at 50% 0, #26335a, #151d33) 
 @media (prefers-reduced-motion: reduce) {
   *, ::before, ::after { animation: none !important; transition: none !important; }
 }
+
+/* The notebook is a sheet of paper with a row of holes along its top. */
+.paper {
+  display: grid;
+  gap: 0.7rem;
+  padding: 1.7rem 1rem 1rem;
+  border-radius: 8px 8px 18px 18px;
+  background: radial-gradient(circle, #1d2747 4.5px, #0000 5.5px) 50% 4px / 24px 20px repeat-x, var(--paper);
+  box-shadow: 0 12px 30px #0006;
+  color: var(--ink);
+
+  & > header { display: flex; align-items: baseline; justify-content: space-between; gap: 0.5rem; }
+  & h2 { margin: 0; font-size: 1.3rem; }
+  & p { margin: 0; }
+}
+
+.paper-column { grid-area: notebook; display: grid; gap: 0.9rem; }

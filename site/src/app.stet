@@ -1,5 +1,7 @@
 // The page: a map of the yard, between the radio and the notebook.
+import widgets/tooltips
 import ./map { YardMap }
+import ./notebook { Notebook }
 import ./radio { Radio }
 import ./transcript { Transcript }
 
@@ -14,6 +16,8 @@ view Page() {
     <main class="table">
       <YardMap/>
       <div class="radio-column"><Radio/><Transcript/></div>
+      <div class="paper-column"><Notebook/></div>
     </main>
+    <tooltips.Tooltips/>
   </div>
 }

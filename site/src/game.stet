@@ -2,6 +2,7 @@
 import router
 import ./rules/code { Code }
 import ./rules/deal { Level, Seed }
+import ./rules/marks { Marks, Sheet, Square }
 import ./rules/question { Question }
 import ./rules/round { Round }
 import ./rules/yard { Place }
@@ -12,6 +13,21 @@ pub live yard = @current.deal.yard
 
 // The ways that the player could still believe in.
 pub live open = @current.open()
+
+pub var has_helper = true
+var pencilled = Marks()
+
+// Without the helper, the notebook leaves the answers for the player to work through.
+pub live sheet = Sheet {
+  ways: if @has_helper { @open } else { @current.open_by_eye() },
+  marks: @pencilled,
+}
+
+pub fn set_helper(is_on: Bool) { @has_helper = is_on }
+
+pub fn toggle_placed(square: Square) { @pencilled.toggle_placed(square) }
+
+pub fn toggle_crossed(square: Square) { @pencilled.toggle_crossed(square) }
 
 pub fn ask(question: Question) { @current.ask(question) }
 

@@ -39,4 +39,17 @@ figcaption {
 .sign { fill: #fff8e3; }
 .chosen .sign { fill: var(--yellow); }
 .name { fill: #33281c; font-size: 20px; font-weight: 700; text-anchor: middle; }
-.hider { filter: drop-shadow(0 0 1px #fff) drop-shadow(0 2px 2px #0008); }
+
+.hider {
+  translate: 0 -14px;
+  scale: 1.2;
+  filter: drop-shadow(0 2px 2px #0008);
+  animation: pop-up 0.45s cubic-bezier(0.3, 1.6, 0.5, 1);
+
+  & > circle { fill: #fff; }
+  &.supposed > circle { fill: var(--ink); stroke: #fff; stroke-width: 3; stroke-dasharray: 6 5; }
+}
+
+@keyframes pop-up {
+  from { translate: 0 10px; scale: 0; }
+}

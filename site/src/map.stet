@@ -5,8 +5,9 @@ import ./picture/faces { Face }
 import ./picture/layout { Line }
 import ./picture/places { PlacePicture }
 import ./picture/scenery { Scenery }
+import ./rules/marks { Square }
 import ./rules/question { Topic }
-import ./rules/yard { Place }
+import ./rules/yard { Child, Place }
 import ./words
 
 // The place whose view is lit up, because the pointer or the focus is on it.
@@ -73,8 +74,16 @@ view HidingPlace(place: Place) {
     <g class="picture"><PlacePicture place={place}/></g>
     <rect class="sign" x="-50" y="22" width="100" height="28" rx="14"/>
     <text class="name" y="43">{place.label}</text>
-    if game.current.looked().has(place) and game.current.deal.truth.child_at(place) is some(child) {
-      <g class="hider" transform="translate(0 -14) scale(1.2)"><Face child={child}/></g>
+    for child in Child.all if game.sheet.place_of(child) == place {
+      <Hider child={child} is_supposed={game.sheet.status(Square { child, place }) == :placed}/>
     }
+  </g>
+}
+
+// A child whom the player has only placed has a dashed ring.
+view Hider(child: Child, is_supposed: Bool) {
+  <g class="hider" class.supposed={is_supposed}>
+    <circle r="27"/>
+    <Face child={child}/>
   </g>
 }

@@ -6,7 +6,8 @@
 //     Cleo   oak      sees the shed and the tent
 //     Dev    laundry  sees the oak and the tent
 //     Elsie  shed     sees the oak and the tent
-import test_tabs { BrowserTab, open_tab }
+import test_tabs { BrowserTab, css, open_tab }
+import ./rules/yard { Child }
 
 pub fn open_sample() -> BrowserTab { open_tab("/?round=noon-2") }
 
@@ -19,4 +20,25 @@ pub fn ask(tab: BrowserTab, child: Str, topic: Str) {
 pub fn look(tab: BrowserTab, place: Str) {
   tab.click("Peek")
   tab.click("Look {place}")
+}
+
+pub fn press_square(tab: BrowserTab, square: Str) { tab.click(css("[data-square={square}]")) }
+
+table symbol(status: Str) -> Str {
+  "certain"     => "!"
+  "ruled out"   => "x"
+  "possible"    => "?"
+  "placed"      => "P"
+  "crossed out" => "X"
+  "doesn’t fit" => "."
+  else          => "#"
+}
+
+// Reads the grid, with a line for each place and a symbol for each child. In the sample, the places
+// are the shed, the laundry, the tent, the oak and the kennel.
+pub fn rows(tab: BrowserTab) -> List<Text> {
+  tab.texts(css(".grid tbody th")).map(place => {
+    squares = Child.all.map(child => css("[data-square={child.name}-{place.lower_ascii()}]"))
+    squares.map(square => "{symbol(tab.attribute(square, "data-status") else "")}").join("")
+  })
 }

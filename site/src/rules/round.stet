@@ -51,6 +51,9 @@ pub fn Round.open(self) -> List<Way> {
   open_ways(@talk, @looked(), @deal.truth)
 }
 
+// The ways that would be open to a seeker who had looked, but hadn't listened.
+pub fn Round.open_by_eye(self) -> List<Way> { open_ways(Talk(@deal.yard), @looked(), @deal.truth) }
+
 // The ways that were open after this many turns.
 pub fn Round.open_after(self, turns: Int) -> List<Way> {
   if turns > 0 { return @turns[turns - 1].open }

@@ -19,6 +19,11 @@ fn are_apart(a: Place, b: Place, c: Place, d: Place, e: Place) -> Bool {
     and d != e
 }
 
+// This is none if two of the places are the same.
+pub fn from_places(ada: Place, ben: Place, cleo: Place, dev: Place, elsie: Place) -> Way? {
+  if are_apart(ada, ben, cleo, dev, elsie) { Way { ada, ben, cleo, dev, elsie } } else { none }
+}
+
 pub fn Way.place_of(self, child: Child) -> Place {
   match child {
     :ada => @ada
@@ -53,7 +58,7 @@ pub fn all_ways(yard: Yard) -> List<Way> {
     invariant every way: Way { ways.has(way) == choices[..at].has(as_choice(way)) }
 
     (ada, (ben, (cleo, (dev, elsie)))) = choice
-    if are_apart(ada, ben, cleo, dev, elsie) { ways.push(Way { ada, ben, cleo, dev, elsie }) }
+    if from_places(ada, ben, cleo, dev, elsie) is some(way) { ways.push(way) }
   }
 
   ways

@@ -1,0 +1,74 @@
+// A grid with a row for each place and a column for each child.
+import icons { Icon }
+import ./picture/faces { Portrait }
+import ./rules/marks { Sheet, Square, Status }
+import ./rules/yard { Child, Place }
+import ./words
+
+// The squares that the ways decide can't be pressed, and nor can any in a grid that's locked.
+pub view Grid(places: [Place], sheet: Sheet, is_locked: Bool = false, on.press: Square) {
+  live total = sheet.fitting(sheet.ways).size
+
+  <table class="grid">
+    <thead>
+      <tr>
+        <td></td>
+        for child in Child.all {
+          <th scope="col"><Portrait child={child}/>{child.label}</th>
+        }
+      </tr>
+    </thead>
+    <tbody>
+      for place in places {
+        <tr>
+          <th scope="row">{place.label}</th>
+          for child in Child.all {
+            square = Square { child, place }
+            <td>
+              <Cell
+                square={square}
+                status={sheet.status(square)}
+                total={@total}
+                is_locked={is_locked}
+                on.press={on.press(square)}
+              />
+            </td>
+          }
+        </tr>
+      }
+    </tbody>
+  </table>
+}
+
+view Cell(square: Square, status: Status, total: Int, is_locked: Bool, on.press) {
+  <button
+    class="plain square child-{square.child.name}"
+    data-square="{square.child.name}-{square.place.name}"
+    data-status={describe(status)}
+    aria-label="{square.child.label} {words.at(square.place)}: {describe(status)}"
+    disabled={is_locked or status is :certain | :ruled_out}
+    on.click={on.press()}
+  >
+    match status {
+      :certain | :placed => <Portrait child={square.child}/>
+      :ruled_out | :crossed => <Icon name={icons.x}/>
+      :open(ways) => if ways > 0 {
+        <span class="dot" style.width="{dot_size(ways, total)}px"></span>
+      }
+    }
+  </button>
+}
+
+table describe(status: Status) -> Str {
+  :certain   => "certain"
+  :ruled_out => "ruled out"
+  :placed    => "placed"
+  :crossed   => "crossed out"
+  :open(0)   => "doesn’t fit"
+  :open(_)   => "possible"
+}
+
+// A dot's area is the share of the ways that have the child there.
+fn dot_size(ways: Int, total: Int) -> F64 {
+  max(5.0, (24.0 * (F64(ways) / F64(total)).sqrt()).round())
+}

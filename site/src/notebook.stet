@@ -1,0 +1,49 @@
+// The notebook, which has a square for each child in each place.
+import icons { Icon }
+import ./game
+import ./grid { Grid }
+import ./rules/marks { Square }
+import ./words
+
+type Pencil = place | cross
+
+var pencil = Pencil.place
+
+pub view Notebook() {
+  <section class="paper light" aria-label="Notebook">
+    <header>
+      <h2>"Notebook"</h2>
+      <p class="count"><b>{words.ways(game.open.size)}</b> " left"</p>
+    </header>
+    <Grid places={game.yard.places} sheet={game.sheet} on.press={mark(value)}/>
+    <div class="tools">
+      <div class="segmented" role="group" aria-label="What a click on a square does">
+        <button class="small" aria-pressed={@pencil == :place} on.click={@pencil = :place}>
+          <Icon name={icons.map_pin}/> "Place"
+        </button>
+        <button class="small" aria-pressed={@pencil == :cross} on.click={@pencil = :cross}>
+          <Icon name={icons.x}/> "Cross out"
+        </button>
+      </div>
+      <label
+        class="helper"
+        data-tip="Crosses out whatever the answers rule out. Without it, you can earn a third star."
+      >
+        <input
+          type="checkbox"
+          role="switch"
+          checked={game.has_helper}
+          on.change={game.set_helper(checked)}
+        />
+        "Helper"
+      </label>
+    </div>
+  </section>
+}
+
+fn mark(square: Square) {
+  match @pencil {
+    :place => game.toggle_placed(square)
+    :cross => game.toggle_crossed(square)
+  }
+}

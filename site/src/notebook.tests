@@ -1,0 +1,61 @@
+import test_tabs { css }
+import ./playing { ask, look, open_sample, press_square, rows }
+
+with test_tabs
+
+test "the notebook starts with what the player saw" {
+  tab = open_sample()
+  expect rows(tab) == ["?x?x?", "xxx!x", "?x?x?", "?x?x?", "x!xxx"]
+  expect tab.texts(css(".count")) == ["6 ways left"]
+}
+
+test "the helper crosses out what an answer rules out, and sizes the dots by what's left" {
+  tab = open_sample()
+  ask(tab, "Ben", "where Ada is")
+  expect rows(tab) == ["?x?x?", "xxx!x", "?x?x?", "xx?x?", "x!xxx"]
+  expect tab.texts(css(".count")) == ["4 ways left"]
+
+  // Cleo is up the oak in two of the four ways, and in the shed in one.
+  expect tab.count(css(`[data-square=cleo-oak] .dot[style*="17px"]`)) == 1
+  expect tab.count(css(`[data-square=cleo-shed] .dot[style*="12px"]`)) == 1
+
+  ask(tab, "Ada", "where Cleo is")
+  expect rows(tab) == ["xxxx!", "xxx!x", "!xxxx", "xx!xx", "x!xxx"]
+  expect tab.count(css(".hider")) == 5
+}
+
+test "without the helper, only what the player has seen is filled in" {
+  tab = open_sample()
+  tab.click("Helper")
+  ask(tab, "Ben", "where Ada is")
+  ask(tab, "Ada", "where Cleo is")
+  expect rows(tab) == ["?x?x?", "xxx!x", "?x?x?", "?x?x?", "x!xxx"]
+  expect tab.count(css(".hider")) == 2
+  look(tab, "in the shed")
+  expect rows(tab) == ["xxxx!", "xxx!x", "?x?xx", "?x?xx", "x!xxx"]
+}
+
+test "a placed child shows on the map, and can be moved, crossed out and rubbed out" {
+  tab = open_sample()
+  press_square(tab, "ada-shed")
+  expect rows(tab) == ["Px.x.", "xxx!x", ".x?x?", ".x?x?", "x!xxx"]
+  expect tab.count(css("[data-place=shed] .hider.supposed .child-ada")) == 1
+
+  press_square(tab, "ada-oak")
+  tab.click("Cross out")
+  press_square(tab, "cleo-shed")
+  expect rows(tab) == [".xXx?", "xxx!x", ".x?x?", "Px.x.", "x!xxx"]
+
+  press_square(tab, "cleo-shed")
+  tab.click("Place")
+  press_square(tab, "ada-oak")
+  expect rows(tab) == ["?x?x?", "xxx!x", "?x?x?", "?x?x?", "x!xxx"]
+}
+
+test "an answer takes back a placement that it rules out" {
+  tab = open_sample()
+  press_square(tab, "ada-oak")
+  ask(tab, "Ben", "where Ada is")
+  expect rows(tab) == ["?x?x?", "xxx!x", "?x?x?", "xx?x?", "x!xxx"]
+  expect tab.count(css(".hider.supposed")) == 0
+}
