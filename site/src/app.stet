@@ -1,8 +1,11 @@
 // The page: a map of the yard, between the radio and the notebook.
+import widgets/dialog
 import widgets/tooltips
+import ./game
 import ./map { YardMap }
 import ./notebook { Notebook }
 import ./radio { Radio }
+import ./result { Result }
 import ./transcript { Transcript }
 
 view Page() {
@@ -16,8 +19,11 @@ view Page() {
     <main class="table">
       <YardMap/>
       <div class="radio-column"><Radio/><Transcript/></div>
-      <div class="paper-column"><Notebook/></div>
+      <div class="paper-column">
+        if game.current.called is some(called) { <Result called={called}/> } else { <Notebook/> }
+      </div>
     </main>
+    <dialog.ConfirmDialog/>
     <tooltips.Tooltips/>
   </div>
 }

@@ -5,7 +5,8 @@ import ./rules/deal { Level, Seed }
 import ./rules/marks { Marks, Sheet, Square }
 import ./rules/question { Question }
 import ./rules/round { Round }
-import ./rules/yard { Place }
+import ./rules/way { Way }
+import ./rules/yard { Child, Place }
 
 pub var current = first_round()
 
@@ -23,15 +24,37 @@ pub live sheet = Sheet {
   marks: @pencilled,
 }
 
-pub fn set_helper(is_on: Bool) { @has_helper = is_on }
+// Whether the player has been shown anything that follows from the answers.
+var was_helped = false
+
+pub live stars = @current.stars(@was_helped)
+
+// Where the map shows a child. It has the truth only once the round is over.
+pub fn shown_place(child: Child) -> Place? {
+  if @current.is_over() { @current.deal.truth.place_of(child) } else { @sheet.place_of(child) }
+}
+
+pub fn set_helper(is_on: Bool) {
+  @has_helper = is_on
+  note_help()
+}
+
+fn note_help() {
+  if @has_helper and not @current.talk.said.is_empty() { @was_helped = true }
+}
 
 pub fn toggle_placed(square: Square) { @pencilled.toggle_placed(square) }
 
 pub fn toggle_crossed(square: Square) { @pencilled.toggle_crossed(square) }
 
-pub fn ask(question: Question) { @current.ask(question) }
+pub fn ask(question: Question) {
+  @current.ask(question)
+  note_help()
+}
 
 pub fn peek(place: Place) { @current.peek(place) }
+
+pub fn call(guess: Way) { @current.call(guess) }
 
 fn first_round() -> Round {
   linked = code.parse(router.query("round") else "") else return random_round(:noon)

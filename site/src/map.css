@@ -53,3 +53,14 @@ figcaption {
 @keyframes pop-up {
   from { translate: 0 10px; scale: 0; }
 }
+
+.distance {
+  fill: #fff;
+  stroke: #1d2747;
+  stroke-width: 6;
+  stroke-linejoin: round;
+  paint-order: stroke;
+  font-size: 24px;
+  font-weight: 700;
+  text-anchor: middle;
+}

@@ -3,6 +3,7 @@ import ./draft
 import ./game
 import ./picture/faces { Face }
 import ./picture/layout { Line }
+import ./picture/path { GardenPath, Outcome }
 import ./picture/places { PlacePicture }
 import ./picture/scenery { Scenery }
 import ./rules/marks { Square }
@@ -15,12 +16,28 @@ var pointed: Place? = none
 
 live lit = if @pointed is some(place) and game.yard.places.has(place) { @pointed } else { none }
 
+live outcome: Outcome = if game.current.is_won() {
+  :caught
+} else if game.current.is_over() {
+  :kicked
+} else {
+  :undecided
+}
+
 pub view YardMap() {
   <figure class="map level-{game.current.deal.level.name}">
     <svg viewBox="0 0 {layout.width} {layout.height}" role="group" aria-label="Map of the yard">
       <Scenery/>
       for line in layout.lines(game.yard) key (line.from, line.to) { <SightLine line={line}/> }
       for place in game.yard.places { <HidingPlace place={place}/> }
+      <GardenPath
+        steps={game.current.deal.level.steps}
+        steps_left={game.current.steps_left()}
+        outcome={@outcome}
+      />
+      if not game.current.is_over() {
+        <text class="distance" x="400" y="38">{words.distance(game.current.steps_left())}</text>
+      }
     </svg>
     <figcaption>
       if @lit is some(place) {
@@ -74,8 +91,13 @@ view HidingPlace(place: Place) {
     <g class="picture"><PlacePicture place={place}/></g>
     <rect class="sign" x="-50" y="22" width="100" height="28" rx="14"/>
     <text class="name" y="43">{place.label}</text>
-    for child in Child.all if game.sheet.place_of(child) == place {
-      <Hider child={child} is_supposed={game.sheet.status(Square { child, place }) == :placed}/>
+    for child in Child.all if game.shown_place(child) == place {
+      <Hider
+        child={child}
+        is_supposed={
+          not game.current.is_over() and game.sheet.status(Square { child, place }) == :placed
+        }
+      />
     }
   </g>
 }

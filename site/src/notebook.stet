@@ -1,5 +1,7 @@
 // The notebook, which has a square for each child in each place.
 import icons { Icon }
+import widgets/dialog
+import ./draft
 import ./game
 import ./grid { Grid }
 import ./rules/marks { Square }
@@ -38,7 +40,30 @@ pub view Notebook() {
         "Helper"
       </label>
     </div>
+    <button class="call" disabled={game.sheet.guess() is none} on.click={await call_out()}>
+      <Icon name={icons.megaphone}/> "Call them out!"
+    </button>
   </section>
+}
+
+// There's only one call, so a guess has to be confirmed while there's still time to ask.
+fn call_out() {
+  guess = game.sheet.guess() else return
+  if game.open.size > 1 and game.current.can_ask() {
+    detail = "There are still {words.ways(game.open.size)} that they could be hiding, and you get only one call."
+    if not await dialog.confirm(
+      "Call them out now?",
+      detail: detail,
+      accept: "Take the chance",
+      decline: "Keep asking",
+    ) {
+      return
+    }
+  }
+
+  game.call(guess)
+  draft.clear()
+  Window.focus("result")
 }
 
 fn mark(square: Square) {

@@ -42,3 +42,13 @@ pub fn rows(tab: BrowserTab) -> List<Text> {
     squares.map(square => "{symbol(tab.attribute(square, "data-status") else "")}").join("")
   })
 }
+
+pub fn place(tab: BrowserTab, squares: [Str]) {
+  for square in squares { press_square(tab, square) }
+}
+
+// Two noes are enough to settle the sample.
+pub fn settle(tab: BrowserTab) {
+  ask(tab, "Ben", "where Ada is")
+  ask(tab, "Ada", "where Cleo is")
+}

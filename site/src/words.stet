@@ -1,6 +1,8 @@
 // The sentences that the page builds from the rules' values.
 import ./rules/deal { Deal }
 import ./rules/question { Exchange, Question, Topic }
+import ./rules/round { Round }
+import ./rules/way { Way }
 import ./rules/yard { Child, Place, Yard }
 
 // Joins words as in "a, b and c".
@@ -50,6 +52,29 @@ pub fn opening(deal: Deal) -> Text {
 }
 
 pub fn ways(count: Int) -> Text { count.with_noun("way", "ways") }
+
+pub fn distance(steps_left: Int) -> Text {
+  if steps_left == 0 { return "Pip is at the can!" }
+  "Pip is {steps_left.with_noun("step", "steps")} from the can"
+}
+
+pub fn victory(round: Round) -> Text {
+  open = round.open().size
+  if open > 1 {
+    return "That was a lucky guess, with {ways(open)} still open."
+  }
+
+  questions = round.talk.said.size.with_noun("question", "questions")
+  "It took {questions}{if round.peeked is none { "" } else { " and a peek" }}. Par is {round.par()}."
+}
+
+pub fn mistakes(called: Way, truth: Way) -> List<Text> {
+  Child.all
+    .filter(child => called.place_of(child) != truth.place_of(child))
+    .map(
+      child => "{child.label} was {at(truth.place_of(child))}, not {the(called.place_of(child))}."
+    )
+}
 
 expect listed(["a"]) == "a"
 expect listed(["a", "b", "c"], conjunction: "or") == "a, b or c"

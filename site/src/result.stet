@@ -1,0 +1,32 @@
+// How the round ended.
+import icons { Icon }
+import ./game
+import ./rules/round { Star }
+import ./rules/way { Way }
+import ./words
+
+pub view Result(called: Way) {
+  <section class="paper light result" id="result" tabindex="-1" aria-label="Result">
+    if game.current.is_won() {
+      <h2>"Found them all!"</h2>
+      <p>{words.victory(game.current)}</p>
+      <ul class="stars">
+        for star in Star.all {
+          is_earned = game.stars.has(star)
+          <li class.earned={is_earned}>
+            <Icon name={icons.star}/>
+            <span class="sr-only">
+              if is_earned { "Earned: " } else { "Missed: " }
+            </span>
+            {star.label}
+          </li>
+        }
+      </ul>
+    } else {
+      <h2>"Clang! Pip kicked the can."</h2>
+      <ul class="mistakes">
+        for mistake in words.mistakes(called, game.current.deal.truth) { <li>{mistake}</li> }
+      </ul>
+    }
+  </section>
+}

@@ -1,0 +1,72 @@
+import test_tabs { css }
+import ./playing { ask, look, open_sample, place, settle }
+
+with test_tabs
+
+test "the call can't be made until everyone has a place" {
+  tab = open_sample()
+  place(tab, ["ada-tent", "cleo-oak"])
+  expect tab.is_disabled("Call them out!")
+  place(tab, ["elsie-shed"])
+  expect not tab.is_disabled("Call them out!")
+}
+
+test "a certain call within par earns two stars with the helper" {
+  tab = open_sample()
+  settle(tab)
+  tab.click("Call them out!")
+  expect tab.is_visible("Found them all!") and tab.is_visible("It took 2 questions. Par is 3.")
+  expect tab.texts(css(".earned"))
+    == ["Earned: Found all five", "Earned: Certain within par, with no peek"]
+  expect tab.count(css(".path.caught")) == 1 and tab.is_disabled("Call Ada")
+}
+
+test "the third star needs the helper to have been off for every answer" {
+  glances = each(false, true)
+  tab = open_sample()
+  tab.click("Helper")
+  settle(tab)
+  if glances {
+    for _ in 0..2 { tab.click("Helper") }
+  }
+
+  place(tab, ["ada-tent", "cleo-oak", "elsie-shed"])
+  tab.click("Call them out!")
+  expect tab.count(css(".earned")) == if glances { 2 } else { 3 }
+}
+
+test "a guess has to be confirmed, and a lucky one earns one star" {
+  tab = open_sample()
+  place(tab, ["ada-tent", "cleo-oak", "elsie-shed"])
+  tab.click("Call them out!")
+  tab.click("Keep asking")
+  expect tab.count(css(".result")) == 0
+  tab.click("Call them out!")
+  tab.click("Take the chance")
+  expect tab.is_visible("That was a lucky guess, with 6 ways still open.")
+    and tab.count(css(".earned")) == 1
+}
+
+test "a wrong call kicks the can, and shows where everyone was" {
+  tab = open_sample()
+  place(tab, ["ada-shed", "cleo-oak", "elsie-tent"])
+  tab.click("Call them out!")
+  tab.click("Take the chance")
+  expect tab.is_visible("Clang! Pip kicked the can.") and tab.count(css(".path.kicked")) == 1
+  expect tab.texts(css(".mistakes li"))
+    == ["Ada was in the tent, not the shed.", "Elsie was in the shed, not the tent."]
+  expect tab.count(css("[data-place=tent] .hider .child-ada")) == 1
+    and tab.count(css(".hider")) == 5
+}
+
+test "Pip takes a step for a question, and two for a peek" {
+  tab = open_sample()
+  expect tab.count(css(".stone:not(.trodden)")) == 5
+    and tab.is_visible("Pip is 5 steps from the can")
+  ask(tab, "Ben", "where Ada is")
+  look(tab, "up the oak")
+  expect tab.count(css(".stone:not(.trodden)")) == 2
+    and tab.is_visible("Pip is 2 steps from the can")
+  for _ in 0..2 { ask(tab, "Ben", "where Ada is") }
+  expect tab.is_visible("Pip is at the can!")
+}
