@@ -66,6 +66,8 @@ body { background: #151d33 radial-gradient(120% 80% at 50% 0, #26335a, #151d33) 
   & p { margin: 0; color: var(--muted-foreground); font-size: 0.9rem; }
 }
 
+.actions { display: flex; gap: 0.3rem; }
+
 .table {
   display: grid;
   grid-template: "radio map notebook" / minmax(300px, 1fr) minmax(0, min(50%, (100dvh - 150px) * 1.04)) minmax(320px, 1fr);

@@ -1,7 +1,10 @@
 // The page: a map of the yard, between the radio and the notebook.
+import icons { Icon }
 import widgets/dialog
+import widgets/toasts
 import widgets/tooltips
 import ./game
+import ./levels { LevelPicker, ShareButton }
 import ./map { YardMap }
 import ./notebook { Notebook }
 import ./radio { Radio }
@@ -15,6 +18,13 @@ view Page() {
         <h1>"I Don’t Know " <em>"Either"</em></h1>
         <p>"Five children are hiding. Find them from what they don’t know."</p>
       </hgroup>
+      <LevelPicker/>
+      <div class="actions">
+        <button on.click={levels.new_round(game.level)}>
+          <Icon name={icons.shuffle}/>"New round"
+        </button>
+        <ShareButton/>
+      </div>
     </header>
     <main class="table">
       <YardMap/>
@@ -24,6 +34,7 @@ view Page() {
       </div>
     </main>
     <dialog.ConfirmDialog/>
+    <toasts.ToastList/>
     <tooltips.Tooltips/>
   </div>
 }

@@ -1,22 +1,32 @@
-// The round that's being played.
+// The round that's being played. Each tab has its own, which lasts over a reload.
 import router
-import ./rules/code { Code }
-import ./rules/deal { Level, Seed }
+import storage
+import ./profile
+import ./rules/code
+import ./rules/deal { Deal, Level }
 import ./rules/marks { Marks, Sheet, Square }
 import ./rules/question { Question }
 import ./rules/round { Round }
+import ./rules/saved { Saved }
 import ./rules/way { Way }
 import ./rules/yard { Child, Place }
 
+live store = storage.slot("round", Saved {}, area: :session)
+
 pub var current = first_round()
+var pencilled = saved_for(@current.deal).marks()
+pub var has_helper = profile.wants_helper
+
+// Whether the player has been shown anything that follows from the answers.
+var was_helped = saved_for(@current.deal).was_helped
 
 pub live yard = @current.deal.yard
+pub live level = @current.deal.level
+pub live name = code.of(@current.deal).text()
+pub live stars = @current.stars(@was_helped)
 
 // The ways that the player could still believe in.
 pub live open = @current.open()
-
-pub var has_helper = true
-var pencilled = Marks()
 
 // Without the helper, the notebook leaves the answers for the player to work through.
 pub live sheet = Sheet {
@@ -24,28 +34,16 @@ pub live sheet = Sheet {
   marks: @pencilled,
 }
 
-// Whether the player has been shown anything that follows from the answers.
-var was_helped = false
-
-pub live stars = @current.stars(@was_helped)
-
 // Where the map shows a child. It has the truth only once the round is over.
 pub fn shown_place(child: Child) -> Place? {
   if @current.is_over() { @current.deal.truth.place_of(child) } else { @sheet.place_of(child) }
 }
 
-pub fn set_helper(is_on: Bool) {
-  @has_helper = is_on
-  note_help()
+pub fn start(level: Level) {
+  @current = Round(random_deal(level))
+  @pencilled = Marks()
+  @was_helped = false
 }
-
-fn note_help() {
-  if @has_helper and not @current.talk.said.is_empty() { @was_helped = true }
-}
-
-pub fn toggle_placed(square: Square) { @pencilled.toggle_placed(square) }
-
-pub fn toggle_crossed(square: Square) { @pencilled.toggle_crossed(square) }
 
 pub fn ask(question: Question) {
   @current.ask(question)
@@ -54,15 +52,56 @@ pub fn ask(question: Question) {
 
 pub fn peek(place: Place) { @current.peek(place) }
 
-pub fn call(guess: Way) { @current.call(guess) }
-
-fn first_round() -> Round {
-  linked = code.parse(router.query("round") else "") else return random_round(:noon)
-  Round(deal.deal(linked.level, linked.seed) else return random_round(linked.level))
+pub fn call(guess: Way) {
+  note_help()
+  @current.call(guess)
+  profile.record(@level, @stars.size)
 }
 
-fn random_round(level: Level) -> Round {
+pub fn toggle_placed(square: Square) { @pencilled.toggle_placed(square) }
+
+pub fn toggle_crossed(square: Square) { @pencilled.toggle_crossed(square) }
+
+pub fn set_helper(is_on: Bool) {
+  note_help()
+  @has_helper = is_on
+  profile.set_wants_helper(is_on)
+  note_help()
+}
+
+fn note_help() {
+  if @has_helper and not @current.talk.said.is_empty() { @was_helped = true }
+}
+
+task save {
+  restart on @current, @pencilled, @was_helped
+
+  @store.set(Saved.of(@current, @pencilled, @was_helped))
+}
+
+// The address always names the round, so that it can be sent to a friend.
+task name_the_address {
+  restart on @name
+
+  router.replace("?round={@name}")
+}
+
+fn first_round() -> Round {
+  dealt = match code.parse(router.query("round") else @store.value.code) {
+    some(named) => deal.deal(named.level, named.seed) else random_deal(named.level)
+    none => random_deal(profile.first_unbeaten())
+  }
+
+  saved_for(dealt).replay(dealt)
+}
+
+// What this tab has saved, unless that was for another round.
+fn saved_for(dealt: Deal) -> Saved {
+  if @store.value.code == code.of(dealt).text() { @store.value } else { Saved {} }
+}
+
+fn random_deal(level: Level) -> Deal {
   loop {
-    if deal.deal(level, Random.below(1_000_000)) is some(dealt) { return Round(dealt) }
+    if deal.deal(level, Random.below(1_000_000)) is some(dealt) { return dealt }
   }
 }

@@ -25,13 +25,13 @@ live outcome: Outcome = if game.current.is_won() {
 }
 
 pub view YardMap() {
-  <figure class="map level-{game.current.deal.level.name}">
+  <figure class="map level-{game.level.name}">
     <svg viewBox="0 0 {layout.width} {layout.height}" role="group" aria-label="Map of the yard">
       <Scenery/>
       for line in layout.lines(game.yard) key (line.from, line.to) { <SightLine line={line}/> }
       for place in game.yard.places { <HidingPlace place={place}/> }
       <GardenPath
-        steps={game.current.deal.level.steps}
+        steps={game.level.steps}
         steps_left={game.current.steps_left()}
         outcome={@outcome}
       />

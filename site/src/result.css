@@ -12,3 +12,6 @@ li { margin: 0; }
   from { scale: 0; rotate: -120deg; }
   60% { scale: 1.5; }
 }
+
+.row { --gap: 0.5rem; }
+.row button { flex: 1; }

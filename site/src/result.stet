@@ -1,6 +1,8 @@
 // How the round ended.
 import icons { Icon }
 import ./game
+import ./levels
+import ./rules/deal { Level }
 import ./rules/round { Star }
 import ./rules/way { Way }
 import ./words
@@ -28,5 +30,11 @@ pub view Result(called: Way) {
         for mistake in words.mistakes(called, game.current.deal.truth) { <li>{mistake}</li> }
       </ul>
     }
+    <div class="row">
+      if game.current.is_won() and Level.all.get(Int(game.level) + 1) is some(next) {
+        <button class="primary" on.click={levels.new_round(next)}>"On to {next.label}"</button>
+      }
+      <button on.click={levels.new_round(game.level)}>"Play again"</button>
+    </div>
   </section>
 }

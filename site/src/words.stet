@@ -1,5 +1,5 @@
 // The sentences that the page builds from the rules' values.
-import ./rules/deal { Deal }
+import ./rules/deal { Deal, Level }
 import ./rules/question { Exchange, Question, Topic }
 import ./rules/round { Round }
 import ./rules/way { Way }
@@ -52,6 +52,11 @@ pub fn opening(deal: Deal) -> Text {
 }
 
 pub fn ways(count: Int) -> Text { count.with_noun("way", "ways") }
+
+pub fn level_summary(level: Level) -> Text {
+  seen = if level.glimpses == 0 { "nobody" } else { level.glimpses.with_noun("child", "children") }
+  "{level.places} places, and you see {seen} hide"
+}
 
 pub fn distance(steps_left: Int) -> Text {
   if steps_left == 0 { return "Pip is at the can!" }

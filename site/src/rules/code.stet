@@ -1,7 +1,9 @@
 // The name of a round, such as "dusk-48211", which goes in the page's address.
-import ./deal { Level, Seed }
+import ./deal { Deal, Level, Seed }
 
 pub data Code { level: Level, seed: Seed }
+
+pub fn of(deal: Deal) -> Code { Code { level: deal.level, seed: deal.seed } }
 
 pub fn Code.text(self) -> Text { "{@level.name}-{@seed}" }
 

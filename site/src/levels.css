@@ -1,0 +1,23 @@
+.levels { display: flex; gap: 0.4rem; }
+
+.levels button {
+  display: grid;
+  flex: 1;
+  justify-items: center;
+  gap: 0;
+  min-width: 0;
+  padding: 0.3rem 0.8rem 0.2rem;
+  border-radius: 12px;
+  background: linear-gradient(#151d3399, #151d3399), linear-gradient(var(--sky-high), var(--sky-low));
+  color: #fff;
+  font-size: 0.85rem;
+  font-weight: 700;
+  line-height: 1.25;
+  cursor: pointer;
+
+  &:hover { box-shadow: 0 0 0 2px #fff6; }
+  &[aria-current] { box-shadow: 0 0 0 2px var(--yellow); }
+}
+
+.best { color: var(--yellow); font-size: 0.75rem; letter-spacing: 0.08em; }
+.best i { color: #fff4; font-style: normal; }

@@ -1,0 +1,60 @@
+// Choosing a level, dealing another round, and sharing this one.
+import icons { Icon }
+import widgets/dialog
+import widgets/toasts
+import ./draft
+import ./game
+import ./profile
+import ./rules/deal { Level }
+import ./words
+
+pub view LevelPicker() {
+  <nav class="levels" aria-label="Levels">
+    for level in Level.all {
+      best = profile.best(level)
+      <button
+        class="plain level-{level.name}"
+        aria-label="{level.label}, {best.with_noun("star", "stars")}"
+        aria-current={if level == game.level { "true" }}
+        data-tip={words.level_summary(level)}
+        on.click={new_round(level)}
+      >
+        {level.label}
+        <span class="best">"{"★".repeat(best)}" <i>"{"★".repeat(3 - best)}"</i></span>
+      </button>
+    }
+  </nav>
+}
+
+pub action new_round(level: Level) {
+  skip if running
+
+  if not game.current.turns.is_empty() and not game.current.is_over() {
+    if not await dialog.confirm("Give up this round?", accept: "Give up", decline: "Keep playing") {
+      return
+    }
+  }
+
+  game.start(level)
+  draft.clear()
+  Window.focus("children")
+}
+
+pub view ShareButton() {
+  <button
+    class="ghost icon"
+    aria-label="Copy a link to this round"
+    data-tip="Copy a link to this round"
+    on.click={await share()}
+  >
+    <Icon name={icons.link}/>
+  </button>
+}
+
+fn share() {
+  if await Clipboard.write(Window.address()) {
+    toasts.show("Link copied. It deals this same round.", kind: :success)
+  } else {
+    toasts.show("This browser wouldn’t copy it. The page’s address is the link.", kind: :warning)
+  }
+}

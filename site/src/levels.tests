@@ -1,0 +1,88 @@
+import test_tabs { css, open_tab, role }
+import ./playing { ask, look, open_sample, place, press_square, rows, settle }
+
+with test_tabs
+
+test "each level has its own yard, glimpses and steps" {
+  (level, places, ways, steps) =
+    each(("Teatime", 6, 24, 8), ("Sunset", 7, 60, 10), ("Dusk", 6, 120, 11), ("Night", 6, 720, 13))
+  tab = open_sample()
+  tab.click("{level}, 0 stars")
+  expect tab.count(css(".place")) == places and tab.texts(css(".count")) == ["{ways} ways left"]
+  expect tab.is_visible("Pip is {steps} steps from the can")
+  expect tab.address().starts_with("/?round={level.lower_ascii()}-")
+}
+
+test "a round in progress is only given up on purpose, and leaves nothing behind" {
+  tab = open_sample()
+  ask(tab, "Ben", "where Ada is")
+  press_square(tab, "cleo-oak")
+  tab.click("Call Cleo")
+  tab.click("New round")
+  tab.click("Keep playing")
+  expect tab.count(css(".turn")) == 1 and tab.count(css(".supposed")) == 1
+  tab.click("New round")
+  tab.click("Give up")
+  expect tab.count(css(".turn")) == 0 and tab.count(css(".supposed")) == 0
+  expect tab.count(css(".key[aria-pressed=true]")) == 0 and tab.address() != "/?round=noon-2"
+}
+
+test "a reload keeps the round, the marks and the ending" {
+  tab = open_sample()
+  ask(tab, "Ben", "where Ada is")
+  look(tab, "up the oak")
+  press_square(tab, "ada-shed")
+  (said, marked) = (tab.texts(css(".turn p")), rows(tab))
+  tab.reload()
+  expect tab.texts(css(".turn p")) == said and rows(tab) == marked
+
+  place(tab, ["elsie-tent"])
+  tab.click("Call them out!")
+  tab.click("Take the chance")
+  tab.reload()
+  expect tab.is_visible("Clang! Pip kicked the can.")
+}
+
+test "a link to another round doesn't get this one's moves" {
+  tab = open_sample()
+  ask(tab, "Ben", "where Ada is")
+  tab.visit("/?round=noon-3")
+  expect tab.count(css(".turn")) == 0 and tab.is_visible("Hedge")
+}
+
+test "two tabs play their own rounds, and share their best stars" {
+  (first, second) = (open_sample(), open_sample())
+  first.click("Helper")
+  settle(first)
+  settle(second)
+  place(first, ["ada-tent", "cleo-oak", "elsie-shed"])
+  first.click("Call them out!")
+  second.click("Call them out!")
+  expect first.count(css(".earned")) == 3 and second.count(css(".earned")) == 2
+  expect second.is_visible(role(:button, "Noon, 3 stars"))
+
+  // A new visit starts at the first level that hasn't been won.
+  expect open_tab("/").count(css(".map.level-teatime")) == 1
+}
+
+test "a win leads on to the next level" {
+  tab = open_sample()
+  settle(tab)
+  tab.click("Call them out!")
+  tab.click("On to Teatime")
+  expect tab.count(css(".map.level-teatime")) == 1 and tab.count(css(".result")) == 0
+}
+
+test "the link that's copied names the round" {
+  tab = open_sample()
+  tab.click("Copy a link to this round")
+  expect (tab.copied() else "").ends_with("/?round=noon-2")
+}
+
+test "saved text that makes no sense doesn't stop the page" {
+  tab = open_sample()
+  tab.store(:session, "round", `{"code":"noon-2","moves":[{"ask":5}]}`)
+  tab.store(:local, "profile", `{"best":{"noon":99,"dusk":-1}}`)
+  tab.reload()
+  expect tab.texts(css(".count")) == ["6 ways left"] and tab.count(css(".levels button")) == 5
+}

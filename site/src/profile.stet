@@ -1,0 +1,24 @@
+// What's remembered from one visit to the next.
+import json { Json }
+import storage
+import ./rules/deal { Level }
+
+pub type Stars = Int where 0 <= it <= 3
+
+data Profile { best: Map<Text, Stars> = Map(), wants_helper: Bool = true }
+Profile is Json
+
+live store = storage.slot("profile", Profile {})
+
+pub live wants_helper = @store.value.wants_helper
+
+// The most stars that a round at this level has earned.
+pub fn best(level: Level) -> Stars { @store.value.best.get(level.name) else 0 }
+
+pub fn first_unbeaten() -> Level { Level.all.first_where(level => best(level) == 0) else :night }
+
+pub fn record(level: Level, stars: Stars) {
+  @store.change(it => it.best[level.name] = max(stars, it.best.get(level.name) else 0))
+}
+
+pub fn set_wants_helper(is_on: Bool) { @store.change(it => it.wants_helper = is_on) }

@@ -1,0 +1,59 @@
+// A round as it's kept over a reload. Only the player's moves are saved, and they're played again
+// through the rules, so no saved text can put a false answer in a child's mouth.
+import json { Json }
+import ./code
+import ./deal { Deal }
+import ./marks { Marks, Square }
+import ./question { Question }
+import ./round { Round }
+import ./way { Way }
+import ./yard { Place }
+
+pub type Move = ask(Question) | peek(Place)
+
+pub data Saved {
+  code: Text = "",
+  moves: List<Move> = [],
+  called: Way? = none,
+  placed: List<Square> = [],
+  crossed: List<Square> = [],
+  was_helped: Bool = false,
+}
+
+pub Saved is Json
+
+pub fn Saved.of(round: Round, marks: Marks, was_helped: Bool) -> Saved {
+  moves = round.turns.map(turn => match turn.event {
+    :heard(exchange) => Move.ask(exchange.question)
+    :peeked(place, _) => Move.peek(place)
+  })
+
+  Saved {
+    code: code.of(round.deal).text(),
+    moves,
+    called: round.called,
+    placed: marks.placed,
+    crossed: marks.crossed,
+    was_helped,
+  }
+}
+
+pub fn Saved.replay(self, deal: Deal) -> Round {
+  var round = Round(deal)
+  for move in @moves {
+    match move {
+      :ask(question) => round.ask(question)
+      :peek(place) => round.peek(place)
+    }
+  }
+
+  if @called is some(guess) { round.call(guess) }
+  round
+}
+
+pub fn Saved.marks(self) -> Marks {
+  var marks = Marks()
+  for square in @placed { marks.toggle_placed(square) }
+  for square in @crossed { marks.toggle_crossed(square) }
+  marks
+}

@@ -1,0 +1,9 @@
+import ./samples { sample_round }
+
+test "any round comes back as it was saved" (saved: Saved) {
+  deal = sample_round().deal
+  (round, marks) = (saved.replay(deal), saved.marks())
+  again = json.decode<Saved>(json.encode(Saved.of(round, marks, saved.was_helped)))
+  expect again.code == "noon-2" and again.was_helped == saved.was_helped
+  expect again.replay(deal) == round and again.marks() == marks
+}
