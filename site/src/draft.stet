@@ -25,6 +25,13 @@ pub fn choose_topic(chosen: Topic) {
   if game.current.can_ask() { @topic = chosen }
 }
 
+// A hint only fills in the question, and the player can still choose another.
+pub fn fill_from_hint() {
+  question = game.take_hint() else return
+  @asked = question.asked
+  @topic = question.topic
+}
+
 pub fn clear() {
   @asked = none
   @topic = none

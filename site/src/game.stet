@@ -2,6 +2,7 @@
 import router
 import storage
 import ./profile
+import ./rules/advice
 import ./rules/code
 import ./rules/deal { Deal, Level }
 import ./rules/marks { Marks, Sheet, Square }
@@ -48,6 +49,13 @@ pub fn start(level: Level) {
 pub fn ask(question: Question) {
   @current.ask(question)
   note_help()
+}
+
+pub live hint = advice.hint(@current)
+
+pub fn take_hint() -> Question? {
+  if @hint is not none { @was_helped = true }
+  @hint
 }
 
 pub fn peek(place: Place) { @current.peek(place) }

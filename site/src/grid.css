@@ -18,6 +18,7 @@
   opacity: 1;
   transition: background 0.5s;
 
+  &:disabled { pointer-events: none; }
   &:enabled { cursor: pointer; }
   &:enabled:hover { box-shadow: inset 0 0 0 2px var(--child); }
   &[data-status="ruled out"] { background: #f0e6c9; color: #b3a27a; }

@@ -6,7 +6,13 @@ import ./rules/yard { Child, Place }
 import ./words
 
 // The squares that the ways decide can't be pressed, and nor can any in a grid that's locked.
-pub view Grid(places: [Place], sheet: Sheet, is_locked: Bool = false, on.press: Square) {
+pub view Grid(
+  places: [Place],
+  sheet: Sheet,
+  is_locked: Bool = false,
+  tips: Map<Square, Text> = Map(),
+  on.press: Square,
+) {
   live total = sheet.fitting(sheet.ways).size
 
   <table class="grid">
@@ -24,7 +30,7 @@ pub view Grid(places: [Place], sheet: Sheet, is_locked: Bool = false, on.press: 
           <th scope="row">{place.label}</th>
           for child in Child.all {
             square = Square { child, place }
-            <td>
+            <td data-tip={tips.get(square)}>
               <Cell
                 square={square}
                 status={sheet.status(square)}

@@ -13,3 +13,16 @@
 
   &:disabled { background: #e6dbbb; box-shadow: none; color: #7b6f55; opacity: 1; }
 }
+
+.advice {
+  display: grid;
+  align-content: center;
+  min-height: 3.3rem;
+  padding: 0.3rem 0.7rem;
+  border-radius: 10px;
+  background: #f5ebcd;
+  font-size: 0.86rem;
+  line-height: 1.35;
+
+  &.urgent { background: #ffe48a; font-weight: 700; }
+}

@@ -4,20 +4,38 @@ import widgets/dialog
 import ./draft
 import ./game
 import ./grid { Grid }
+import ./rules/advice
 import ./rules/marks { Square }
+import ./rules/yard { Child }
 import ./words
 
 type Pencil = place | cross
 
 var pencil = Pencil.place
 
+live tips = if game.has_helper { reasons_for_crosses() } else { Map() }
+
+fn reasons_for_crosses() -> Map<Square, Text> {
+  var reasons = Map<Square, Text>()
+  for child in Child.all {
+    for place in game.yard.places {
+      square = Square { child, place }
+      if words.ruling_out(game.current, square) is some(reason) { reasons[square] = reason }
+    }
+  }
+
+  reasons
+}
+
 pub view Notebook() {
+  live advised = advice.advise(game.current, game.sheet, game.has_helper)
+
   <section class="paper light" aria-label="Notebook">
     <header>
       <h2>"Notebook"</h2>
       <p class="count"><b>{words.ways(game.open.size)}</b> " left"</p>
     </header>
-    <Grid places={game.yard.places} sheet={game.sheet} on.press={mark(value)}/>
+    <Grid places={game.yard.places} sheet={game.sheet} tips={@tips} on.press={mark(value)}/>
     <div class="tools">
       <div class="segmented" role="group" aria-label="What a click on a square does">
         <button class="small" aria-pressed={@pencil == :place} on.click={@pencil = :place}>
@@ -40,6 +58,9 @@ pub view Notebook() {
         "Helper"
       </label>
     </div>
+    <p class="advice" class.urgent={@advised is not :begin | :carry_on} role="status">
+      {words.advising(@advised, game.current, game.has_helper)}
+    </p>
     <button class="call" disabled={game.sheet.guess() is none} on.click={await call_out()}>
       <Icon name={icons.megaphone}/> "Call them out!"
     </button>

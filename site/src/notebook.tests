@@ -59,3 +59,19 @@ test "an answer takes back a placement that it rules out" {
   expect rows(tab) == ["?x?x?", "xxx!x", "?x?x?", "xx?x?", "x!xxx"]
   expect tab.count(css(".hider.supposed")) == 0
 }
+
+test "the helper says why a square is crossed out, and when placements don't fit" {
+  tab = open_sample()
+  expect tab.has_text(css(".advice"), "Par is 3 questions.")
+  ask(tab, "Ben", "where Ada is")
+  expect tab.count(css("td[data-tip]")) == 1
+  expect tab.attribute(css("td[data-tip]"), "data-tip")
+    == "With Ada up the oak, Ben would have said yes to question 1."
+  press_square(tab, "cleo-shed")
+  press_square(tab, "elsie-tent")
+  expect tab.texts(css(".advice"))
+    == ["Your placements can’t all be right. They don’t fit answer 1."]
+
+  tab.click("Helper")
+  expect tab.count(css("td[data-tip]")) == 0 and tab.count(css(".urgent")) == 0
+}

@@ -4,6 +4,7 @@ import widgets/menus
 import ./draft
 import ./game
 import ./picture/faces { Portrait }
+import ./rules/advice
 import ./rules/question { Topic }
 import ./rules/round { peek_steps }
 import ./rules/yard { Child, Place }
@@ -35,6 +36,14 @@ pub view Radio() {
       <button class="plain ask" disabled={draft.ready is none} on.click={send()}>
         <Icon name={icons.radio}/>
         "Ask"
+      </button>
+      <button
+        class="plain minor"
+        disabled={game.hint is none}
+        data-tip="Picks a good question, and costs the third star."
+        on.click={draft.fill_from_hint()}
+      >
+        <Icon name={icons.lightbulb}/> "Hint"
       </button>
       <PeekMenu/>
     </div>
@@ -88,12 +97,22 @@ view PeekMenu() {
   </menus.Menu>
 }
 
+// The helper warns of a question that would tell the player nothing.
+live foreseen = if game.has_helper and draft.ready is some(question) {
+  advice.foreseen_answer(game.current, question)
+} else {
+  none
+}
+
 // The screen shows the question that's being put together, or else what happened last.
 view Screen() {
   <div class="screen" role="status">
     if not draft.is_blank {
       about = draft.topic.map(words.about) else "…"
       <p class="line">"{draft.asked?.label else "…"}, do you know {about}?"</p>
+      if @foreseen is some(knew) {
+        <p class="small">"You can already tell that it’s a {if knew { "yes" } else { "no" }}."</p>
+      }
     } else if game.current.turns.last() is some(turn) {
       match turn.event {
         :heard(exchange) => {

@@ -1,5 +1,5 @@
 import test_tabs { css }
-import ./playing { ask, look, open_sample }
+import ./playing { ask, look, open_sample, place }
 
 with test_tabs
 
@@ -70,4 +70,30 @@ test "the radio goes dead when the steps run out" {
   tab.click(css("[data-place=oak]"))
   expect tab.is_disabled("Call Ada") and tab.is_disabled("Ask") and tab.is_disabled("Peek")
   expect tab.count(css(".chosen")) == 0
+}
+
+test "the helper warns of a question whose answer can be foreseen" {
+  tab = open_sample()
+  warning = "You can already tell that it’s a no."
+  tab.click("Call Ben")
+  tab.click("Ask where Ada is")
+  expect not tab.is_visible(warning)
+  tab.click("Ask where Dev is")
+  expect tab.is_visible(warning)
+  tab.click("Helper")
+  expect not tab.is_visible(warning)
+}
+
+test "hints fill in questions that settle the round, and cost the third star" {
+  tab = open_sample()
+  tab.click("Helper")
+  for _ in 0..3 {
+    tab.click("Hint")
+    tab.click("Ask")
+  }
+
+  expect tab.is_disabled("Hint") and tab.texts(css(".count")) == ["1 way left"]
+  place(tab, ["ada-tent", "cleo-oak", "elsie-shed"])
+  tab.click("Call them out!")
+  expect tab.count(css(".earned")) == 2
 }

@@ -1,5 +1,7 @@
 // The sentences that the page builds from the rules' values.
+import ./rules/advice { Advice }
 import ./rules/deal { Deal, Level }
+import ./rules/marks { Square }
 import ./rules/question { Exchange, Question, Topic }
 import ./rules/round { Round }
 import ./rules/way { Way }
@@ -61,6 +63,33 @@ pub fn level_summary(level: Level) -> Text {
 pub fn distance(steps_left: Int) -> Text {
   if steps_left == 0 { return "Pip is at the can!" }
   "Pip is {steps_left.with_noun("step", "steps")} from the can"
+}
+
+pub fn advising(given: Advice, round: Round, has_helper: Bool) -> Text {
+  match given {
+    :begin =>
+      "Ask until only one way is left for them to be hiding. Par is {round.par()} questions."
+    :carry_on => "Everyone heard that, so the children may know more now too."
+    :misfit(turn) => "Your placements can’t all be right. They don’t fit {turn_name(round, turn)}."
+    :settled if has_helper => "That settles it!"
+    :settled => "That settles it! Work out where everyone is, and place them."
+    :last_call => "There’s no time for more questions. Place everyone, and make your call."
+    :stuck if round.deal.yard.places.any(place => round.can_peek(place)) =>
+      "Every question now has an answer that you can foresee. It’s time to peek, or to guess."
+    :stuck => "Every question now has an answer that you can foresee. You’ll have to guess."
+  }
+}
+
+fn turn_name(round: Round, turn: Int) -> Text {
+  if round.turns[turn].event is :heard(_) { "answer {turn + 1}" } else { "your peek" }
+}
+
+// Why the helper crossed a square out.
+pub fn ruling_out(round: Round, square: Square) -> Text? {
+  turn = try advice.turn_ruling_out(round, square)
+  :heard(exchange) = round.turns[turn].event else return "Your peek ruled this out."
+  otherwise = if exchange.knew { "no" } else { "yes" }
+  "With {square.child.label} {at(square.place)}, {exchange.question.asked.label} would have said {otherwise} to question {turn + 1}."
 }
 
 pub fn victory(round: Round) -> Text {

@@ -5,7 +5,7 @@ import ./yard { Child, Place }
 // One square of the notebook, which stands for this child hiding in this place.
 pub data Square { child: Child, place: Place }
 
-fn Square.holds_in(self, way: Way) -> Bool { way.place_of(@child) == @place }
+pub fn Square.holds_in(self, way: Way) -> Bool { way.place_of(@child) == @place }
 
 fn Square.is_in_line_with(self, other: Square) -> Bool {
   @child == other.child or @place == other.place

@@ -18,6 +18,7 @@ pub data Turn { event: Event, open: List<Way> }
 pub type Round {
   pub readonly deal: Deal,
   pub readonly talk: Talk,
+  first_open: List<Way>,
   pub readonly peeked: Place? = none,
   pub readonly turns: List<Turn> = [],
   pub readonly called: Way? = none,
@@ -32,7 +33,8 @@ pub fn Round.new(deal: Deal) -> Round {
   claim result.peeked is none and result.called is none
 
   prove is_open(deal.yard, deal.solution, deal.glimpsed, deal.truth, deal.truth)
-  Round { deal, talk: Talk(deal.yard) }
+  talk = Talk(deal.yard)
+  Round { deal, talk, first_open: open_ways(talk, deal.glimpsed, deal.truth) }
 }
 
 // The places that the seeker has seen into.
@@ -56,8 +58,7 @@ pub fn Round.open_by_eye(self) -> List<Way> { open_ways(Talk(@deal.yard), @looke
 
 // The ways that were open after this many turns.
 pub fn Round.open_after(self, turns: Int) -> List<Way> {
-  if turns > 0 { return @turns[turns - 1].open }
-  open_ways(Talk(@deal.yard), @deal.glimpsed, @deal.truth)
+  if turns == 0 { @first_open } else { @turns[turns - 1].open }
 }
 
 // The answer that was heard on the turn before this one, if that was a question.

@@ -1,0 +1,68 @@
+import ./deal { Level, deal }
+import ./marks { Marks }
+import ./question { topics_for }
+import ./samples { sample_round, where_is }
+import ./yard { Child }
+
+fn advice_for(round: Round, placed: [Square], has_helper: Bool = true) -> Advice {
+  var marks = Marks()
+  for square in placed { marks.toggle_placed(square) }
+  advise(round, Sheet { ways: round.open(), marks }, has_helper)
+}
+
+test "the advice follows the round" {
+  var round = sample_round()
+  expect advice_for(round, []) == :begin
+  round.ask(where_is(:ben, :ada))
+  expect advice_for(round, []) == :carry_on
+  var wasteful = copy round
+  for _ in 0..4 { wasteful.ask(where_is(:ben, :ada)) }
+  expect advice_for(wasteful, []) == :last_call and hint(wasteful) is none
+  round.ask(where_is(:ada, :cleo))
+  expect advice_for(round, []) == :settled and hint(round) is none
+}
+
+// Each placement is possible alone, but together they leave Ada the oak, where Ben would see her.
+test "only the helper says which answer the placements don't fit" {
+  var round = sample_round()
+  round.ask(where_is(:ben, :ada))
+  placed = [Square { child: :cleo, place: :shed }, Square { child: :elsie, place: :tent }]
+  expect advice_for(round, placed) == :misfit(0)
+  expect advice_for(round, placed, has_helper: false) == :carry_on
+}
+
+test "the hints settle a round in par" {
+  var round =
+    Round(deal(each(Level.noon, :teatime, :dusk, :night), 5) else panic("nothing was dealt"))
+  while hint(round) is some(question) { round.ask(question) }
+  expect round.open().size == 1 and round.turns.size == round.par()
+}
+
+// With two ways left, each child can either tell them apart in both or in neither.
+test "a seeker is stuck if everyone has the same two ways in mind" {
+  var round = Round(deal(:night, 0) else panic("nothing was dealt"))
+  for asked in Child.all {
+    for topic in topics_for(asked, round.deal.yard) {
+      question = Question { asked, topic }
+      if foreseen_answer(round, question) is none { round.ask(question) }
+    }
+  }
+
+  expect round.talk.ways.size == 2 and round.can_ask()
+  expect advice_for(round, []) == :stuck and hint(round) is none
+}
+
+test "an answer is foreseen only if it's the same in every open way" {
+  expect foreseen_answer(sample_round(), where_is(:ben, :dev)) == false
+  expect foreseen_answer(sample_round(), where_is(:ben, :ada)) is none
+}
+
+test "a square was ruled out by the turn that took its last way" {
+  var round = sample_round()
+  round.ask(where_is(:ben, :ada))
+  round.ask(where_is(:ada, :cleo))
+  expect turn_ruling_out(round, Square { child: :ada, place: :oak }) == 0
+  expect turn_ruling_out(round, Square { child: :ada, place: :shed }) == 1
+  expect turn_ruling_out(round, Square { child: :ada, place: :tent }) is none
+  expect turn_ruling_out(round, Square { child: :ada, place: :kennel }) is none
+}
