@@ -4,6 +4,7 @@ import widgets/dialog
 import widgets/toasts
 import widgets/tooltips
 import ./game
+import ./heads { Heads }
 import ./levels { LevelPicker, ShareButton }
 import ./map { YardMap }
 import ./notebook { Notebook }
@@ -28,9 +29,17 @@ view Page() {
     </header>
     <main class="table">
       <YardMap/>
-      <div class="radio-column"><Radio/><Transcript/></div>
+      <div class="radio-column">
+        if not game.current.is_over() { <Radio/> }
+        <Transcript/>
+      </div>
       <div class="paper-column">
-        if game.current.called is some(called) { <Result called={called}/> } else { <Notebook/> }
+        if game.current.called is some(called) {
+          <Result called={called}/>
+          <Heads/>
+        } else {
+          <Notebook/>
+        }
       </div>
     </main>
     <dialog.ConfirmDialog/>

@@ -11,7 +11,7 @@
   display: grid;
   place-items: center;
   width: 100%;
-  height: 2.4rem;
+  height: var(--row-height, 2.4rem);
   padding: 0;
   border-radius: 0;
   background: #fffdf6;

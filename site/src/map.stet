@@ -6,6 +6,7 @@ import ./picture/layout { Line }
 import ./picture/path { GardenPath, Outcome }
 import ./picture/places { PlacePicture }
 import ./picture/scenery { Scenery }
+import ./review
 import ./rules/marks { Square }
 import ./rules/question { Topic }
 import ./rules/yard { Child, Place }
@@ -14,7 +15,13 @@ import ./words
 // The place whose view is lit up, because the pointer or the focus is on it.
 var pointed: Place? = none
 
-live lit = if @pointed is some(place) and game.yard.places.has(place) { @pointed } else { none }
+live lit = lit_place()
+
+// After the round, it's otherwise the view of the child whose head is open.
+fn lit_place() -> Place? {
+  if @pointed is some(place) and game.yard.places.has(place) { return place }
+  if game.current.is_over() { game.shown_place(review.child) } else { none }
+}
 
 live outcome: Outcome = if game.current.is_won() {
   :caught

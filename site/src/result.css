@@ -15,3 +15,6 @@ li { margin: 0; }
 
 .row { --gap: 0.5rem; }
 .row button { flex: 1; }
+.solution { margin: 0; padding: 0; border: 0; font-size: 0.85rem; }
+.solution summary { padding: 0; }
+.solution ol { margin: 0.4rem 0 0; padding-left: 1.4rem; }

@@ -30,11 +30,24 @@ pub view Result(called: Way) {
         for mistake in words.mistakes(called, game.current.deal.truth) { <li>{mistake}</li> }
       </ul>
     }
+    <details class="solution">
+      <summary>"The questions that set par"</summary>
+      <ol>
+        for index, exchange in game.current.deal.solution key index {
+          <li>
+            "{words.asking(exchange.question)} "
+            <b>
+              if exchange.knew { "Yes." } else { "No." }
+            </b>
+          </li>
+        }
+      </ol>
+    </details>
     <div class="row">
       if game.current.is_won() and Level.all.get(Int(game.level) + 1) is some(next) {
         <button class="primary" on.click={levels.new_round(next)}>"On to {next.label}"</button>
       }
-      <button on.click={levels.new_round(game.level)}>"Play again"</button>
+      <button on.click={levels.new_round(game.level)}>"Another round"</button>
     </div>
   </section>
 }

@@ -19,6 +19,7 @@ p { margin: 0; line-height: 1.35; }
 .yes { color: #9be8a8; }
 .sight { color: var(--yellow); }
 .narrowed { align-self: end; color: #a9b3cd; font-size: 0.78rem; }
+.why { grid-column: 2 / -1; color: #ffe9a8; font-style: italic; }
 .eye { display: grid; place-items: center; width: 1.75rem; height: 1.75rem; color: var(--yellow); }
 .opening p { grid-area: 1 / 2 / 3 / -1; color: #c9d1e6; }
 

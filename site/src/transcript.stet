@@ -2,6 +2,7 @@
 import icons { Icon }
 import ./game
 import ./picture/faces { Portrait }
+import ./review
 import ./rules/round { Turn }
 import ./words
 
@@ -40,5 +41,9 @@ view Entry(index: Int, turn: Turn) {
         "{@before} → {words.ways(turn.open.size)}"
       }
     </p>
+    if turn.event is :heard(exchange)
+        and review.explanation(index, exchange.question) is some(why) {
+      <p class="why">{why}</p>
+    }
   </li>
 }

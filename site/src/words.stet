@@ -1,6 +1,7 @@
 // The sentences that the page builds from the rules' values.
 import ./rules/advice { Advice }
 import ./rules/deal { Deal, Level }
+import ./rules/hindsight { Reason }
 import ./rules/marks { Square }
 import ./rules/question { Exchange, Question, Topic }
 import ./rules/round { Round }
@@ -69,7 +70,7 @@ pub fn advising(given: Advice, round: Round, has_helper: Bool) -> Text {
   match given {
     :begin =>
       "Ask until only one way is left for them to be hiding. Par is {round.par()} questions."
-    :carry_on => "Everyone heard that, so the children may know more now too."
+    :carry_on => "The children hear every answer, so they may know more than they can see. Par is {round.par()}."
     :misfit(turn) => "Your placements can’t all be right. They don’t fit {turn_name(round, turn)}."
     :settled if has_helper => "That settles it!"
     :settled => "That settles it! Work out where everyone is, and place them."
@@ -80,7 +81,7 @@ pub fn advising(given: Advice, round: Round, has_helper: Bool) -> Text {
   }
 }
 
-fn turn_name(round: Round, turn: Int) -> Text {
+pub fn turn_name(round: Round, turn: Int) -> Text {
   if round.turns[turn].event is :heard(_) { "answer {turn + 1}" } else { "your peek" }
 }
 
@@ -90,6 +91,33 @@ pub fn ruling_out(round: Round, square: Square) -> Text? {
   :heard(exchange) = round.turns[turn].event else return "Your peek ruled this out."
   otherwise = if exchange.knew { "no" } else { "yes" }
   "With {square.child.label} {at(square.place)}, {exchange.question.asked.label} would have said {otherwise} to question {turn + 1}."
+}
+
+pub fn explaining(reason: Reason, question: Question, yard: Yard) -> Text {
+  pronoun = question.asked.pronoun
+  match reason {
+    :in_sight => "{pronoun.opening} could see it for {pronoun.reflexive}."
+    :by_elimination => "{pronoun.opening} couldn’t see it, but there was only one possibility."
+    :overheard(turn) =>
+      "{pronoun.opening} couldn’t see it, but worked it out from answer {turn + 1}."
+    :unsure(in_mind) => "For all {pronoun.name} knew, {doubts(question.topic, in_mind, yard)}."
+  }
+}
+
+fn doubts(topic: Topic, in_mind: [Way], yard: Yard) -> Text {
+  match topic {
+    :where_is(child) => {
+      places = yard.places.filter(place => in_mind.any(way => way.place_of(child) == place))
+      "{child.label} was {listed(places.map(at), conjunction: "or")}"
+    }
+    :who_is_at(place) => {
+      children = Child.all.filter(child => in_mind.any(way => way.place_of(child) == place))
+      var names = children.map(child => "{child.label}")
+      if in_mind.any(way => way.child_at(place) is none) { names.push("nobody") }
+      "it was {listed(names, conjunction: "or")}"
+    }
+    :everyone => "they were hiding in any of {ways(in_mind.size)}"
+  }
 }
 
 pub fn victory(round: Round) -> Text {

@@ -1,11 +1,16 @@
 // The children, the hiding places, and which places can see which.
 
-pub table Child | label: Str | pronoun: Str {
-  ada           | "Ada"      | "she"
-  ben           | "Ben"      | "he"
-  cleo          | "Cleo"     | "she"
-  dev           | "Dev"      | "he"
-  elsie         | "Elsie"    | "she"
+pub table Pronoun | opening: Str | reflexive: Str {
+  she             | "She"        | "herself"
+  he              | "He"         | "himself"
+}
+
+pub table Child | label: Str | pronoun: Pronoun {
+  ada           | "Ada"      | :she
+  ben           | "Ben"      | :he
+  cleo          | "Cleo"     | :she
+  dev           | "Dev"      | :he
+  elsie         | "Elsie"    | :she
 }
 
 pub table Place | label: Str | preposition: Str {

@@ -1,0 +1,24 @@
+// Looking back on a round that's over.
+import ./game
+import ./rules/hindsight
+import ./rules/question { Question }
+import ./rules/talk { Talk }
+import ./rules/yard { Child }
+import ./words
+
+// The child whose head the player is looking into.
+pub var child = Child.ada
+
+// It's empty until the round is over, since it would give the hiding places away.
+pub live moments: List<Talk> = if game.current.is_over() {
+  hindsight.moments(game.current)
+} else {
+  []
+}
+
+pub fn choose(chosen: Child) { @child = chosen }
+
+pub fn explanation(turn: Int, question: Question) -> Text? {
+  so_far = try @moments.slice(0, turn + 1)
+  words.explaining(hindsight.reason(so_far, question, game.current.deal.truth), question, game.yard)
+}
