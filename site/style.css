@@ -51,44 +51,13 @@ body { background: #151d33 radial-gradient(120% 80% at 50% 0, #26335a, #151d33) 
   --light: brightness(0.85) saturate(0.85); --starlight: 1;
 }
 
-.page { max-width: 1560px; min-height: 100dvh; margin: 0 auto; padding: 0.9rem 1.25rem 1.5rem; }
-
-.masthead {
-  display: flex;
-  flex-wrap: wrap;
-  align-items: center;
-  justify-content: space-between;
-  gap: 0.6rem 1.5rem;
-  margin-bottom: 1rem;
-
-  & h1 { margin: 0; font-size: 1.9rem; line-height: 1.1; }
-  & em { color: var(--yellow); }
-  & p { margin: 0; color: var(--muted-foreground); font-size: 0.9rem; }
-}
-
-.actions { display: flex; gap: 0.3rem; }
-
-.table {
-  display: grid;
-  grid-template: "radio map notebook" / minmax(300px, 1fr) minmax(0, min(50%, (100dvh - 150px) * 1.04)) minmax(320px, 1fr);
-  align-items: start;
-  gap: 1.25rem;
-}
-
-.map { grid-area: map; }
-.radio-column { grid-area: radio; display: grid; gap: 0.9rem; }
-
-@media (prefers-reduced-motion: reduce) {
-  *, ::before, ::after { animation: none !important; transition: none !important; }
-}
-
 /* The notebook is a sheet of paper with a row of holes along its top. */
 .paper {
   display: grid;
   gap: 0.7rem;
   padding: 1.7rem 1rem 1rem;
   border-radius: 8px 8px 18px 18px;
-  background: radial-gradient(circle, #1d2747 4.5px, #0000 5.5px) 50% 4px / 24px 20px repeat-x, var(--paper);
+  background: radial-gradient(circle, #1d2747 4.5px, #0000 5.5px) 0 4px / 24px 20px round no-repeat, var(--paper);
   box-shadow: 0 12px 30px #0006;
   color: var(--ink);
 
@@ -97,4 +66,59 @@ body { background: #151d33 radial-gradient(120% 80% at 50% 0, #26335a, #151d33) 
   & p { margin: 0; }
 }
 
-.paper-column { grid-area: notebook; display: grid; gap: 0.9rem; }
+.page { max-width: 1560px; min-height: 100dvh; margin: 0 auto; padding: 0.9rem 1.25rem 1.5rem; }
+
+.masthead {
+  display: grid;
+  grid-template: "title levels actions" / 1fr auto 1fr;
+  align-items: center;
+  gap: 0.6rem 1rem;
+  margin-bottom: 1rem;
+
+  & h1 { margin: 0; font-size: clamp(1.15rem, 5.4vw, 1.9rem); line-height: 1.1; }
+  & em { color: var(--yellow); }
+  & hgroup p { margin: 0; color: #b4bdd6; font-size: 0.9rem; }
+}
+
+.levels { grid-area: levels; }
+.actions { grid-area: actions; display: flex; justify-content: end; gap: 0.1rem; }
+
+/* The map is as large as it can be while all of it is in the window. */
+.table {
+  --map-width: clamp(420px, (100dvh - 150px) * 1.04, 100% - 660px);
+
+  display: grid;
+  grid-template: "radio map paper" / minmax(300px, 400px) var(--map-width) minmax(320px, 420px);
+  align-items: start;
+  justify-content: center;
+  gap: 1.25rem;
+  outline: none;
+}
+
+.radio-column, .paper-column { display: grid; gap: 0.9rem; }
+.radio-column { grid-area: radio; }
+.map { grid-area: map; }
+.paper-column { grid-area: paper; }
+
+@media (width >= 1120px) {
+  .map, .paper-column { position: sticky; top: 1rem; }
+}
+
+@media (width < 1120px) {
+  .masthead { grid-template: "title actions" "levels levels" / 1fr auto; }
+  .table { grid-template: "map radio" auto "paper radio" 1fr / minmax(0, 560px) minmax(300px, 360px); }
+}
+
+/* On a phone, the notebook comes between the radio and the transcript. */
+@media (width < 720px) {
+  .page { padding: 0.6rem 0.6rem 1.5rem; }
+  .masthead { column-gap: 0; margin-bottom: 0.7rem; }
+  .masthead hgroup p, .actions > button > span { display: none; }
+  .table { display: flex; flex-direction: column; align-items: stretch; gap: 0.7rem; }
+  .radio-column { display: contents; }
+  .transcript { order: 1; }
+}
+
+@media (prefers-reduced-motion: reduce) {
+  *, ::before, ::after { animation: none !important; transition: none !important; }
+}

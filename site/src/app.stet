@@ -5,6 +5,7 @@ import widgets/toasts
 import widgets/tooltips
 import ./game
 import ./heads { Heads }
+import ./help { HelpButton }
 import ./levels { LevelPicker, ShareButton }
 import ./map { YardMap }
 import ./notebook { Notebook }
@@ -13,7 +14,7 @@ import ./result { Result }
 import ./transcript { Transcript }
 
 view Page() {
-  <div class="page">
+  <div class="page" id="top">
     <header class="masthead">
       <hgroup>
         <h1>"I Don’t Know " <em>"Either"</em></h1>
@@ -21,13 +22,14 @@ view Page() {
       </hgroup>
       <LevelPicker/>
       <div class="actions">
-        <button on.click={levels.new_round(game.level)}>
-          <Icon name={icons.shuffle}/>"New round"
+        <button class="ghost" aria-label="New round" on.click={levels.new_round(game.level)}>
+          <Icon name={icons.shuffle}/><span>"New round"</span>
         </button>
         <ShareButton/>
+        <HelpButton/>
       </div>
     </header>
-    <main class="table">
+    <main class="table" id="table" tabindex="-1">
       <YardMap/>
       <div class="radio-column">
         if not game.current.is_over() { <Radio/> }

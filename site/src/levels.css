@@ -21,3 +21,7 @@
 
 .best { color: var(--yellow); font-size: 0.75rem; letter-spacing: 0.08em; }
 .best i { color: #fff4; font-style: normal; }
+
+@media (width < 720px) {
+  .levels button { padding-inline: 0; font-size: 0.8rem; }
+}

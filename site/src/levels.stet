@@ -37,7 +37,8 @@ pub action new_round(level: Level) {
 
   game.start(level)
   draft.clear()
-  Window.focus("children")
+  Window.focus("table")
+  Window.scroll_to("top")
 }
 
 pub view ShareButton() {

@@ -12,7 +12,7 @@
 }
 
 figcaption {
-  min-height: 1.5em;
+  min-height: 2lh;
   margin-top: 0.6rem;
   color: var(--muted-foreground);
   font-size: 0.9rem;
@@ -63,4 +63,11 @@ figcaption {
   font-size: 24px;
   font-weight: 700;
   text-anchor: middle;
+}
+
+/* On a phone the map is drawn at half size, so its words are larger. */
+@media (width < 480px) {
+  .sign { scale: 1.22 1.15; translate: 0 -5px; }
+  .name { font-size: 26px; translate: 0 2px; }
+  .distance { font-size: 30px; }
 }

@@ -1,4 +1,5 @@
-import test_tabs { BrowserTab, css, open_tab }
+import test_tabs { BrowserTab, css }
+import ./playing { open_round, open_sample }
 
 with test_tabs
 
@@ -7,7 +8,7 @@ fn has_line(tab: BrowserTab, from: Str, to: Str, arrows: Int) -> Bool {
 }
 
 test "the map draws each view, with an arrow for each direction" {
-  tab = open_tab("/?round=noon-2")
+  tab = open_sample()
   expect tab.texts(css(".place .name")) == ["Shed", "Laundry", "Tent", "Oak", "Kennel"]
   expect tab.count(css(".sight")) == 6
   expect has_line(tab, "shed", "tent", 2) and has_line(tab, "shed", "oak", 2)
@@ -16,7 +17,7 @@ test "the map draws each view, with an arrow for each direction" {
 }
 
 test "pointing at a place lights up what it sees, and not what sees it" {
-  tab = open_tab("/?round=noon-2")
+  tab = open_sample()
   tab.hover(css("[data-place=oak]"))
   expect tab.texts(css("figcaption")) == ["The oak sees the shed and the tent."]
   expect tab.texts(css(".seen .name")) == ["Shed", "Tent", "Oak"]
@@ -24,13 +25,13 @@ test "pointing at a place lights up what it sees, and not what sees it" {
 }
 
 test "only the children who were glimpsed are on the map" {
-  tab = open_tab("/?round=noon-2")
+  tab = open_sample()
   expect tab.count(css(".hider")) == 2
   expect tab.count(css("[data-place=kennel] .hider .child-ben")) == 1
   expect tab.count(css("[data-place=laundry] .hider .child-dev")) == 1
 }
 
 test "an address that names no round deals one at the first level" {
-  tab = open_tab(each("/", "/?round=nonsense"))
+  tab = open_round(each("/", "/?round=nonsense"))
   expect tab.count(css(".level-noon .place")) == 5
 }

@@ -85,6 +85,9 @@ fn call_out() {
   game.call(guess)
   draft.clear()
   Window.focus("result")
+
+  // On a phone, this brings the map back into sight for the ending.
+  Window.scroll_to("top")
 }
 
 fn mark(square: Square) {

@@ -9,7 +9,13 @@
 import test_tabs { BrowserTab, css, open_tab }
 import ./rules/yard { Child }
 
-pub fn open_sample() -> BrowserTab { open_tab("/?round=noon-2") }
+pub fn open_round(address: Str) -> BrowserTab {
+  tab = open_tab(address)
+  if tab.is_visible("Ready or not!") { tab.click("Ready or not!") }
+  tab
+}
+
+pub fn open_sample() -> BrowserTab { open_round("/?round=noon-2") }
 
 pub fn ask(tab: BrowserTab, child: Str, topic: Str) {
   tab.click("Call {child}")

@@ -5,12 +5,18 @@ import ./rules/deal { Level }
 
 pub type Stars = Int where 0 <= it <= 3
 
-data Profile { best: Map<Text, Stars> = Map(), wants_helper: Bool = true }
+data Profile {
+  best: Map<Text, Stars> = Map(),
+  wants_helper: Bool = true,
+  knows_rules: Bool = false,
+}
+
 Profile is Json
 
 live store = storage.slot("profile", Profile {})
 
 pub live wants_helper = @store.value.wants_helper
+pub live knows_rules = @store.value.knows_rules
 
 // The most stars that a round at this level has earned.
 pub fn best(level: Level) -> Stars { @store.value.best.get(level.name) else 0 }
@@ -22,3 +28,5 @@ pub fn record(level: Level, stars: Stars) {
 }
 
 pub fn set_wants_helper(is_on: Bool) { @store.change(it => it.wants_helper = is_on) }
+
+pub fn note_rules_read() { @store.change(it => it.knows_rules = true) }

@@ -6,7 +6,7 @@ pub const width = 800.0
 pub const height = 770.0
 
 // A hiding place's picture and sign fit within this distance of its middle.
-pub const place_radius = 66.0
+pub const place_radius = 72.0
 
 pub data Point { x: F64, y: F64 }
 

@@ -1,0 +1,38 @@
+import test_tabs { css, open_tab }
+import ./playing { open_round, open_sample, settle }
+
+with test_tabs
+
+test "the rules open on a first visit, and after that only when asked for" {
+  tab = open_tab("/")
+  heading = "Even a no tells you something"
+  expect tab.is_visible(heading)
+  tab.click("Ready or not!")
+  tab.reload()
+  expect not tab.is_visible(heading)
+  tab.click("How to play")
+  expect tab.is_visible(heading)
+  tab.press("escape")
+  expect not tab.is_visible(heading)
+}
+
+test "the page fits a phone, a tablet and a laptop, in play and afterward" {
+  set_time_limit(120s)
+  tab = open_round("/?round=sunset-2")
+  tab.resize(each(320, 390, 820, 1180), 800)
+  expect not tab.overflows_horizontally(css("html"))
+  while not tab.is_disabled("Hint") {
+    tab.click("Hint")
+    tab.click("Ask")
+  }
+
+  tab.click("Call them out!")
+  expect tab.is_visible("Found them all!") and not tab.overflows_horizontally(css("html"))
+}
+
+test "nothing that's pressed at random breaks the page" {
+  set_time_limit(120s)
+  tab = open_sample()
+  if each(false, true) { settle(tab) }
+  tab.run_random_steps(80)
+}

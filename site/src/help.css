@@ -1,0 +1,11 @@
+.help { width: min(34rem, 100vw - 1.5rem); max-width: none; background: var(--paper); color: var(--ink); }
+.help[open] { display: grid; gap: 0.8rem; }
+h2 { margin: 0; outline: none; font-family: var(--font-heading); font-size: 1.5rem; }
+figure, p { margin: 0; }
+svg[role="img"] { display: block; width: 100%; height: auto; }
+text { fill: var(--ink); font-size: 18px; font-weight: 700; text-anchor: middle; }
+figcaption { margin-top: 0.4rem; color: #6b6048; font-size: 0.88rem; }
+ul { display: grid; gap: 0.3rem; margin: 0; padding-left: 1.1rem; }
+li { margin: 0; }
+li, p { line-height: 1.4; }
+.primary { width: 100%; min-height: 2.6rem; font-weight: 700; }

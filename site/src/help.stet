@@ -1,0 +1,87 @@
+// How to play. It opens by itself on a first visit.
+import icons { Icon }
+import widgets/dialog
+import ./picture/faces { Face }
+import ./picture/places { PlacePicture }
+import ./profile
+import ./rules/round { peek_steps }
+
+pub view HelpButton() {
+  var is_open = not profile.knows_rules
+
+  fn close() {
+    @is_open = false
+    profile.note_rules_read()
+  }
+
+  <button
+    class="ghost icon"
+    aria-label="How to play"
+    data-tip="How to play"
+    on.click={@is_open = true}
+  >
+    <Icon name={icons.circle_question_mark}/>
+  </button>
+  if @is_open {
+    <dialog.Dialog class="help light" aria-label="How to play" on.close={close()}>
+      <h2 tabindex="-1" autofocus>"Even a no tells you something"</h2>
+      <Example/>
+      <ul>
+        <li>
+          <b>"Five children are hiding,"</b>
+          " never two in one place. An arrow points at what a place can see."
+        </li>
+        <li>
+          <b>"Ask one what they know."</b>
+          " They never lie and they reason perfectly, from the map, what they see and every answer so far."
+        </li>
+        <li>
+          <b>"Pip creeps toward the can,"</b>
+          " one step for each question. Once a round you can peek in a place, for {peek_steps} steps."
+        </li>
+        <li>
+          <b>"Call them out"</b>
+          " when your notebook has a place for everyone. If you’re wrong, Pip kicks the can."
+        </li>
+      </ul>
+      <p>
+        "Every round can be settled by questions alone. But choose with care: once the children know everything, all that they’ll say is yes."
+      </p>
+      <button class="primary" on.click={close()}>"Ready or not!"</button>
+    </dialog.Dialog>
+  }
+}
+
+view Example() {
+  <figure>
+    <svg
+      class="level-noon"
+      viewBox="0 0 520 190"
+      role="img"
+      aria-label="Ada is in the shed, which sees the tent."
+    >
+      <rect width="520" height="190" rx="16" fill="var(--lawn-edge)"/>
+      <g transform="translate(90 142)">
+        <PlacePicture place={:shed}/><g transform="translate(0 -12)"><Face child={:ada}/></g>
+      </g>
+      <g transform="translate(290 142)"><PlacePicture place={:tent}/></g>
+      <g transform="translate(440 142)"><PlacePicture place={:hedge}/></g>
+      <path
+        d="M154 130H218"
+        stroke="#fffbe8"
+        stroke-width="5"
+        stroke-linecap="round"
+        stroke-dasharray="1 10"
+      />
+      <path d="M232 130L212 120L216 130L212 140Z" fill="#fffbe8"/>
+      <path
+        d="M34 14H276q12 0 12 12V48q0 12-12 12H150L128 84L130 60H34q-12 0-12-12V26q0-12 12-12Z"
+        fill="#fff"
+      />
+      <text x="155" y="43">"I don’t know where Ben is."</text>
+    </svg>
+    <figcaption>
+      "Ada can see the tent. So Ben isn’t in it, and anyone who knows where Ada is has just learned that too."
+    </figcaption>
+  </figure>
+}
