@@ -83,6 +83,8 @@ body { background: #151d33 radial-gradient(120% 80% at 50% 0, #26335a, #151d33) 
 .levels { grid-area: levels; }
 .actions { grid-area: actions; display: flex; justify-content: end; gap: 0.1rem; }
 
+.actions [aria-pressed] { background: none; }
+
 /* The map is as large as it can be while all of it is in the window. */
 .table {
   --map-width: clamp(420px, (100dvh - 150px) * 1.04, 100% - 660px);

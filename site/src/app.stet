@@ -11,6 +11,7 @@ import ./map { YardMap }
 import ./notebook { Notebook }
 import ./radio { Radio }
 import ./result { Result }
+import ./sound { SoundButton }
 import ./transcript { Transcript }
 
 view Page() {
@@ -26,6 +27,7 @@ view Page() {
           <Icon name={icons.shuffle}/><span>"New round"</span>
         </button>
         <ShareButton/>
+        <SoundButton/>
         <HelpButton/>
       </div>
     </header>

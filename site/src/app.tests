@@ -36,3 +36,16 @@ test "nothing that's pressed at random breaks the page" {
   if each(false, true) { settle(tab) }
   tab.run_random_steps(80)
 }
+
+test "a round plays with sound, which stays off once it's been turned off" {
+  set_time_limit(120s)
+  tab = open_tab("/?round=noon-2")
+  tab.click("Ready or not!")
+  settle(tab)
+  tab.click("Call them out!")
+  expect tab.is_visible("Found them all!")
+  expect tab.attribute("Sound", "aria-pressed") == "true"
+  tab.click("Sound")
+  tab.reload()
+  expect tab.attribute("Sound", "aria-pressed") == "false"
+}

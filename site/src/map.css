@@ -50,11 +50,18 @@ figcaption {
   &.supposed > circle { fill: var(--ink); stroke: #fff; stroke-width: 3; stroke-dasharray: 6 5; }
 }
 
+.won .hider { animation: hop 0.35s 8 alternate ease-out; }
+.won .place:nth-of-type(odd) .hider { animation-delay: 0.18s; }
+
+@keyframes hop {
+  to { translate: 0 -40px; }
+}
+
 @keyframes pop-up {
   from { translate: 0 10px; scale: 0; }
 }
 
-.distance {
+.banner {
   fill: #fff;
   stroke: #1d2747;
   stroke-width: 6;
@@ -69,5 +76,5 @@ figcaption {
 @media (width < 480px) {
   .sign { scale: 1.22 1.15; translate: 0 -5px; }
   .name { font-size: 26px; translate: 0 2px; }
-  .distance { font-size: 30px; }
+  .banner { font-size: 30px; }
 }

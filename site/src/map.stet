@@ -32,7 +32,7 @@ live outcome: Outcome = if game.current.is_won() {
 }
 
 pub view YardMap() {
-  <figure class="map level-{game.level.name}">
+  <figure class="map level-{game.level.name}" class.won={@outcome == :caught}>
     <svg viewBox="0 0 {layout.width} {layout.height}" role="group" aria-label="Map of the yard">
       <Scenery/>
       for line in layout.lines(game.yard) key (line.from, line.to) { <SightLine line={line}/> }
@@ -42,9 +42,13 @@ pub view YardMap() {
         steps_left={game.current.steps_left()}
         outcome={@outcome}
       />
-      if not game.current.is_over() {
-        <text class="distance" x="400" y="38">{words.distance(game.current.steps_left())}</text>
-      }
+      <text class="banner" x="400" y="38">
+        match @outcome {
+          :undecided => "{words.distance(game.current.steps_left())}"
+          :caught => "Olly olly oxen free!"
+          :kicked => "Clang!"
+        }
+      </text>
     </svg>
     <figcaption>
       if @lit is some(place) {

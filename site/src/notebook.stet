@@ -7,6 +7,7 @@ import ./grid { Grid }
 import ./rules/advice
 import ./rules/marks { Square }
 import ./rules/yard { Child }
+import ./sound
 import ./words
 
 type Pencil = place | cross
@@ -83,6 +84,7 @@ fn call_out() {
   }
 
   game.call(guess)
+  if game.current.is_won() { sound.cheer() } else { sound.clang() }
   draft.clear()
   Window.focus("result")
 

@@ -11,7 +11,13 @@ import ./rules/yard { Child }
 
 pub fn open_round(address: Str) -> BrowserTab {
   tab = open_tab(address)
-  if tab.is_visible("Ready or not!") { tab.click("Ready or not!") }
+  if tab.is_visible("Ready or not!") {
+    tab.click("Ready or not!")
+
+    // Sound would move each test to Chromium, which is much slower.
+    tab.click("Sound")
+  }
+
   tab
 }
 

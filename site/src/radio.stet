@@ -8,6 +8,7 @@ import ./rules/advice
 import ./rules/question { Topic }
 import ./rules/round { peek_steps }
 import ./rules/yard { Child, Place }
+import ./sound
 import ./words
 
 pub view Radio() {
@@ -77,12 +78,14 @@ view TopicKey(topic: Topic, children: view(), ...button) {
 // The button is disabled once it's pressed, so the focus goes back to the top of the keys.
 fn send() {
   draft.send()
+  if game.current.talk.said.last() is some(exchange) { sound.hum(exchange) }
   Window.focus("children")
 }
 
 fn peek(place: Place) {
   game.peek(place)
   draft.clear()
+  Window.focus("children")
 }
 
 view PeekMenu() {

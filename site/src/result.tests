@@ -18,6 +18,7 @@ test "a certain call within par earns two stars with the helper" {
   expect tab.is_visible("Found them all!") and tab.is_visible("It took 2 questions. Par is 3.")
   expect tab.texts(css(".earned"))
     == ["Earned: Found all five", "Earned: Certain within par, with no peek"]
+  expect tab.is_visible("Olly olly oxen free!") and tab.is_focused(css("#result"))
   expect tab.count(css(".path.caught")) == 1 and tab.count(css(".radio")) == 0
 }
 
