@@ -40,12 +40,16 @@ pub view HelpButton() {
           " one step for each question. Once a round you can peek in a place, for {peek_steps} steps."
         </li>
         <li>
+          <b>"Your notebook"</b>
+          " has a square for each child in each place. Its helper crosses out what the answers rule out, and draws bigger dots for what’s likelier. Turn it off for the real riddle."
+        </li>
+        <li>
           <b>"Call them out"</b>
-          " when your notebook has a place for everyone. If you’re wrong, Pip kicks the can."
+          " when you have a place for everyone. If you’re wrong, Pip kicks the can."
         </li>
       </ul>
       <p>
-        "Every round can be settled by questions alone. But choose with care: once the children know everything, all that they’ll say is yes."
+        "Every round can be settled by questions alone, and par is how many it took the computer. But choose with care: once the children know everything, all that they’ll say is yes."
       </p>
       <button class="primary" on.click={close()}>"Ready or not!"</button>
     </dialog.Dialog>

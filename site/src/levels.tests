@@ -86,3 +86,17 @@ test "saved text that makes no sense doesn't stop the page" {
   tab.reload()
   expect tab.texts(css(".count")) == ["6 ways left"] and tab.count(css(".levels button")) == 5
 }
+
+test "help is remembered over a reload, and forgotten in the next round" {
+  tab = open_sample()
+  tab.click("Helper")
+  tab.click("Hint")
+  tab.reload()
+  expect not tab.is_checked("Helper")
+  settle(tab)
+  place(tab, ["ada-tent", "cleo-oak", "elsie-shed"])
+  tab.click("Call them out!")
+  expect tab.count(css(".earned")) == 2
+  tab.click("Another round")
+  expect (tab.stored(:session, "round") else "").contains(`"was_helped":false`)
+}

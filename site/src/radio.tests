@@ -1,5 +1,5 @@
 import test_tabs { css }
-import ./playing { ask, look, open_sample, place }
+import ./playing { ask, look, open_round, open_sample, place, rows }
 
 with test_tabs
 
@@ -96,4 +96,21 @@ test "hints fill in questions that settle the round, and cost the third star" {
   place(tab, ["ada-tent", "cleo-oak", "elsie-shed"])
   tab.click("Call them out!")
   expect tab.count(css(".earned")) == 2
+}
+
+test "a peek at an empty place crosses out its row" {
+  tab = open_round("/?round=teatime-1")
+  look(tab, "behind the laundry")
+  expect tab.texts(css(".turn p"))
+    == ["1. You peeked.", "Nobody is behind the laundry.", "24 → 6 ways"]
+  expect rows(tab)[2] == "xxxxx"
+}
+
+test "a question can be asked with the keyboard alone" {
+  tab = open_sample()
+  tab.press_in("Call Ben", "enter")
+  tab.press_in(css("[data-place=tent]"), "space")
+  tab.press_in("Ask", "enter")
+  expect tab.texts(css(".turn .question")) == ["1. Ben, do you know who is in the tent?"]
+  expect tab.is_focused(css("#children"))
 }

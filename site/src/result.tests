@@ -1,5 +1,5 @@
 import test_tabs { css }
-import ./playing { ask, look, open_sample, place, settle }
+import ./playing { ask, look, open_round, open_sample, place, settle }
 
 with test_tabs
 
@@ -70,4 +70,31 @@ test "Pip takes a step for a question, and two for a peek" {
     and tab.is_visible("Pip is 2 steps from the can")
   for _ in 0..2 { ask(tab, "Ben", "where Ada is") }
   expect tab.is_visible("Pip is at the can!")
+}
+
+// These answers leave two ways, and after that every child's answer is the same in both.
+test "a player who has run out of useful questions is told so, and can still peek" {
+  tab = open_round("/?round=night-0")
+  expect tab.is_visible("It’s too dark. You didn’t see anyone hide.")
+  for child in ["Ben", "Cleo", "Dev", "Elsie"] { ask(tab, "Ada", "where {child} is") }
+  for spot in ["in the shed", "behind the hedge", "in the tent"] {
+    ask(tab, "Ada", "who is {spot}")
+  }
+
+  ask(tab, "Ben", "where Cleo is")
+  for child in ["Ben", "Dev"] { ask(tab, "Cleo", "where {child} is") }
+  expect tab.texts(css(".count")) == ["2 ways left"] and tab.is_disabled("Hint")
+  expect tab.has_text(css(".advice"), "It’s time to peek, or to guess.")
+
+  for _ in 0..2 { ask(tab, "Ben", "where Cleo is") }
+  expect tab.has_text(css(".advice"), "You’ll have to guess.") and tab.is_disabled("Peek")
+}
+
+test "with no steps left, a guess needs no confirming" {
+  tab = open_sample()
+  for _ in 0..5 { ask(tab, "Ben", "where Ada is") }
+  expect tab.has_text(css(".advice"), "There’s no time for more questions.")
+  place(tab, ["ada-tent", "cleo-oak", "elsie-shed"])
+  tab.click("Call them out!")
+  expect tab.is_visible("That was a lucky guess, with 4 ways still open.")
 }

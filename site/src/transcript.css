@@ -21,7 +21,7 @@ p { margin: 0; line-height: 1.35; }
 .narrowed { align-self: end; color: #a9b3cd; font-size: 0.78rem; }
 .why { grid-column: 2 / -1; color: #ffe9a8; font-style: italic; }
 .eye { display: grid; place-items: center; width: 1.75rem; height: 1.75rem; color: var(--yellow); }
-.opening p { grid-area: 1 / 2 / 3 / -1; color: #c9d1e6; }
+.opening p { align-self: center; grid-area: 1 / 2 / 3 / -1; color: #c9d1e6; }
 
 @keyframes arrive {
   from { opacity: 0; translate: 0 -0.5rem; }

@@ -137,6 +137,3 @@ pub fn mistakes(called: Way, truth: Way) -> List<Text> {
       child => "{child.label} was {at(truth.place_of(child))}, not {the(called.place_of(child))}."
     )
 }
-
-expect listed(["a"]) == "a"
-expect listed(["a", "b", "c"], conjunction: "or") == "a, b or c"
