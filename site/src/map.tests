@@ -1,3 +1,4 @@
+import math { tau }
 import test_tabs { BrowserTab, css }
 import ./playing { open_round, open_sample }
 
@@ -34,4 +35,25 @@ test "only the children who were glimpsed are on the map" {
 test "an address that names no round deals one at the first level" {
   tab = open_round(each("/", "/?round=nonsense"))
   expect tab.count(css(".level-noon .place")) == 5
+}
+
+// The numbers in an element's transform, such as "translate(3 4) rotate(90)".
+fn transform_of(tab: BrowserTab, selector: Str) -> List<F64> {
+  text = tab.attribute(css(selector), "transform") else panic("it has no transform")
+  text.replace("(", " ").replace(")", " ").words().list().filter_map(word => word.to_float())
+}
+
+fn is_beside(tab: BrowserTab, place: Str, x: F64, y: F64) -> Bool {
+  middle = transform_of(tab, "[data-place={place}]")
+  (x - middle[0]).hypot(y - middle[1]) < 73.0
+}
+
+test "a one-way arrow starts at the place that sees, and ends at the place that's seen" {
+  (from, to) = each(("oak", "tent"), ("kennel", "oak"), ("laundry", "tent"), ("laundry", "oak"))
+  tab = open_sample()
+  line = ".sight[data-from={from}][data-to={to}]"
+  [x, y, degrees] = transform_of(tab, line) else panic("the transform has another form")
+  (length, angle) = (transform_of(tab, "{line} path")[0], degrees * tau / 360.0)
+  expect is_beside(tab, from, x, y)
+  expect is_beside(tab, to, x + length * angle.cos(), y + length * angle.sin())
 }

@@ -66,6 +66,9 @@ test "Pip takes a step for a question, and two for a peek" {
     and tab.is_visible("Pip is 5 steps from the can")
   ask(tab, "Ben", "where Ada is")
   look(tab, "up the oak")
+
+  // He's on the third of five stones, which are 126 apart and start at 50.
+  expect (tab.attribute(css(".pip"), "style") else "").contains("428px")
   expect tab.count(css(".stone:not(.trodden)")) == 2
     and tab.is_visible("Pip is 2 steps from the can")
   for _ in 0..2 { ask(tab, "Ben", "where Ada is") }

@@ -11,6 +11,11 @@ test "every level deals a round that its solution settles" {
       talk.ask(exchange.question, dealt.truth)
     }
 
+    // Someone admits ignorance, and someone knows a thing that they didn't at the start.
+    start = Talk(dealt.yard)
+    expect talk.said.any(it => not it.knew)
+    expect talk.said.any(it => it.knew and not start.answer(it.question, dealt.truth))
+
     expect talk.said == dealt.solution
     expect open_ways(talk, dealt.glimpsed, dealt.truth) == [dealt.truth]
   }
