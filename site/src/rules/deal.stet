@@ -30,7 +30,7 @@ pub type Deal {
   claim settles(@yard, @solution, @glimpsed, @truth)
   claim @solution.size <= @level.steps
 
-// The hardest level turns down about 19 yards in 20, so this many tries all but never run out.
+// The hardest level turns down most yards. If the tries ever run out, the page takes another seed.
 const max_tries = 1000
 
 pub fn deal(level: Level, seed: Seed) -> Deal? {
