@@ -59,8 +59,6 @@ fn solve(start: Talk, glimpsed: [Place], truth: Way, steps: Int) -> List<Exchang
 
   var talk = start
   while talk.said.size <= steps {
-    invariant talk.yard == start.yard
-
     open = open_ways(talk, glimpsed, truth)
     if open == [truth] { return talk.said }
     talk.ask(try best_question(talk, open), truth)

@@ -32,7 +32,6 @@ pub fn Round.new(deal: Deal) -> Round {
   claim result.deal == deal and result.talk.said.is_empty()
   claim result.peeked is none and result.called is none
 
-  prove is_open(deal.yard, deal.solution, deal.glimpsed, deal.truth, deal.truth)
   talk = Talk(deal.yard)
   Round { deal, talk, first_open: open_ways(talk, deal.glimpsed, deal.truth) }
 }

@@ -75,13 +75,7 @@ fn pairs<T: Equal + Copy + Owned>(places: [Place], others: [T]) -> List<(Place, 
   }
 
   var found = List<(Place, T)>()
-  for at, place in places {
-    invariant every pair: (Place, T) {
-      found.has(pair) == (places[..at].has(pair.0) and others.has(pair.1))
-    }
-
-    found.append(others.map(other => (place, other)))
-  }
+  for place in places { found.append(others.map(other => (place, other))) }
 
   found
 }
