@@ -42,7 +42,7 @@ reload, and your best stars are kept in the browser.
 
 The brief has neither. But a player who knows only what’s been said never knows more than a child
 does, and once two ways are left, every question has the same answer in both. Most games played like
-that end in a coin toss. So all but the last level start with something that you saw and the children
+that end in a guess. So all but the last level start with something that you saw and the children
 don’t know you saw, and the peek is a way out of a dead end. The dealer never uses the peek.
 
 Every round can be settled, but not by every choice of questions. Par is what the dealer’s own
@@ -63,7 +63,8 @@ questions took, which isn’t always the fewest possible.
 - **A round is dealt only with questions in hand that settle it.** Their answers and the player’s
   glimpses leave the true way and no other, within the level’s steps.
 - **The ways left are exactly those that fit** what the player has heard and seen.
-- **The round keeps to its steps,** has one peek and one call, and is won exactly when the call is right.
+- **The round keeps to its steps,** and answers any question while there are steps left and no call
+  has been made. It has at most one peek and one call, and is won exactly when the call is right.
 
 The definitions share three small functions with the code: where a child is, whether one place sees
 another, and whether two ways agree on a topic. A slip in those wouldn’t break a proof, so they’re
@@ -73,7 +74,7 @@ These are **only tested**:
 
 - that the dealer does find a round, and that its questions include a no and a yes that came from listening;
 - that no way is counted twice, and that a hint is the most even split;
-- the stars, the advice, the explanations, and saving and restoring a round;
+- where you may peek, the stars, the advice, the explanations, and saving and restoring a round;
 - everything that’s drawn or worded, including the arrows, the notebook’s squares and the transcript.
 
 Nothing checks how the sounds sound.

@@ -76,7 +76,13 @@ pub fn Round.is_over(self) -> Bool { @called is not none }
 
 pub fn Round.is_won(self) -> Bool { @called == @deal.truth }
 
-pub fn Round.can_ask(self) -> Bool { not @is_over() and @steps_left() >= 1 }
+pub fn Round.can_ask(self) -> Bool {
+  claim result
+    == (@called is none
+      and @talk.said.size + (if @peeked is none { 0 } else { peek_steps }) < @deal.level.steps)
+
+  not @is_over() and @steps_left() >= 1
+}
 
 pub fn Round.can_peek(self, place: Place) -> Bool {
   not @is_over()
@@ -109,6 +115,7 @@ pub fn Round.ask(edit self, question: Question) {
 // A peek isn't said aloud, so it teaches the children nothing.
 pub fn Round.peek(edit self, place: Place) {
   claim if old @can_peek(place) { @peeked == place } else { identical(self, old self) }
+  claim if old @peeked is not none or old @called is not none { identical(self, old self) }
   claim @deal == old @deal and @talk == old @talk and @called == old @called
 
   if not @can_peek(place) { return }
