@@ -8,4 +8,6 @@ figcaption { margin-top: 0.4rem; color: #6b6048; font-size: 0.88rem; }
 ul { display: grid; gap: 0.3rem; margin: 0; padding-left: 1.1rem; }
 li { margin: 0; }
 li, p { line-height: 1.4; }
-.primary { width: 100%; min-height: 2.6rem; font-weight: 700; }
+
+/* The button stays in sight when a short window makes the rules scroll. */
+.primary { position: sticky; bottom: -0.75rem; width: 100%; box-shadow: 0 0 0 0.75rem var(--paper); min-height: 2.6rem; font-weight: 700; }
