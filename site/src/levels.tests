@@ -1,5 +1,8 @@
 import test_tabs { css, open_tab, role }
-import ./playing { ask, look, open_sample, place, press_square, rows, settle }
+import ./playing { ask, look, open_round, open_sample, place, press_square, rows, settle }
+import ./rules/deal { deal }
+import ./rules/yard { Child }
+import ./words
 
 with test_tabs
 
@@ -11,6 +14,34 @@ test "each level has its own yard, glimpses and steps" {
   expect tab.count(css(".place")) == places and tab.texts(css(".count")) == ["{ways} ways left"]
   expect tab.is_visible("Pip is {steps} steps from the can")
   expect tab.address().starts_with("/?round={level.lower_ascii()}-")
+}
+
+// The page deals in JavaScript, and this test natively, where rules/links.tests pins the same
+// deals.
+test "a link at each level opens its round, which the dealer's questions win from the radio" {
+  set_time_limit(120s)
+  level = each(Level.noon, :teatime, :sunset, :dusk, :night)
+  dealt = deal(level, 48_211) else panic("nothing was dealt")
+  tab = open_round("/?round={level.name}-48211")
+  expect tab.texts(css(".place .name")) == dealt.yard.places.map(it => "{it.label}")
+  expect tab.count(css(".sight path")) == dealt.yard.sights.size
+  expect tab.count(css(".hider")) == level.glimpses
+  for spot in dealt.glimpsed {
+    expect tab.count(css("[data-place={spot.name}] .hider")) == 1
+  }
+
+  for exchange in dealt.solution {
+    ask(tab, exchange.question.asked.label, words.about(exchange.question.topic))
+    expect (tab.texts(css(".screen .reply")) == ["Yes, I know!"]) == exchange.knew
+  }
+
+  expect tab.texts(css(".count")) == ["1 way left"]
+  tab.click("Call them out!")
+  expect tab.is_visible("It took {dealt.solution.size} questions. Par is {dealt.solution.size}.")
+  for child in Child.all {
+    spot = dealt.truth.place_of(child)
+    expect tab.count(css("[data-place={spot.name}] .hider .child-{child.name}")) == 1
+  }
 }
 
 test "a round in progress is only given up on purpose, and leaves nothing behind" {

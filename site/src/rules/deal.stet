@@ -40,7 +40,9 @@ pub fn deal(level: Level, seed: Seed) -> Deal? {
   for _ in 0..max_tries {
     yard = random_yard(edit rng, level.places)
     start = Talk(yard)
-    truth = rng.choice(start.ways) else continue
+
+    // `below` is promised to give the same numbers in later releases of Stet, and `choice` isn't.
+    truth = start.ways[rng.below(start.ways.size)]
     glimpsed = rng.sample(Child.all, level.glimpses).map(child => truth.place_of(child))
     solution = solve(start, glimpsed, truth, level.steps) else continue
     if is_a_riddle(start, solution, truth) {

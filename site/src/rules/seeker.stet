@@ -20,6 +20,9 @@ data Split { question: Question, worst: Int }
 
 // The question that comes closest to halving the open ways. It isn't given the truth, so it's one
 // that a player could have chosen. It's none if the seeker can foresee every answer.
+//
+// The dealer plays by this too, so any change in its choice, even between equals, changes what old
+// links deal, and links.tests fails. To change only the hint, do that in advice.stet.
 pub fn best_question(talk: Talk, open: [Way]) -> Question? {
   useful = Child.all.flat_map(child => splits(talk, open, child)).filter(it => it.worst < open.size)
   best = try useful.min_by(split => rank(talk, split))
