@@ -1,7 +1,7 @@
 // Dealing a round. A seed always gives the same round, so that it can be saved and shared.
 import random
-import ./logic { settles }
-import ./question { Exchange }
+import ./logic { knows, settles }
+import ./question { Exchange, is_offered }
 import ./seeker { best_question, open_ways }
 import ./talk { Talk }
 import ./way { Way }
@@ -29,6 +29,17 @@ pub type Deal {
 }
   claim settles(@yard, @solution, @glimpsed, @truth)
   claim @solution.size <= @level.steps
+  // The player can ask each of those questions.
+  claim every exchange in @solution { is_offered(@yard, exchange.question) }
+  // The yard and the glimpses are the level's, and each glimpse is of a different child.
+  claim @yard.places.size == @level.places and @yard.places.all_distinct(place => place)
+  claim @glimpsed.size == @level.glimpses and @glimpsed.all_distinct(place => place)
+  claim every place in @glimpsed { @truth.child_at(place) is not none }
+  // Someone admits ignorance, and someone knows a thing that they didn't at the start.
+  claim any exchange in @solution { not exchange.knew }
+  claim any exchange in @solution {
+    exchange.knew and not knows(@yard, [], @truth, exchange.question)
+  }
 
 // The hardest level turns down most yards. If the tries ever run out, the page takes another seed.
 const max_tries = 1000
@@ -55,8 +66,13 @@ pub fn deal(level: Level, seed: Seed) -> Deal? {
 
 // Plays the round as a careful player would, with no look at the truth but for the answers.
 fn solve(start: Talk, glimpsed: [Place], truth: Way, steps: Int) -> List<Exchange>? {
+  proved require start.said.is_empty()
   claim if result is some(said) {
     settles(start.yard, said, glimpsed, truth) and said.size <= steps
+  }
+
+  claim if result is some(said) {
+    every exchange in said { is_offered(start.yard, exchange.question) }
   }
 
   var talk = start
@@ -78,6 +94,9 @@ fn is_a_riddle(start: Talk, solution: [Exchange], truth: Way) -> Bool {
 // A place sees at least one other, and has at least two out of sight, so that nobody starts out
 // knowing everything.
 fn random_yard(edit rng: random.Rng, size: Int) -> Yard {
+  proved require 0 <= size <= 7
+  claim result.places.size == size and result.places.all_distinct(place => place)
+
   places = rng.sample(Place.all, size)
   loop {
     yard = Yard { places, sights: random_sights(edit rng, places) }

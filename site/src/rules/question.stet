@@ -25,8 +25,21 @@ pub fn Topic.is_settled_by(self, ways: [Way], truth: Way) -> Bool {
   ways.all(way => @is_same_in(truth, way))
 }
 
+// The radio has a key for each of the other children, each place in this yard, and everyone.
+pub spec fn is_offered(yard: Yard, question: Question) -> Bool {
+  match question.topic {
+    :where_is(child) => child != question.asked
+    :who_is_at(place) => yard.places.has(place)
+    :everyone => true
+  }
+}
+
 // Everything that a child can be asked about. Nobody is asked where they are themselves.
 pub fn topics_for(asked: Child, yard: Yard) -> List<Topic> {
+  claim every topic: Topic {
+    result.has(topic) == is_offered(yard, Question { asked, topic })
+  }
+
   others = Child.all.filter(child => child != asked)
   others.map(child => Topic.where_is(child))
     + yard.places.map(place => Topic.who_is_at(place))

@@ -1,6 +1,6 @@
 // What the player knows, and the best question to ask next.
 import ./logic { is_open }
-import ./question { Question, outlook, topics_for }
+import ./question { Question, is_offered, outlook, topics_for }
 import ./talk { Talk }
 import ./way { Way }
 import ./yard { Child, Place }
@@ -24,6 +24,8 @@ data Split { question: Question, worst: Int }
 // The dealer plays by this too, so any change in its choice, even between equals, changes what old
 // links deal, and links.tests fails. To change only the hint, do that in advice.stet.
 pub fn best_question(talk: Talk, open: [Way]) -> Question? {
+  claim if result is some(question) { is_offered(talk.yard, question) }
+
   useful = Child.all.flat_map(child => splits(talk, open, child)).filter(it => it.worst < open.size)
   best = try useful.min_by(split => rank(talk, split))
   best.question
@@ -37,6 +39,8 @@ fn rank(talk: Talk, split: Split) -> (Int, Bool, Int) {
 
 // Ways that look alike to a child get the same answer, so each group is only answered once.
 fn splits(talk: Talk, open: [Way], asked: Child) -> List<Split> {
+  claim every split in result { is_offered(talk.yard, split.question) }
+
   imagined = talk.ways.group_by(way => outlook(talk.yard, asked, way))
   groups = open.group_by(way => outlook(talk.yard, asked, way))
   topics_for(asked, talk.yard).map(topic => {
