@@ -4,7 +4,7 @@ import ./logic { knows, settles }
 import ./question { Exchange, is_offered }
 import ./seeker { best_question, open_ways }
 import ./talk { Talk }
-import ./way { Way }
+import ./way { Way, has_no_repeats }
 import ./yard { Child, Place, Sight, Yard }
 
 // `glimpses` is how many children the seeker sees hide, and `steps` is how far off the can is.
@@ -32,9 +32,11 @@ pub type Deal {
   // The player can ask each of those questions.
   claim every exchange in @solution { is_offered(@yard, exchange.question) }
   // The yard and the glimpses are the level's, and each glimpse is of a different child.
-  claim @yard.places.size == @level.places and @yard.places.all_distinct(place => place)
-  claim @glimpsed.size == @level.glimpses and @glimpsed.all_distinct(place => place)
+  claim @yard.places.size == @level.places and has_no_repeats(@yard.places)
+  claim @glimpsed.size == @level.glimpses and has_no_repeats(@glimpsed)
   claim every place in @glimpsed { @truth.child_at(place) is not none }
+  // The glimpses alone don't settle it.
+  claim not settles(@yard, [], @glimpsed, @truth)
   // Someone admits ignorance, and someone knows a thing that they didn't at the start.
   claim any exchange in @solution { not exchange.knew }
   claim any exchange in @solution {
@@ -66,7 +68,7 @@ pub fn deal(level: Level, seed: Seed) -> Deal? {
 
 // Plays the round as a careful player would, with no look at the truth but for the answers.
 fn solve(start: Talk, glimpsed: [Place], truth: Way, steps: Int) -> List<Exchange>? {
-  proved require start.said.is_empty()
+  proved require start.said.is_empty() and has_no_repeats(start.yard.places)
   claim if result is some(said) {
     settles(start.yard, said, glimpsed, truth) and said.size <= steps
   }
@@ -75,8 +77,12 @@ fn solve(start: Talk, glimpsed: [Place], truth: Way, steps: Int) -> List<Exchang
     every exchange in said { is_offered(start.yard, exchange.question) }
   }
 
+  claim if result is some(said) and settles(start.yard, [], glimpsed, truth) { said.is_empty() }
+
   var talk = start
   while talk.said.size <= steps {
+    invariant if settles(start.yard, [], glimpsed, truth) { talk.said.is_empty() }
+
     open = open_ways(talk, glimpsed, truth)
     if open == [truth] { return talk.said }
     talk.ask(try best_question(talk, open), truth)
@@ -95,7 +101,7 @@ fn is_a_riddle(start: Talk, solution: [Exchange], truth: Way) -> Bool {
 // knowing everything.
 fn random_yard(edit rng: random.Rng, size: Int) -> Yard {
   proved require 0 <= size <= 7
-  claim result.places.size == size and result.places.all_distinct(place => place)
+  claim result.places.size == size and has_no_repeats(result.places)
 
   places = rng.sample(Place.all, size)
   loop {

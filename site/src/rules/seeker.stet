@@ -1,8 +1,8 @@
 // What the player knows, and the best question to ask next.
-import ./logic { is_open }
+import ./logic { is_open, settles }
 import ./question { Question, is_offered, outlook, topics_for }
 import ./talk { Talk }
-import ./way { Way }
+import ./way { Way, has_no_repeats, one_way_left }
 import ./yard { Child, Place }
 
 // The ways that the seeker can't rule out. The children don't know what the seeker has seen, so
@@ -12,7 +12,14 @@ pub fn open_ways(talk: Talk, looked: [Place], truth: Way) -> List<Way> {
     result.has(way) == is_open(talk.yard, talk.said, looked, truth, way)
   }
 
-  talk.ways.filter(way => looked.all(place => way.child_at(place) == truth.child_at(place)))
+  claim if has_no_repeats(talk.yard.places) { has_no_repeats(result) }
+  claim if has_no_repeats(talk.yard.places) {
+    (result == [truth]) == settles(talk.yard, talk.said, looked, truth)
+  }
+
+  open = talk.ways.filter(way => looked.all(place => way.child_at(place) == truth.child_at(place)))
+  proof if has_no_repeats(open) and open.has(truth) { one_way_left(open, truth) }
+  open
 }
 
 // A question, and how many of the seeker's ways its worse answer would leave.

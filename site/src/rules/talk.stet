@@ -1,7 +1,7 @@
 // What's been said over the radios, and what a perfect reasoner makes of it.
 import ./logic { fits, knows, look_alike, outlook_is_sight }
 import ./question { Exchange, Question, outlook }
-import ./way { Way, all_ways }
+import ./way { Way, all_ways, has_no_repeats }
 import ./yard { Child, Yard }
 
 // Everyone hears the same talk, so they all have the same `ways` in mind before they use their
@@ -12,6 +12,7 @@ pub type Talk {
   pub readonly ways: List<Way>,
 }
   claim every way: Way { @ways.has(way) == fits(@yard, @said, way) }
+  claim if has_no_repeats(@yard.places) { has_no_repeats(@ways) }
 
 pub fn Talk.new(yard: Yard) -> Talk {
   claim result.yard == yard and result.said.is_empty()
@@ -47,12 +48,16 @@ fn Talk.ways_answering(self, question: Question, knew: Bool) -> List<Way> {
     result.has(way) == (@ways.has(way) and knows(@yard, @said, way, question) == knew)
   }
 
+  claim if has_no_repeats(@ways) { has_no_repeats(result) }
+
   groups = @ways.group_by(way => outlook(@yard, question.asked, way))
   var kept = List<Way>()
   for at, way in @ways {
     invariant every other: Way {
       kept.has(other) == (@ways[..at].has(other) and knows(@yard, @said, other, question) == knew)
     }
+
+    invariant if has_no_repeats(@ways) { has_no_repeats(kept) }
 
     alike = groups[outlook(@yard, question.asked, way)]
     prove alike == @ways_for(question.asked, way)

@@ -48,14 +48,30 @@ pub spec fn is_in_yard(way: Way, yard: Yard) -> Bool {
   every child: Child { yard.places.has(way.place_of(child)) }
 }
 
+pub spec fn has_no_repeats<T: Equal>(items: [T]) -> Bool {
+  every later in 0..items.size {
+    every earlier in 0..later { items[earlier] != items[later] }
+  }
+}
+
+// So "1 way left" means the same as being certain.
+pub proof fn one_way_left(ways: [Way], truth: Way) {
+  require has_no_repeats(ways) and ways.has(truth)
+  claim (ways.size == 1) == every way in ways { way == truth }
+
+  if ways.size > 1 { prove ways[0] != ways[1] }
+}
+
 pub fn all_ways(yard: Yard) -> List<Way> {
   claim every way: Way { result.has(way) == is_in_yard(way, yard) }
+  claim if has_no_repeats(yard.places) { has_no_repeats(result) }
 
   places = yard.places
   choices = pairs(places, pairs(places, pairs(places, pairs(places, places))))
   var ways = List<Way>()
   for at, choice in choices {
     invariant every way: Way { ways.has(way) == choices[..at].has(as_choice(way)) }
+    invariant if has_no_repeats(choices) { has_no_repeats(ways) }
 
     (ada, (ben, (cleo, (dev, elsie)))) = choice
     if from_places(ada, ben, cleo, dev, elsie) is some(way) { ways.push(way) }
@@ -74,8 +90,18 @@ fn pairs<T: Equal + Copy + Owned>(places: [Place], others: [T]) -> List<(Place, 
     result.has(pair) == (places.has(pair.0) and others.has(pair.1))
   }
 
+  claim if has_no_repeats(places) and has_no_repeats(others) { has_no_repeats(result) }
+
   var found = List<(Place, T)>()
-  for place in places { found.append(others.map(other => (place, other))) }
+  for at, place in places {
+    invariant every pair: (Place, T) {
+      found.has(pair) == (places[..at].has(pair.0) and others.has(pair.1))
+    }
+
+    invariant if has_no_repeats(places) and has_no_repeats(others) { has_no_repeats(found) }
+
+    found.append(others.map(other => (place, other)))
+  }
 
   found
 }
