@@ -34,11 +34,11 @@ view Page() {
     <main class="table" id="table" tabindex="-1">
       <YardMap/>
       <div class="radio-column">
-        if not game.current.is_over() { <Radio/> }
+        if not game.known.is_over() { <Radio/> }
         <Transcript/>
       </div>
       <div class="paper-column">
-        if game.current.called is some(called) {
+        if game.known.called is some(called) {
           <Result called={called}/>
           <Heads/>
         } else {

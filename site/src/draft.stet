@@ -22,7 +22,7 @@ pub fn choose_child(child: Child) {
 }
 
 pub fn choose_topic(chosen: Topic) {
-  if game.current.can_ask() { @topic = chosen }
+  if game.known.can_ask() { @topic = chosen }
 }
 
 // A hint only fills in the question, and the player can still choose another.

@@ -21,23 +21,24 @@ pub var has_helper = profile.wants_helper
 // Whether the player has been shown anything that follows from the answers.
 var was_helped = saved_for(@current.deal).was_helped
 
-pub live yard = @current.deal.yard
-pub live level = @current.deal.level
+pub live known = @current.known
+pub live yard = @known.talk.yard
+pub live level = @known.level
 pub live name = code.of(@current.deal).text()
 pub live stars = @current.stars(@was_helped)
 
 // The ways that the player could still believe in.
-pub live open = @current.open()
+pub live open = @known.open()
 
 // Without the helper, the notebook leaves the answers for the player to work through.
 pub live sheet = Sheet {
-  ways: if @has_helper { @open } else { @current.open_by_eye() },
+  ways: if @has_helper { @open } else { @known.open_by_eye() },
   marks: @pencilled,
 }
 
 // Where the map shows a child. It has the truth only once the round is over.
 pub fn shown_place(child: Child) -> Place? {
-  if @current.is_over() { @current.deal.truth.place_of(child) } else { @sheet.place_of(child) }
+  if @known.is_over() { @current.deal.truth.place_of(child) } else { @sheet.place_of(child) }
 }
 
 pub fn start(level: Level) {
@@ -51,7 +52,7 @@ pub fn ask(question: Question) {
   note_help()
 }
 
-pub live hint = advice.hint(@current)
+pub live hint = advice.hint(@known)
 
 pub fn take_hint() -> Question? {
   if @hint is not none { @was_helped = true }
@@ -78,7 +79,7 @@ pub fn set_helper(is_on: Bool) {
 }
 
 fn note_help() {
-  if @has_helper and not @current.talk.said.is_empty() { @was_helped = true }
+  if @has_helper and not @current.known.talk.said.is_empty() { @was_helped = true }
 }
 
 task save {

@@ -17,7 +17,7 @@ pub view Heads() {
   live when = if @moment == 0 {
     "At the start"
   } else {
-    "After {words.turn_name(game.current, @moment - 1)}"
+    "After {words.turn_name(game.known, @moment - 1)}"
   }
 
   <section class="paper light" aria-label="Inside their heads">
@@ -39,13 +39,13 @@ pub view Heads() {
       <p class="summary">
         "{@when}, {review.child.label} had " <b>{words.ways(@ways.size)}</b> " in mind."
       </p>
-      if not game.current.turns.is_empty() {
+      if not game.known.turns.is_empty() {
         <input
           type="range"
           aria-label="Moment"
           aria-valuetext={@when}
           min="0"
-          max={game.current.turns.size}
+          max={game.known.turns.size}
           value={edit @moment}
         />
       }

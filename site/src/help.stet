@@ -4,7 +4,7 @@ import widgets/dialog
 import ./picture/faces { Face }
 import ./picture/places { PlacePicture }
 import ./profile
-import ./rules/round { peek_steps }
+import ./rules/known { peek_steps }
 
 pub view HelpButton() {
   var is_open = not profile.knows_rules

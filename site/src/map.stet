@@ -20,12 +20,12 @@ live lit = lit_place()
 // After the round, it's otherwise the view of the child whose head is open.
 fn lit_place() -> Place? {
   if @pointed is some(place) and game.yard.places.has(place) { return place }
-  if game.current.is_over() { game.shown_place(review.child) } else { none }
+  if game.known.is_over() { game.shown_place(review.child) } else { none }
 }
 
 live outcome: Outcome = if game.current.is_won() {
   :caught
-} else if game.current.is_over() {
+} else if game.known.is_over() {
   :kicked
 } else {
   :undecided
@@ -37,14 +37,10 @@ pub view YardMap() {
       <Scenery/>
       for line in layout.lines(game.yard) key (line.from, line.to) { <SightLine line={line}/> }
       for place in game.yard.places { <HidingPlace place={place}/> }
-      <GardenPath
-        steps={game.level.steps}
-        steps_left={game.current.steps_left()}
-        outcome={@outcome}
-      />
+      <GardenPath steps={game.level.steps} steps_left={game.known.steps_left()} outcome={@outcome}/>
       <text class="banner" x="400" y="38">
         match @outcome {
-          :undecided => "{words.distance(game.current.steps_left())}"
+          :undecided => "{words.distance(game.known.steps_left())}"
           :caught => "Olly olly oxen free!"
           :kicked => "Clang!"
         }
@@ -106,7 +102,7 @@ view HidingPlace(place: Place) {
       <Hider
         child={child}
         is_supposed={
-          not game.current.is_over() and game.sheet.status(Square { child, place }) == :placed
+          not game.known.is_over() and game.sheet.status(Square { child, place }) == :placed
         }
       />
     }

@@ -21,7 +21,7 @@ fn reasons_for_crosses() -> Map<Square, Text> {
   for child in Child.all {
     for place in game.yard.places {
       square = Square { child, place }
-      if words.ruling_out(game.current, square) is some(reason) { reasons[square] = reason }
+      if words.ruling_out(game.known, square) is some(reason) { reasons[square] = reason }
     }
   }
 
@@ -29,7 +29,7 @@ fn reasons_for_crosses() -> Map<Square, Text> {
 }
 
 pub view Notebook() {
-  live advised = advice.advise(game.current, game.sheet, game.has_helper)
+  live advised = advice.advise(game.known, game.sheet, game.has_helper)
 
   <section class="paper light" aria-label="Notebook">
     <header>
@@ -60,7 +60,7 @@ pub view Notebook() {
       </label>
     </div>
     <p class="advice" class.urgent={@advised is not :begin | :carry_on} role="status">
-      {words.advising(@advised, game.current, game.has_helper)}
+      {words.advising(@advised, game.known, game.has_helper)}
     </p>
     <button class="call" disabled={game.sheet.guess() is none} on.click={await call_out()}>
       <Icon name={icons.megaphone}/> "Call them out!"
@@ -71,7 +71,7 @@ pub view Notebook() {
 // There's only one call, so a guess has to be confirmed while there's still time to ask.
 fn call_out() {
   guess = game.sheet.guess() else return
-  if game.open.size > 1 and game.current.can_ask() {
+  if game.open.size > 1 and game.known.can_ask() {
     detail = "There are still {words.ways(game.open.size)} that they could be hiding, and you get only one call."
     if not await dialog.confirm(
       "Call them out now?",

@@ -5,8 +5,8 @@ import ./draft
 import ./game
 import ./picture/faces { Portrait }
 import ./rules/advice
+import ./rules/known { peek_steps }
 import ./rules/question { Topic }
-import ./rules/round { peek_steps }
 import ./rules/yard { Child, Place }
 import ./sound
 import ./words
@@ -14,11 +14,11 @@ import ./words
 pub view Radio() {
   <section class="radio" aria-label="Radio">
     <Screen/>
-    <fieldset class="keys" id="children" tabindex="-1" disabled={not game.current.can_ask()}>
+    <fieldset class="keys" id="children" tabindex="-1" disabled={not game.known.can_ask()}>
       <legend>"Call"</legend>
       for child in Child.all { <ChildKey child={child}/> }
     </fieldset>
-    <fieldset class="keys" disabled={not game.current.can_ask()}>
+    <fieldset class="keys" disabled={not game.known.can_ask()}>
       <legend>"and ask about"</legend>
       for child in Child.all {
         <TopicKey topic={:where_is(child)} disabled={draft.asked == child}>
@@ -78,7 +78,7 @@ view TopicKey(topic: Topic, children: view(), ...button) {
 // The button is disabled once it's pressed, so the focus goes back to the top of the keys.
 fn send() {
   draft.send()
-  if game.current.talk.said.last() is some(exchange) { sound.hum(exchange) }
+  if game.known.talk.said.last() is some(exchange) { sound.hum(exchange) }
   Window.focus("children")
 }
 
@@ -89,7 +89,7 @@ fn peek(place: Place) {
 }
 
 view PeekMenu() {
-  live places = game.yard.places.filter(place => game.current.can_peek(place))
+  live places = game.yard.places.filter(place => game.known.can_peek(place))
 
   <menus.Menu class="plain minor" disabled={@places.is_empty()}>
     view label() { <Icon name={icons.eye}/> "Peek" }
@@ -102,7 +102,7 @@ view PeekMenu() {
 
 // The helper warns of a question that would tell the player nothing.
 live foreseen = if game.has_helper and draft.ready is some(question) {
-  advice.foreseen_answer(game.current, question)
+  advice.foreseen_answer(game.known, question)
 } else {
   none
 }
@@ -116,13 +116,13 @@ view Screen() {
       if @foreseen is some(knew) {
         <p class="small">"You can already tell that it’s a {if knew { "yes" } else { "no" }}."</p>
       }
-    } else if game.current.turns.last() is some(turn) {
+    } else if game.known.turns.last() is some(turn) {
       match turn.event {
         :heard(exchange) => {
           <p class="small">{words.asking(exchange.question)}</p>
-          <p class="line reply" key={game.current.turns.size}>
+          <p class="line reply" key={game.known.turns.size}>
             <Portrait child={exchange.question.asked}/>
-            {words.reply(exchange, game.current.said_before(game.current.turns.size - 1))}
+            {words.reply(exchange, game.known.said_before(game.known.turns.size - 1))}
           </p>
         }
         :peeked(place, child) => {

@@ -11,7 +11,7 @@ pub view Result(called: Way) {
   <section class="paper light result" id="result" tabindex="-1" aria-label="Result">
     if game.current.is_won() {
       <h2>"Found them all!"</h2>
-      <p>{words.victory(game.current)}</p>
+      <p>{words.victory(game.known)}</p>
       <ul class="stars">
         for star in Star.all {
           is_earned = game.stars.has(star)

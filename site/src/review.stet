@@ -10,11 +10,7 @@ import ./words
 pub var child = Child.ada
 
 // It's empty until the round is over, since it would give the hiding places away.
-pub live moments: List<Talk> = if game.current.is_over() {
-  hindsight.moments(game.current)
-} else {
-  []
-}
+pub live moments: List<Talk> = if game.known.is_over() { hindsight.moments(game.known) } else { [] }
 
 pub fn choose(chosen: Child) { @child = chosen }
 

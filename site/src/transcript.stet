@@ -3,21 +3,21 @@ import icons { Icon }
 import ./game
 import ./picture/faces { Portrait }
 import ./review
-import ./rules/round { Turn }
+import ./rules/known { Turn }
 import ./words
 
 pub view Transcript() {
   <ol class="transcript" aria-label="What’s happened so far" reversed>
-    for index, turn in reverse game.current.turns key index { <Entry index={index} turn={turn}/> }
+    for index, turn in reverse game.known.turns key index { <Entry index={index} turn={turn}/> }
     <li class="opening">
       <span class="eye"><Icon name={icons.eye}/></span>
-      <p>{words.opening(game.current.deal)}</p>
+      <p>{words.opening(game.known.glimpses)}</p>
     </li>
   </ol>
 }
 
 view Entry(index: Int, turn: Turn) {
-  live before = game.current.open_after(index).size
+  live before = game.known.open_after(index).size
 
   <li class="turn">
     match turn.event {
@@ -25,7 +25,7 @@ view Entry(index: Int, turn: Turn) {
         <Portrait child={exchange.question.asked}/>
         <p class="question">"{index + 1}. {words.asking(exchange.question)}"</p>
         <p class="answer" class.yes={exchange.knew}>
-          {words.reply(exchange, game.current.said_before(index))}
+          {words.reply(exchange, game.known.said_before(index))}
         </p>
       }
       :peeked(place, child) => {

@@ -1,10 +1,10 @@
 // The sentences that the page builds from the rules' values.
 import ./rules/advice { Advice }
-import ./rules/deal { Deal, Level }
+import ./rules/deal { Level }
 import ./rules/hindsight { Reason }
+import ./rules/known { Known }
 import ./rules/marks { Square }
 import ./rules/question { Exchange, Question, Topic }
-import ./rules/round { Round }
 import ./rules/way { Way }
 import ./rules/yard { Child, Place, Yard }
 
@@ -47,10 +47,9 @@ pub fn found_at(place: Place, child: Child?) -> Text {
   "{child?.label else "Nobody"} is {at(place)}."
 }
 
-pub fn opening(deal: Deal) -> Text {
-  if deal.glimpsed.is_empty() { return "It’s too dark. You didn’t see anyone hide." }
-  seen = Child.all.filter(child => deal.glimpsed.has(deal.truth.place_of(child)))
-  sightings = seen.map(child => "{child.label} hide {at(deal.truth.place_of(child))}")
+pub fn opening(glimpses: [Square]) -> Text {
+  if glimpses.is_empty() { return "It’s too dark. You didn’t see anyone hide." }
+  sightings = glimpses.map(seen => "{seen.child.label} hide {at(seen.place)}")
   "You saw {listed(sightings)}. The children don’t know what you saw."
 }
 
@@ -66,29 +65,29 @@ pub fn distance(steps_left: Int) -> Text {
   "Pip is {steps_left.with_noun("step", "steps")} from the can"
 }
 
-pub fn advising(given: Advice, round: Round, has_helper: Bool) -> Text {
+pub fn advising(given: Advice, known: Known, has_helper: Bool) -> Text {
   match given {
-    :begin =>
-      "Ask until only one way is left for them to be hiding. Par is {round.par()} questions."
-    :carry_on => "The children hear every answer, so they may know more than they can see. Par is {round.par()}."
-    :misfit(turn) => "Your placements can’t all be right. They don’t fit {turn_name(round, turn)}."
+    :begin => "Ask until only one way is left for them to be hiding. Par is {known.par} questions."
+    :carry_on =>
+      "The children hear every answer, so they may know more than they can see. Par is {known.par}."
+    :misfit(turn) => "Your placements can’t all be right. They don’t fit {turn_name(known, turn)}."
     :settled if has_helper => "That settles it!"
     :settled => "That settles it! Work out where everyone is, and place them."
     :last_call => "There’s no time for more questions. Place everyone, and make your call."
-    :stuck if round.deal.yard.places.any(place => round.can_peek(place)) =>
+    :stuck if known.talk.yard.places.any(place => known.can_peek(place)) =>
       "Every question now has an answer that you can foresee. It’s time to peek, or to guess."
     :stuck => "Every question now has an answer that you can foresee. You’ll have to guess."
   }
 }
 
-pub fn turn_name(round: Round, turn: Int) -> Text {
-  if round.turns[turn].event is :heard(_) { "answer {turn + 1}" } else { "your peek" }
+pub fn turn_name(known: Known, turn: Int) -> Text {
+  if known.turns[turn].event is :heard(_) { "answer {turn + 1}" } else { "your peek" }
 }
 
 // Why the helper crossed a square out.
-pub fn ruling_out(round: Round, square: Square) -> Text? {
-  turn = try advice.turn_ruling_out(round, square)
-  :heard(exchange) = round.turns[turn].event else return "Your peek ruled this out."
+pub fn ruling_out(known: Known, square: Square) -> Text? {
+  turn = try advice.turn_ruling_out(known, square)
+  :heard(exchange) = known.turns[turn].event else return "Your peek ruled this out."
   otherwise = if exchange.knew { "no" } else { "yes" }
   "With {square.child.label} {at(square.place)}, {exchange.question.asked.label} would have said {otherwise} to question {turn + 1}."
 }
@@ -120,14 +119,14 @@ fn doubts(topic: Topic, in_mind: [Way], yard: Yard) -> Text {
   }
 }
 
-pub fn victory(round: Round) -> Text {
-  open = round.open().size
+pub fn victory(known: Known) -> Text {
+  open = known.open().size
   if open > 1 {
     return "That was a lucky guess, with {ways(open)} still open."
   }
 
-  questions = round.talk.said.size.with_noun("question", "questions")
-  "It took {questions}{if round.peeked is none { "" } else { " and a peek" }}. Par is {round.par()}."
+  questions = known.talk.said.size.with_noun("question", "questions")
+  "It took {questions}{if known.peeked is none { "" } else { " and a peek" }}. Par is {known.par}."
 }
 
 pub fn mistakes(called: Way, truth: Way) -> List<Text> {

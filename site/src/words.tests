@@ -24,9 +24,10 @@ test "a peek is named in the tally, and as the reason for a cross" {
   round.ask(where_is(:ben, :ada))
   round.peek(:tent)
   round.ask(where_is(:ben, :cleo))
-  expect victory(round) == "It took 2 questions and a peek. Par is 3."
-  expect ruling_out(round, Square { child: :ada, place: :shed }) == "Your peek ruled this out."
-  expect ruling_out(round, Square { child: :elsie, place: :oak })
+  expect victory(round.known) == "It took 2 questions and a peek. Par is 3."
+  expect ruling_out(round.known, Square { child: :ada, place: :shed })
+    == "Your peek ruled this out."
+  expect ruling_out(round.known, Square { child: :elsie, place: :oak })
     == "With Elsie up the oak, Ben would have said no to question 3."
 }
 

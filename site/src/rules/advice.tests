@@ -1,13 +1,14 @@
 import ./deal { Level, deal }
 import ./marks { Marks }
 import ./question { topics_for }
+import ./round { Round }
 import ./samples { sample_round, where_is }
 import ./yard { Child }
 
 fn advice_for(round: Round, placed: [Square], has_helper: Bool = true) -> Advice {
   var marks = Marks()
   for square in placed { marks.toggle_placed(square) }
-  advise(round, Sheet { ways: round.open(), marks }, has_helper)
+  advise(round.known, Sheet { ways: round.known.open(), marks }, has_helper)
 }
 
 test "the advice follows the round" {
@@ -17,9 +18,9 @@ test "the advice follows the round" {
   expect advice_for(round, []) == :carry_on
   var wasteful = copy round
   for _ in 0..4 { wasteful.ask(where_is(:ben, :ada)) }
-  expect advice_for(wasteful, []) == :last_call and hint(wasteful) is none
+  expect advice_for(wasteful, []) == :last_call and hint(wasteful.known) is none
   round.ask(where_is(:ada, :cleo))
-  expect advice_for(round, []) == :settled and hint(round) is none
+  expect advice_for(round, []) == :settled and hint(round.known) is none
 }
 
 // Each placement is possible alone, but together they leave Ada the oak, where Ben would see her.
@@ -34,8 +35,8 @@ test "only the helper says which answer the placements don't fit" {
 test "the hints settle a round in par" {
   var round =
     Round(deal(each(Level.noon, :teatime, :dusk, :night), 5) else panic("nothing was dealt"))
-  while hint(round) is some(question) { round.ask(question) }
-  expect round.open().size == 1 and round.turns.size == round.par()
+  while hint(round.known) is some(question) { round.ask(question) }
+  expect round.known.open().size == 1 and round.known.turns.size == round.known.par
 }
 
 // With two ways left, each child can either tell them apart in both or in neither.
@@ -44,25 +45,25 @@ test "a seeker is stuck if everyone has the same two ways in mind" {
   for asked in Child.all {
     for topic in topics_for(asked, round.deal.yard) {
       question = Question { asked, topic }
-      if foreseen_answer(round, question) is none { round.ask(question) }
+      if foreseen_answer(round.known, question) is none { round.ask(question) }
     }
   }
 
-  expect round.talk.ways.size == 2 and round.can_ask()
-  expect advice_for(round, []) == :stuck and hint(round) is none
+  expect round.known.talk.ways.size == 2 and round.known.can_ask()
+  expect advice_for(round, []) == :stuck and hint(round.known) is none
 }
 
 test "an answer is foreseen only if it's the same in every open way" {
-  expect foreseen_answer(sample_round(), where_is(:ben, :dev)) == false
-  expect foreseen_answer(sample_round(), where_is(:ben, :ada)) is none
+  expect foreseen_answer(sample_round().known, where_is(:ben, :dev)) == false
+  expect foreseen_answer(sample_round().known, where_is(:ben, :ada)) is none
 }
 
 test "a square was ruled out by the turn that took its last way" {
   var round = sample_round()
   round.ask(where_is(:ben, :ada))
   round.ask(where_is(:ada, :cleo))
-  expect turn_ruling_out(round, Square { child: :ada, place: :oak }) == 0
-  expect turn_ruling_out(round, Square { child: :ada, place: :shed }) == 1
-  expect turn_ruling_out(round, Square { child: :ada, place: :tent }) is none
-  expect turn_ruling_out(round, Square { child: :ada, place: :kennel }) is none
+  expect turn_ruling_out(round.known, Square { child: :ada, place: :oak }) == 0
+  expect turn_ruling_out(round.known, Square { child: :ada, place: :shed }) == 1
+  expect turn_ruling_out(round.known, Square { child: :ada, place: :tent }) is none
+  expect turn_ruling_out(round.known, Square { child: :ada, place: :kennel }) is none
 }

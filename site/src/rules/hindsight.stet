@@ -1,16 +1,16 @@
 // Looking back on a round: what each child knew at each moment, and why they answered as they did.
+import ./known { Known }
 import ./question { Question }
-import ./round { Round }
 import ./talk { Talk }
 import ./way { Way }
 import ./yard { Child, Yard }
 
 // The talk as it stood at the start, and after each turn.
-pub fn moments(round: Round) -> List<Talk> {
-  var talk = Talk(round.deal.yard)
+pub fn moments(known: Known) -> List<Talk> {
+  var talk = Talk(known.talk.yard)
   var talks: List<Talk> = [talk]
-  for turn in round.turns {
-    if turn.event is :heard(exchange) { talk.ask(exchange.question, round.deal.truth) }
+  for turn in known.turns {
+    if turn.event is :heard(exchange) { talk.hear(exchange) }
     talks.push(talk)
   }
 

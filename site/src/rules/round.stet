@@ -1,140 +1,109 @@
-// A round in play: the questions, the one peek, the steps to the can, and the final call.
+// A round in play. It has the hiding places, and tells the player only what they've asked or seen.
 import ./deal { Deal }
+import ./known { Event, Known, fits_sight }
 import ./logic { is_open, knows }
+import ./marks { Square }
 import ./question { Exchange, Question }
-import ./seeker { open_ways }
-import ./talk { Talk }
 import ./way { Way }
 import ./yard { Child, Place }
 
-// Running to look in a hiding place leaves the can unguarded for longer than a question does.
-pub const peek_steps = 2
-
-pub type Event = heard(Exchange) | peeked(Place, Child?)
-
-// What happened on a turn, and the ways that were still open to the seeker after it.
-pub data Turn { event: Event, open: List<Way> }
-
-pub type Round {
-  pub readonly deal: Deal,
-  pub readonly talk: Talk,
-  first_open: List<Way>,
-  pub readonly peeked: Place? = none,
-  pub readonly turns: List<Turn> = [],
-  pub readonly called: Way? = none,
-}
-  claim @talk.yard == @deal.yard
+pub type Round { pub readonly deal: Deal, pub readonly known: Known }
+  claim @known.talk.yard == @deal.yard and @known.level == @deal.level
   // Nothing that's been said rules out the truth.
-  claim @talk.ways.has(@deal.truth)
-  claim @talk.said.size + (if @peeked is none { 0 } else { peek_steps }) <= @deal.level.steps
+  claim @known.talk.ways.has(@deal.truth)
+  // The player saw who was really in each place that they glimpsed or peeked in, and saw no other.
+  claim every square: Square {
+    @known.glimpses.has(square)
+      == (@deal.glimpsed.has(square.place) and square.holds_in(@deal.truth))
+  }
+  claim if @known.peeked is some(peek) { peek.found == @deal.truth.child_at(peek.place) }
 
 pub fn Round.new(deal: Deal) -> Round {
-  claim result.deal == deal and result.talk.said.is_empty()
-  claim result.peeked is none and result.called is none
+  claim result.deal == deal and result.known.talk.said.is_empty()
+  claim result.known.peeked is none and result.known.called is none
 
-  talk = Talk(deal.yard)
-  Round { deal, talk, first_open: open_ways(talk, deal.glimpsed, deal.truth) }
+  hiders = Child.all.map(child => Square { child, place: deal.truth.place_of(child) })
+  glimpses = hiders.filter(square => deal.glimpsed.has(square.place))
+  Round { deal, known: Known(deal.level, deal.yard, glimpses, deal.solution.size) }
 }
 
 // The places that the seeker has seen into.
-pub fn Round.looked(self) -> List<Place> {
-  if @peeked is some(place) { @deal.glimpsed + [place] } else { @deal.glimpsed }
+spec fn Round.looked(self) -> [Place] {
+  if @known.peeked is some(peek) { @deal.glimpsed + [peek.place] } else { @deal.glimpsed }
 }
 
-pub fn Round.open(self) -> List<Way> {
+pub proof fn open_ways_are_those_that_fit(round: Round) {
   claim every way: Way {
-    result.has(way) == is_open(@deal.yard, @talk.said, @looked(), @deal.truth, way)
+    round.known.open().has(way)
+      == is_open(round.deal.yard, round.known.talk.said, round.looked(), round.deal.truth, way)
   }
 
   // The seeker is never led to rule out the truth, so a last remaining way is the right one.
-  claim result.has(@deal.truth)
+  claim round.known.open().has(round.deal.truth)
 
-  open_ways(@talk, @looked(), @deal.truth)
+  prove every way: Way {
+    fits_sight(round.known.glimpses, round.known.peeked, way)
+      == every place in round.looked() { way.child_at(place) == round.deal.truth.child_at(place) }
+  } by {
+    prove every place in round.deal.glimpsed {
+      round.deal.truth.child_at(place) is some(child)
+        and round.known.glimpses.has(Square { child, place })
+    }
+  }
 }
 
-// The ways that would be open to a seeker who had looked, but hadn't listened.
-pub fn Round.open_by_eye(self) -> List<Way> { open_ways(Talk(@deal.yard), @looked(), @deal.truth) }
-
-// The ways that were open after this many turns.
-pub fn Round.open_after(self, turns: Int) -> List<Way> {
-  if turns == 0 { @first_open } else { @turns[turns - 1].open }
-}
-
-// The answer that was heard on the turn before this one, if that was a question.
-pub fn Round.said_before(self, turn: Int) -> Exchange? {
-  :heard(exchange) = (try @turns.get(turn - 1)).event else return none
-  exchange
-}
-
-pub fn Round.steps_left(self) -> Int {
-  claim result >= 0
-
-  @deal.level.steps - @talk.said.size - (if @peeked is none { 0 } else { peek_steps })
-}
-
-pub fn Round.is_over(self) -> Bool { @called is not none }
-
-pub fn Round.is_won(self) -> Bool { @called == @deal.truth }
-
-pub fn Round.can_ask(self) -> Bool {
-  claim result
-    == (@called is none
-      and @talk.said.size + (if @peeked is none { 0 } else { peek_steps }) < @deal.level.steps)
-
-  not @is_over() and @steps_left() >= 1
-}
-
-pub fn Round.can_peek(self, place: Place) -> Bool {
-  not @is_over()
-    and @peeked is none
-    and @steps_left() >= peek_steps
-    and @deal.yard.places.has(place)
-    and not @looked().has(place)
-}
+pub fn Round.is_won(self) -> Bool { @known.called == @deal.truth }
 
 pub fn Round.ask(edit self, question: Question) {
   spec answer = Exchange {
     question,
-    knew: old knows(@deal.yard, @talk.said, @deal.truth, question),
+    knew: old knows(@deal.yard, @known.talk.said, @deal.truth, question),
   }
 
-  claim if old @can_ask() {
-    @talk.said == old @talk.said + [answer]
+  claim if old @known.can_ask() {
+    @known.talk.said == old @known.talk.said + [answer]
   } else {
     identical(self, old self)
   }
 
-  claim if old @can_ask() { @turns.last()?.event == Event.heard(answer) }
-  claim @deal == old @deal and @peeked == old @peeked and @called == old @called
+  claim if old @known.can_ask() { @known.turns.last()?.event == Event.heard(answer) }
+  claim @deal == old @deal
+    and @known.peeked == old @known.peeked
+    and @known.called == old @known.called
 
-  if not @can_ask() { return }
-  @talk.ask(question, @deal.truth)
-  @record(:heard(@talk.said[@talk.said.size - 1]))
+  if not @known.can_ask() { return }
+  @known.hear(Exchange { question, knew: @known.talk.answer(question, @deal.truth) })
 }
 
 // A peek isn't said aloud, so it teaches the children nothing.
 pub fn Round.peek(edit self, place: Place) {
-  claim if old @can_peek(place) { @peeked == place } else { identical(self, old self) }
-  claim if old @peeked is not none or old @called is not none { identical(self, old self) }
-  claim @deal == old @deal and @talk == old @talk and @called == old @called
+  claim if old @known.can_peek(place) {
+    @known.peeked?.place == place
+  } else {
+    identical(self, old self)
+  }
 
-  if not @can_peek(place) { return }
-  @peeked = place
-  @record(:peeked(place, @deal.truth.child_at(place)))
+  claim if old @known.peeked is not none or old @known.called is not none {
+    identical(self, old self)
+  }
+
+  claim @deal == old @deal and @known.talk == old @known.talk and @known.called == old @known.called
+
+  if @known.can_peek(place) { @known.see(place, @deal.truth.child_at(place)) }
 }
-
-fn Round.record(edit self, event: Event) { @turns.push(Turn { event, open: @open() }) }
 
 // There's only one call, right or wrong.
 pub fn Round.call(edit self, guess: Way) {
-  claim if old @is_over() { identical(self, old self) } else { @is_won() == (guess == @deal.truth) }
-  claim @is_over() and @deal == old @deal
+  claim if old @known.is_over() {
+    identical(self, old self)
+  } else {
+    @is_won() == (guess == @deal.truth)
+  }
 
-  if not @is_over() { @called = guess }
+  claim @known.is_over() and @deal == old @deal
+
+  @known.call(guess)
 }
-
-// Par is the length of the dealer's own run of questions.
-pub fn Round.par(self) -> Int { @deal.solution.size }
 
 pub table Star | label: Str {
   found        | "Found all five"
@@ -144,11 +113,11 @@ pub table Star | label: Str {
 
 // A lucky guess finds the children, but earns nothing more.
 pub fn Round.stars(self, was_helped: Bool) -> List<Star> {
-  is_certain = @open().size == 1
+  is_certain = @known.open().size == 1
   Star.all.filter(
     star => @is_won() and match star {
       :found => true
-      :sharp => is_certain and @peeked is none and @talk.said.size <= @par()
+      :sharp => is_certain and @known.peeked is none and @known.talk.said.size <= @known.par
       :unaided => is_certain and not was_helped
     }
   )

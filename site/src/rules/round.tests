@@ -9,41 +9,43 @@ fn solved() -> Round {
 }
 
 test "the dealer's questions narrow six ways down to the truth" {
-  expect sample_round().open().size == 6
-  expect solved().turns.map(turn => turn.open.size) == [4, 2, 1]
-  expect solved().open() == [truth] and solved().steps_left() == 2
+  expect sample_round().known.open().size == 6
+  expect solved().known.turns.map(turn => turn.open.size) == [4, 2, 1]
+  expect solved().known.open() == [truth] and solved().known.steps_left() == 2
 }
 
 test "no question is answered once the steps have run out, but the call can still be made" {
   var round = sample_round()
   for _ in 0..6 { round.ask(where_is(:ada, :ben)) }
-  expect round.turns.size == 5 and not round.can_ask() and not round.is_over()
+  expect round.known.turns.size == 5 and not round.known.can_ask() and not round.known.is_over()
   round.call(truth)
   expect round.is_won()
 }
 
 test "there's one peek, which costs two steps and tells only the seeker" {
   var round = sample_round()
-  expect not round.can_peek(:kennel) and not round.can_peek(:hedge)
+  expect not round.known.can_peek(:kennel) and not round.known.can_peek(:hedge)
   round.peek(:oak)
   round.peek(:shed)
-  expect round.turns.map(turn => turn.event) == [:peeked(:oak, :cleo)]
-  expect round.steps_left() == 3 and round.open().size == 2 and round.talk.ways.size == 120
+  expect round.known.turns.map(turn => turn.event) == [:peeked(:oak, :cleo)]
+  expect round.known.steps_left() == 3
+    and round.known.open().size == 2
+    and round.known.talk.ways.size == 120
 }
 
 test "a peek needs both of its steps" {
   var round = sample_round()
   for _ in 0..3 { round.ask(where_is(:ada, :ben)) }
-  expect round.can_peek(:oak)
+  expect round.known.can_peek(:oak)
   round.ask(where_is(:ada, :ben))
-  expect not round.can_peek(:oak)
+  expect not round.known.can_peek(:oak)
 }
 
 test "a wrong call ends the round for good" {
   var round = solved()
   round.call(Way { ..truth, ada: :shed, elsie: :tent })
   round.call(truth)
-  expect round.is_over() and not round.is_won() and not round.can_ask()
+  expect round.known.is_over() and not round.is_won() and not round.known.can_ask()
   expect round.stars(false).is_empty()
 }
 

@@ -23,7 +23,7 @@ pub data Saved {
 pub Saved is Json
 
 pub fn Saved.of(round: Round, marks: Marks, was_helped: Bool) -> Saved {
-  moves = round.turns.map(turn => match turn.event {
+  moves = round.known.turns.map(turn => match turn.event {
     :heard(exchange) => Move.ask(exchange.question)
     :peeked(place, _) => Move.peek(place)
   })
@@ -31,7 +31,7 @@ pub fn Saved.of(round: Round, marks: Marks, was_helped: Bool) -> Saved {
   Saved {
     code: code.of(round.deal).text(),
     moves,
-    called: round.called,
+    called: round.known.called,
     placed: marks.placed,
     crossed: marks.crossed,
     was_helped,

@@ -68,7 +68,15 @@ fn Talk.ways_answering(self, question: Question, knew: Bool) -> List<Way> {
   kept
 }
 
-// Asks a question aloud. Everyone rules out the ways in which the answer would have been different.
+// Everyone rules out the ways in which the answer would have been different.
+pub fn Talk.hear(edit self, exchange: Exchange) {
+  claim @yard == old @yard and @said == old @said + [exchange]
+
+  @ways = @ways_answering(exchange.question, exchange.knew)
+  @said.push(exchange)
+}
+
+// Asks a question aloud.
 pub fn Talk.ask(edit self, question: Question, truth: Way) {
   claim @yard == old @yard
   claim @said == old @said + [Exchange { question, knew: knows(@yard, old @said, truth, question) }]
@@ -76,7 +84,5 @@ pub fn Talk.ask(edit self, question: Question, truth: Way) {
   // No answer misleads anyone into ruling out the truth.
   claim if old @ways.has(truth) { @ways.has(truth) }
 
-  knew = @answer(question, truth)
-  @ways = @ways_answering(question, knew)
-  @said.push(Exchange { question, knew })
+  @hear(Exchange { question, knew: @answer(question, truth) })
 }

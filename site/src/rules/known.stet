@@ -1,0 +1,114 @@
+// All that the player knows of a round: the map, what they've seen and heard, and their own call.
+// Nothing here is given the hiding places, so nothing that's worked out from it can give them away.
+import ./deal { Level }
+import ./marks { Square }
+import ./question { Exchange }
+import ./talk { Talk }
+import ./way { Way }
+import ./yard { Child, Place, Yard }
+
+// Running to look in a hiding place leaves the can unguarded for longer than a question does.
+pub const peek_steps = 2
+
+pub data Peek { place: Place, found: Child? }
+
+pub type Event = heard(Exchange) | peeked(Place, Child?)
+
+// What happened on a turn, and the ways that were still open to the seeker after it.
+pub data Turn { event: Event, open: List<Way> }
+
+// Par is the length of the dealer's own run of questions.
+pub type Known {
+  pub readonly level: Level,
+  pub readonly par: Int,
+  pub readonly glimpses: List<Square>,
+  pub readonly talk: Talk,
+  first_open: List<Way>,
+  pub readonly peeked: Peek? = none,
+  pub readonly turns: List<Turn> = [],
+  pub readonly called: Way? = none,
+}
+  claim @talk.said.size + (if @peeked is none { 0 } else { peek_steps }) <= @level.steps
+
+pub fn Known.new(level: Level, yard: Yard, glimpses: [Square], par: Int) -> Known {
+  talk = Talk(yard)
+  Known { level, par, glimpses, talk, first_open: fitting_sight(talk.ways, glimpses, none) }
+}
+
+// A way fits the seeker's eyes if it has each child who was glimpsed, and what the peek found.
+pub spec fn fits_sight(glimpses: [Square], peeked: Peek?, way: Way) -> Bool {
+  (every square in glimpses { way.place_of(square.child) == square.place })
+    and if peeked is some(peek) { way.child_at(peek.place) == peek.found }
+}
+
+fn fitting_sight(ways: [Way], glimpses: [Square], peeked: Peek?) -> List<Way> {
+  claim every way: Way {
+    result.has(way) == (ways.has(way) and fits_sight(glimpses, peeked, way))
+  }
+
+  ways.filter(way => {
+    glimpses.all(square => square.holds_in(way))
+      and (peeked.map(peek => way.child_at(peek.place) == peek.found) else true)
+  })
+}
+
+pub fn Known.open(self) -> List<Way> { fitting_sight(@talk.ways, @glimpses, @peeked) }
+
+// The ways that would be open to a seeker who had looked, but hadn't listened.
+pub fn Known.open_by_eye(self) -> List<Way> {
+  fitting_sight(Talk(@talk.yard).ways, @glimpses, @peeked)
+}
+
+// The ways that were open after this many turns.
+pub fn Known.open_after(self, turns: Int) -> List<Way> {
+  if turns == 0 { @first_open } else { @turns[turns - 1].open }
+}
+
+// The answer that was heard on the turn before this one, if that was a question.
+pub fn Known.said_before(self, turn: Int) -> Exchange? {
+  :heard(exchange) = (try @turns.get(turn - 1)).event else return none
+  exchange
+}
+
+pub fn Known.steps_left(self) -> Int {
+  claim result >= 0
+
+  @level.steps - @talk.said.size - (if @peeked is none { 0 } else { peek_steps })
+}
+
+pub fn Known.is_over(self) -> Bool { @called is not none }
+
+pub fn Known.can_ask(self) -> Bool {
+  claim result
+    == (@called is none
+      and @talk.said.size + (if @peeked is none { 0 } else { peek_steps }) < @level.steps)
+
+  not @is_over() and @steps_left() >= 1
+}
+
+pub fn Known.can_peek(self, place: Place) -> Bool {
+  not @is_over()
+    and @peeked is none
+    and @steps_left() >= peek_steps
+    and @talk.yard.places.has(place)
+    and not @glimpses.any(square => square.place == place)
+}
+
+pub fn Known.hear(edit self, exchange: Exchange) {
+  proved require @can_ask()
+
+  @talk.hear(exchange)
+  @turns.push(Turn { event: :heard(exchange), open: fitting_sight(@talk.ways, @glimpses, @peeked) })
+}
+
+pub fn Known.see(edit self, place: Place, found: Child?) {
+  proved require @can_peek(place)
+
+  @peeked = Peek { place, found }
+  open = fitting_sight(@talk.ways, @glimpses, @peeked)
+  @turns.push(Turn { event: :peeked(place, found), open })
+}
+
+pub fn Known.call(edit self, guess: Way) {
+  if not @is_over() { @called = guess }
+}
