@@ -38,9 +38,9 @@ view Page() {
         <Transcript/>
       </div>
       <div class="paper-column">
-        if game.known.called is some(called) {
-          <Result called={called}/>
-          <Heads/>
+        if game.known.called is some(called) and game.revealed is some(dealt) {
+          <Result called={called} dealt={dealt}/>
+          <Heads truth={dealt.truth}/>
         } else {
           <Notebook/>
         }

@@ -3,7 +3,7 @@ import router
 import storage
 import ./profile
 import ./rules/advice
-import ./rules/code
+import ./rules/code { Code }
 import ./rules/deal { Deal, Level }
 import ./rules/marks { Marks, Sheet, Square }
 import ./rules/question { Question }
@@ -14,17 +14,20 @@ import ./rules/yard { Child, Place }
 
 live store = storage.slot("round", Saved {}, area: :session)
 
-pub var current = first_round()
-var pencilled = saved_for(@current.deal).marks()
+// The views get `known`, and never the round itself.
+var current = first_round()
+var pencilled = saved_for(@current.code()).marks()
 pub var has_helper = profile.wants_helper
 
 // Whether the player has been shown anything that follows from the answers.
-var was_helped = saved_for(@current.deal).was_helped
+var was_helped = saved_for(@current.code()).was_helped
 
 pub live known = @current.known
 pub live yard = @known.talk.yard
 pub live level = @known.level
-pub live name = code.of(@current.deal).text()
+live name = @current.code().text()
+pub live revealed = @current.revealed()
+pub live is_won = @current.is_won()
 pub live stars = @current.stars(@was_helped)
 
 // The ways that the player could still believe in.
@@ -38,7 +41,7 @@ pub live sheet = Sheet {
 
 // Where the map shows a child. It has the truth only once the round is over.
 pub fn shown_place(child: Child) -> Place? {
-  if @known.is_over() { @current.deal.truth.place_of(child) } else { @sheet.place_of(child) }
+  if @revealed is some(dealt) { dealt.truth.place_of(child) } else { @sheet.place_of(child) }
 }
 
 pub fn start(level: Level) {
@@ -101,12 +104,12 @@ fn first_round() -> Round {
     none => random_deal(profile.first_unbeaten())
   }
 
-  saved_for(dealt).replay(dealt)
+  saved_for(code.of(dealt)).replay(dealt)
 }
 
 // What this tab has saved, unless that was for another round.
-fn saved_for(dealt: Deal) -> Saved {
-  if @store.value.code == code.of(dealt).text() { @store.value } else { Saved {} }
+fn saved_for(named: Code) -> Saved {
+  if @store.value.code == named.text() { @store.value } else { Saved {} }
 }
 
 fn random_deal(level: Level) -> Deal {

@@ -5,15 +5,14 @@ import ./grid { Grid }
 import ./picture/faces { Portrait }
 import ./review
 import ./rules/marks { Marks, Sheet }
+import ./rules/way { Way }
 import ./rules/yard { Child }
 import ./words
 
-pub view Heads() {
+pub view Heads(truth: Way) {
   var moment = 0
 
-  live ways = review.moments.get(@moment)
-      .map(talk => talk.ways_for(review.child, game.current.deal.truth))
-    else []
+  live ways = review.moments.get(@moment).map(talk => talk.ways_for(review.child, truth)) else []
   live when = if @moment == 0 {
     "At the start"
   } else {

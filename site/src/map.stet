@@ -23,7 +23,7 @@ fn lit_place() -> Place? {
   if game.known.is_over() { game.shown_place(review.child) } else { none }
 }
 
-live outcome: Outcome = if game.current.is_won() {
+live outcome: Outcome = if game.is_won {
   :caught
 } else if game.known.is_over() {
   :kicked

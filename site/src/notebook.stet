@@ -84,7 +84,7 @@ fn call_out() {
   }
 
   game.call(guess)
-  if game.current.is_won() { sound.cheer() } else { sound.clang() }
+  if game.is_won { sound.cheer() } else { sound.clang() }
   draft.clear()
   Window.focus("result")
 

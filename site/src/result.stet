@@ -2,14 +2,14 @@
 import icons { Icon }
 import ./game
 import ./levels
-import ./rules/deal { Level }
+import ./rules/deal { Deal, Level }
 import ./rules/round { Star }
 import ./rules/way { Way }
 import ./words
 
-pub view Result(called: Way) {
+pub view Result(called: Way, dealt: Deal) {
   <section class="paper light result" id="result" tabindex="-1" aria-label="Result">
-    if game.current.is_won() {
+    if game.is_won {
       <h2>"Found them all!"</h2>
       <p>{words.victory(game.known)}</p>
       <ul class="stars">
@@ -27,13 +27,13 @@ pub view Result(called: Way) {
     } else {
       <h2>"Clang! Pip kicked the can."</h2>
       <ul class="mistakes">
-        for mistake in words.mistakes(called, game.current.deal.truth) { <li>{mistake}</li> }
+        for mistake in words.mistakes(called, dealt.truth) { <li>{mistake}</li> }
       </ul>
     }
     <details class="solution">
       <summary>"The questions that set par"</summary>
       <ol>
-        for index, exchange in game.current.deal.solution key index {
+        for index, exchange in dealt.solution key index {
           <li>
             "{words.asking(exchange.question)} "
             <b>
@@ -44,7 +44,7 @@ pub view Result(called: Way) {
       </ol>
     </details>
     <div class="row">
-      if game.current.is_won() and Level.all.get(Int(game.level) + 1) is some(next) {
+      if game.is_won and Level.all.get(Int(game.level) + 1) is some(next) {
         <button class="primary" on.click={levels.new_round(next)}>"On to {next.label}"</button>
       }
       <button on.click={levels.new_round(game.level)}>"Another round"</button>

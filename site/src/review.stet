@@ -9,12 +9,13 @@ import ./words
 // The child whose head the player is looking into.
 pub var child = Child.ada
 
-// It's empty until the round is over, since it would give the hiding places away.
+// It's empty until the round is over, since nothing needs it before then.
 pub live moments: List<Talk> = if game.known.is_over() { hindsight.moments(game.known) } else { [] }
 
 pub fn choose(chosen: Child) { @child = chosen }
 
 pub fn explanation(turn: Int, question: Question) -> Text? {
+  dealt = try game.revealed
   so_far = try @moments.slice(0, turn + 1)
-  words.explaining(hindsight.reason(so_far, question, game.current.deal.truth), question, game.yard)
+  words.explaining(hindsight.reason(so_far, question, dealt.truth), question, game.yard)
 }

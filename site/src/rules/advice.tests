@@ -43,7 +43,7 @@ test "the hints settle a round in par" {
 test "a seeker is stuck if everyone has the same two ways in mind" {
   var round = Round(deal(:night, 0) else panic("nothing was dealt"))
   for asked in Child.all {
-    for topic in topics_for(asked, round.deal.yard) {
+    for topic in topics_for(asked, round.known.talk.yard) {
       question = Question { asked, topic }
       if foreseen_answer(round.known, question) is none { round.ask(question) }
     }

@@ -1,4 +1,4 @@
-import ./samples { in_order, sample_round, small_yard, where_is, who_is_at }
+import ./samples { in_order, sample_deal, sample_round, small_yard, where_is, who_is_at }
 import ./yard { Sight }
 
 test "a yes is put down to sight, or to the answer that gave it away" {
@@ -6,7 +6,7 @@ test "a yes is put down to sight, or to the answer that gave it away" {
   round.peek(:shed)
   round.ask(where_is(:ben, :ada))
   round.ask(where_is(:ada, :cleo))
-  (talks, truth) = (moments(round.known), round.deal.truth)
+  (talks, truth) = (moments(round.known), sample_deal().truth)
   expect talks.size == 4 and talks[1] == talks[0] and talks[3] == round.known.talk
   expect reason(talks, where_is(:ben, :cleo), truth) == :in_sight
   expect reason(talks, who_is_at(:ben, :kennel), truth) == :in_sight

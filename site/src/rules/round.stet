@@ -1,4 +1,5 @@
 // A round in play. It has the hiding places, and tells the player only what they've asked or seen.
+import ./code { Code }
 import ./deal { Deal }
 import ./known { Event, Known, fits_sight }
 import ./logic { is_open, knows }
@@ -7,7 +8,7 @@ import ./question { Exchange, Question }
 import ./way { Way }
 import ./yard { Child, Place }
 
-pub type Round { pub readonly deal: Deal, pub readonly known: Known }
+pub type Round { deal: Deal, pub readonly known: Known }
   claim @known.talk.yard == @deal.yard and @known.level == @deal.level
   // Nothing that's been said rules out the truth.
   claim @known.talk.ways.has(@deal.truth)
@@ -50,6 +51,15 @@ pub proof fn open_ways_are_those_that_fit(round: Round) {
         and round.known.glimpses.has(Square { child, place })
     }
   }
+}
+
+pub fn Round.code(self) -> Code { code.of(@deal) }
+
+// Other files get the hiding places and the dealer's questions only from here.
+pub fn Round.revealed(self) -> Deal? {
+  claim if @known.called is none { result is none } else { result == @deal }
+
+  if @known.is_over() { @deal } else { none }
 }
 
 pub fn Round.is_won(self) -> Bool { @known.called == @deal.truth }

@@ -41,6 +41,13 @@ test "a peek needs both of its steps" {
   expect not round.known.can_peek(:oak)
 }
 
+test "the deal is revealed by the call, right or wrong, and not by settling the round" {
+  var round = solved()
+  expect round.revealed() is none
+  round.call(each(truth, Way { ..truth, ada: :shed, elsie: :tent }))
+  expect round.revealed()?.truth == truth
+}
+
 test "a wrong call ends the round for good" {
   var round = solved()
   round.call(Way { ..truth, ada: :shed, elsie: :tent })

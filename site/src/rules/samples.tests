@@ -1,5 +1,5 @@
 // A small yard that the tests of the rules share, and can be worked through by hand.
-import ./deal { deal }
+import ./deal { Deal, deal }
 import ./question { Question }
 import ./round { Round }
 import ./way { Way }
@@ -42,4 +42,6 @@ pub fn who_is_at(asked: Child, place: Place) -> Question {
 //     Cleo   oak      sees the shed and the tent
 //     Dev    laundry  sees the oak and the tent
 //     Elsie  shed     sees the oak and the tent
-pub fn sample_round() -> Round { Round(deal(:noon, 2) else panic("nothing was dealt")) }
+pub fn sample_deal() -> Deal { deal(:noon, 2) else panic("nothing was dealt") }
+
+pub fn sample_round() -> Round { Round(sample_deal()) }

@@ -1,7 +1,6 @@
 // A round as it's kept over a reload. Only the player's moves are saved, and they're played again
 // through the rules, so no saved text can put a false answer in a child's mouth.
 import json { Json }
-import ./code
 import ./deal { Deal }
 import ./marks { Marks, Square }
 import ./question { Question }
@@ -29,7 +28,7 @@ pub fn Saved.of(round: Round, marks: Marks, was_helped: Bool) -> Saved {
   })
 
   Saved {
-    code: code.of(round.deal).text(),
+    code: round.code().text(),
     moves,
     called: round.known.called,
     placed: marks.placed,

@@ -1,7 +1,7 @@
-import ./samples { sample_round }
+import ./samples { sample_deal }
 
 test "any round comes back as it was saved" (saved: Saved) {
-  deal = sample_round().deal
+  deal = sample_deal()
   (round, marks) = (saved.replay(deal), saved.marks())
   again = json.decode<Saved>(json.encode(Saved.of(round, marks, saved.was_helped)))
   expect again.code == "noon-2" and again.was_helped == saved.was_helped
