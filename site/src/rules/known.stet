@@ -1,10 +1,11 @@
 // All that the player knows of a round: the map, what they've seen and heard, and their own call.
 // Nothing here is given the hiding places, so nothing that's worked out from it can give them away.
 import ./deal { Level }
+import ./logic { fits }
 import ./marks { Square }
 import ./question { Exchange }
 import ./talk { Talk }
-import ./way { Way }
+import ./way { Way, has_no_repeats }
 import ./yard { Child, Place, Yard }
 
 // Running to look in a hiding place leaves the can unguarded for longer than a question does.
@@ -16,6 +17,41 @@ pub type Event = heard(Exchange) | peeked(Place, Child?)
 
 // What happened on a turn, and the ways that were still open to the seeker after it.
 pub data Turn { event: Event, open: List<Way> }
+
+// The answers among some turns, in order.
+pub spec fn said_in(turns: [Turn]) -> [Exchange] {
+  turns.flat_map(turn => match turn.event {
+    :heard(exchange) => [exchange]
+    :peeked(_, _) => []
+  })
+}
+
+pub spec fn peeks_in(turns: [Turn]) -> [Peek] {
+  turns.flat_map(turn => match turn.event {
+    :heard(_) => []
+    :peeked(place, found) => [Peek { place, found }]
+  })
+}
+
+// Whether these are the ways that someone who reads the transcript this far couldn't rule out, with
+// each listed once.
+pub spec fn are_left_by(ways: [Way], yard: Yard, glimpses: [Square], turns: [Turn]) -> Bool {
+  (if has_no_repeats(yard.places) { has_no_repeats(ways) }) and every way: Way {
+    ways.has(way)
+      == (fits(yard, said_in(turns), way) and fits_sight(glimpses, peeks_in(turns).first(), way))
+  }
+}
+
+// Whether `later` is the same round with nothing taken back. After the call, nothing is added
+// either.
+pub spec fn carries_on(earlier: Known, later: Known) -> Bool {
+  (later.level, later.par) == (earlier.level, earlier.par)
+    and later.talk.yard == earlier.talk.yard
+    and later.glimpses == earlier.glimpses
+    and later.turns.size >= earlier.turns.size
+    and later.turns[..earlier.turns.size] == earlier.turns
+    and if earlier.called is not none { later == earlier }
+}
 
 // Par is the length of the dealer's own run of questions.
 pub type Known {
@@ -29,6 +65,15 @@ pub type Known {
   pub readonly called: Way? = none,
 }
   claim @talk.said.size + (if @peeked is none { 0 } else { peek_steps }) <= @level.steps
+  // The turns, which the player reads, have every answer and the peek, and nothing else.
+  claim said_in(@turns) == @talk.said
+  claim peeks_in(@turns) == if @peeked is some(peek) { [peek] } else { [] }
+  // The ways that are kept for each moment are those that were left then.
+  claim are_left_by(@first_open, @talk.yard, @glimpses, [])
+  claim every at, turn in @turns {
+    are_left_by(turn.open, @talk.yard, @glimpses, @turns[..at + 1])
+  }
+  claim every method { carries_on(old self, self) }
 
 pub fn Known.new(level: Level, yard: Yard, glimpses: [Square], par: Int) -> Known {
   talk = Talk(yard)
@@ -46,13 +91,19 @@ fn fitting_sight(ways: [Way], glimpses: [Square], peeked: Peek?) -> List<Way> {
     result.has(way) == (ways.has(way) and fits_sight(glimpses, peeked, way))
   }
 
+  claim if has_no_repeats(ways) { has_no_repeats(result) }
+
   ways.filter(way => {
     glimpses.all(square => square.holds_in(way))
       and (peeked.map(peek => way.child_at(peek.place) == peek.found) else true)
   })
 }
 
-pub fn Known.open(self) -> List<Way> { fitting_sight(@talk.ways, @glimpses, @peeked) }
+pub fn Known.open(self) -> List<Way> {
+  claim are_left_by(result, @talk.yard, @glimpses, @turns)
+
+  fitting_sight(@talk.ways, @glimpses, @peeked)
+}
 
 // The ways that would be open to a seeker who had looked, but hadn't listened.
 pub fn Known.open_by_eye(self) -> List<Way> {
@@ -61,6 +112,8 @@ pub fn Known.open_by_eye(self) -> List<Way> {
 
 // The ways that were open after this many turns.
 pub fn Known.open_after(self, turns: Int) -> List<Way> {
+  claim are_left_by(result, @talk.yard, @glimpses, @turns[..turns])
+
   if turns == 0 { @first_open } else { @turns[turns - 1].open }
 }
 
@@ -72,6 +125,7 @@ pub fn Known.said_before(self, turn: Int) -> Exchange? {
 
 pub fn Known.steps_left(self) -> Int {
   claim result >= 0
+  claim result == @level.steps - said_in(@turns).size - 2 * peeks_in(@turns).size
 
   @level.steps - @talk.said.size - (if @peeked is none { 0 } else { peek_steps })
 }
@@ -87,6 +141,13 @@ pub fn Known.can_ask(self) -> Bool {
 }
 
 pub fn Known.can_peek(self, place: Place) -> Bool {
+  claim result
+    == (@called is none
+      and peeks_in(@turns).is_empty()
+      and said_in(@turns).size + 2 <= @level.steps
+      and @talk.yard.places.has(place)
+      and every square in @glimpses { square.place != place })
+
   not @is_over()
     and @peeked is none
     and @steps_left() >= peek_steps

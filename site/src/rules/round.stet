@@ -1,7 +1,7 @@
 // A round in play. It has the hiding places, and tells the player only what they've asked or seen.
 import ./code { Code }
 import ./deal { Deal }
-import ./known { Event, Known, fits_sight }
+import ./known { Event, Known, carries_on, fits_sight, said_in }
 import ./logic { is_open, knows }
 import ./marks { Square }
 import ./question { Exchange, Question }
@@ -10,6 +10,7 @@ import ./yard { Child, Place }
 
 pub type Round { deal: Deal, pub readonly known: Known }
   claim @known.talk.yard == @deal.yard and @known.level == @deal.level
+  claim @known.par == @deal.solution.size
   // Nothing that's been said rules out the truth.
   claim @known.talk.ways.has(@deal.truth)
   // The player saw who was really in each place that they glimpsed or peeked in, and saw no other.
@@ -18,9 +19,19 @@ pub type Round { deal: Deal, pub readonly known: Known }
       == (@deal.glimpsed.has(square.place) and square.holds_in(@deal.truth))
   }
   claim if @known.peeked is some(peek) { peek.found == @deal.truth.child_at(peek.place) }
+  // Each turn is true. An answer is what the child knew from the answers before it, and a peek
+  // names whoever is there.
+  claim every at, turn in @known.turns {
+    match turn.event {
+      :heard(exchange) => exchange.knew
+        == knows(@deal.yard, said_in(@known.turns[..at]), @deal.truth, exchange.question)
+      :peeked(place, found) => found == @deal.truth.child_at(place)
+    }
+  }
+  claim every method { @deal == old @deal and carries_on(old @known, @known) }
 
 pub fn Round.new(deal: Deal) -> Round {
-  claim result.deal == deal and result.known.talk.said.is_empty()
+  claim result.deal == deal and result.known.talk.said.is_empty() and result.known.turns.is_empty()
   claim result.known.peeked is none and result.known.called is none
 
   hiders = Child.all.map(child => Square { child, place: deal.truth.place_of(child) })
@@ -76,7 +87,11 @@ pub fn Round.ask(edit self, question: Question) {
     identical(self, old self)
   }
 
-  claim if old @known.can_ask() { @known.turns.last()?.event == Event.heard(answer) }
+  claim if old @known.can_ask() {
+    @known.turns.size == old @known.turns.size + 1
+      and @known.turns.last()?.event == Event.heard(answer)
+  }
+
   claim @deal == old @deal
     and @known.peeked == old @known.peeked
     and @known.called == old @known.called
@@ -87,6 +102,11 @@ pub fn Round.ask(edit self, question: Question) {
 
 // A peek isn't said aloud, so it teaches the children nothing.
 pub fn Round.peek(edit self, place: Place) {
+  claim if old @known.can_peek(place) {
+    @known.turns.size == old @known.turns.size + 1
+      and @known.turns.last()?.event == Event.peeked(place, @deal.truth.child_at(place))
+  }
+
   claim if old @known.can_peek(place) {
     @known.peeked?.place == place
   } else {

@@ -48,6 +48,19 @@ test "the deal is revealed by the call, right or wrong, and not by settling the 
   expect round.revealed()?.truth == truth
 }
 
+test "each turn is kept, with the ways that it left" {
+  var round = sample_round()
+  round.ask(where_is(:ben, :ada))
+  round.peek(:oak)
+  round.ask(where_is(:ben, :cleo))
+  expect round.known.turns.map(turn => turn.event) == [
+    :heard(Exchange { question: where_is(:ben, :ada), knew: false }),
+    :peeked(:oak, :cleo),
+    :heard(Exchange { question: where_is(:ben, :cleo), knew: true }),
+  ]
+  expect [0, 1, 2, 3].map(turns => round.known.open_after(turns).size) == [6, 4, 2, 2]
+}
+
 test "a wrong call ends the round for good" {
   var round = solved()
   round.call(Way { ..truth, ada: :shed, elsie: :tent })
