@@ -8,6 +8,8 @@ import ./question { Exchange, Question }
 import ./way { Way }
 import ./yard { Child, Place }
 
+part secrecy
+
 pub type Round { deal: Deal, pub readonly known: Known }
   claim @known.talk.yard == @deal.yard and @known.level == @deal.level
   claim @known.par == @deal.solution.size
@@ -34,9 +36,12 @@ pub fn Round.new(deal: Deal) -> Round {
   claim result.deal == deal and result.known.talk.said.is_empty() and result.known.turns.is_empty()
   claim result.known.peeked is none and result.known.called is none
 
+  Round { deal, known: Known(deal.level, deal.yard, glimpses_in(deal), deal.solution.size) }
+}
+
+fn glimpses_in(deal: Deal) -> List<Square> {
   hiders = Child.all.map(child => Square { child, place: deal.truth.place_of(child) })
-  glimpses = hiders.filter(square => deal.glimpsed.has(square.place))
-  Round { deal, known: Known(deal.level, deal.yard, glimpses, deal.solution.size) }
+  hiders.filter(square => deal.glimpsed.has(square.place))
 }
 
 // The places that the seeker has seen into.
