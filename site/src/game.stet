@@ -5,7 +5,7 @@ import ./profile
 import ./rules/advice
 import ./rules/code { Code }
 import ./rules/deal { Deal, Level }
-import ./rules/marks { Marks, Sheet, Square }
+import ./rules/marks { Marks, Square }
 import ./rules/question { Question }
 import ./rules/round { Round }
 import ./rules/saved { Saved }
@@ -33,11 +33,7 @@ pub live stars = @current.stars(@was_helped)
 // The ways that the player could still believe in.
 pub live open = @known.open()
 
-// Without the helper, the notebook leaves the answers for the player to work through.
-pub live sheet = Sheet {
-  ways: if @has_helper { @open } else { @known.open_by_eye() },
-  marks: @pencilled,
-}
+pub live sheet = advice.sheet_for(@known, @pencilled, @has_helper)
 
 // Where the map shows a child. It has the truth only once the round is over.
 pub fn shown_place(child: Child) -> Place? {

@@ -1,8 +1,29 @@
 // What the page can tell a player about where they stand.
 import ./known { Known }
-import ./marks { Sheet, Square }
+import ./marks { Marks, Sheet, Square }
 import ./question { Question }
 import ./seeker
+
+// What the notebook's squares and the map's faces are drawn from. Without the helper, it leaves the
+// answers for the player to work through.
+pub fn sheet_for(known: Known, marks: Marks, has_helper: Bool) -> Sheet {
+  claim result.marks == marks
+  claim result.ways == if has_helper { known.open() } else { known.open_by_eye() }
+
+  Sheet { ways: if has_helper { known.open() } else { known.open_by_eye() }, marks }
+}
+
+// Two players who have seen the same get the same sheet, whatever they've asked and been told.
+pub proof fn unaided_sheet_ignores_answers(one: Known, other: Known, marks: Marks) {
+  require one.talk.yard == other.talk.yard
+  require one.glimpses == other.glimpses and one.peeked == other.peeked
+  claim sheet_for(one, marks, false) == sheet_for(other, marks, false)
+}
+
+// Nor can a player without the helper test a placement by watching the advice.
+pub proof fn unaided_advice_ignores_marks(known: Known, one: Sheet, other: Sheet) {
+  claim advise(known, one, false) == advise(known, other, false)
+}
 
 pub type Advice = begin | carry_on | misfit(turn: Int) | settled | last_call | stuck
 

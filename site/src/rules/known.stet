@@ -5,7 +5,7 @@ import ./logic { fits }
 import ./marks { Square }
 import ./question { Exchange }
 import ./talk { Talk }
-import ./way { Way, has_no_repeats }
+import ./way { Way, has_no_repeats, is_in_yard }
 import ./yard { Child, Place, Yard }
 
 // Running to look in a hiding place leaves the can unguarded for longer than a question does.
@@ -107,6 +107,10 @@ pub fn Known.open(self) -> List<Way> {
 
 // The ways that would be open to a seeker who had looked, but hadn't listened.
 pub fn Known.open_by_eye(self) -> List<Way> {
+  claim every way: Way {
+    result.has(way) == (is_in_yard(way, @talk.yard) and fits_sight(@glimpses, @peeked, way))
+  }
+
   fitting_sight(Talk(@talk.yard).ways, @glimpses, @peeked)
 }
 
