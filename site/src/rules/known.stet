@@ -73,6 +73,12 @@ pub type Known {
   claim every at, turn in @turns {
     are_left_by(turn.open, @talk.yard, @glimpses, @turns[..at + 1])
   }
+  // A way that's open now was open after every turn.
+  claim every turn in @turns {
+    every way in @talk.ways {
+      if fits_sight(@glimpses, @peeked, way) { turn.open.has(way) }
+    }
+  }
   claim every method { carries_on(old self, self) }
 
 pub fn Known.new(level: Level, yard: Yard, glimpses: [Square], par: Int) -> Known {

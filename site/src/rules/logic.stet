@@ -71,3 +71,11 @@ pub proof fn seeing_is_knowing(yard: Yard, said: [Exchange], way: Way, asked: Ch
   require yard.sees(way.place_of(asked), way.place_of(seen))
   claim knows(yard, said, way, Question { asked, topic: :where_is(seen) })
 }
+
+// A way that fits all the talk fitted it at each earlier moment too.
+pub proof fn fits_so_far(yard: Yard, said: [Exchange], way: Way, count: Int) {
+  require fits(yard, said, way) and 0 <= count <= said.size
+  claim fits(yard, said[..count], way)
+
+  if count < said.size { fits_so_far(yard, said[..said.size - 1], way, count) }
+}

@@ -46,9 +46,10 @@ pub data Sheet { ways: List<Way>, marks: Marks }
 
 pub fn Sheet.status(self, square: Square) -> Status {
   claim (result == :ruled_out) == every way in @ways { way.place_of(square.child) != square.place }
-  claim if result == :certain {
-    every way in @ways { way.place_of(square.child) == square.place }
-  }
+  claim (result == :certain)
+    == (not @ways.is_empty() and every way in @ways { way.place_of(square.child) == square.place })
+  claim if result == :placed { @marks.placed.has(square) }
+  claim if result == :crossed { @marks.crossed.has(square) }
 
   if not @ways.any(way => square.holds_in(way)) { return :ruled_out }
   if @ways.all(way => square.holds_in(way)) { return :certain }
@@ -70,13 +71,24 @@ pub fn Sheet.fitting(self, ways: [Way]) -> List<Way> {
 
 // Where the notebook has a child, whether that's certain or only supposed.
 pub fn Sheet.place_of(self, child: Child) -> Place? {
+  claim every place: Place {
+    (result == place) == (@status(Square { child, place }) is :certain | :placed)
+  }
+
   first = (try @ways.first()).place_of(child)
   if @ways.all(way => way.place_of(child) == first) { return first }
   @supposed().first_where(square => square.child == child)?.place
 }
 
+// So the map never shows two children in one place.
+pub proof fn nobody_is_shown_sharing(sheet: Sheet, one: Child, other: Child) {
+  require one != other
+  claim sheet.place_of(one) is none or sheet.place_of(one) != sheet.place_of(other)
+}
+
 // The way that the notebook spells out, once it has a place for everyone.
 pub fn Sheet.guess(self) -> Way? {
+  claim (result is none) == any child: Child { @place_of(child) is none }
   claim if result is some(way) {
     every child: Child { @place_of(child) == way.place_of(child) }
   }

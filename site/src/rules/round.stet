@@ -1,13 +1,15 @@
 // A round in play. It has the hiding places, and tells the player only what they've asked or seen.
+import ./advice { advise, foreseen_answer, sheet_for }
 import ./code { Code }
 import ./deal { Deal }
 import ./known { Event, Known, carries_on, fits_sight, said_in }
-import ./logic { is_open, knows }
-import ./marks { Square }
+import ./logic { fits_so_far, is_open, knows }
+import ./marks { Marks, Sheet, Square }
 import ./question { Exchange, Question }
-import ./way { Way }
+import ./way { Way, one_way_left }
 import ./yard { Child, Place }
 
+part fair_play
 part secrecy
 
 pub type Round { deal: Deal, pub readonly known: Known }
@@ -148,6 +150,18 @@ pub table Star | label: Str {
 
 // A lucky guess finds the children, but earns nothing more.
 pub fn Round.stars(self, was_helped: Bool) -> List<Star> {
+  spec is_found = @known.called == @deal.truth
+  spec is_settled = every way in @known.open() { way == @deal.truth }
+  claim result.has(:found) == is_found
+  claim result.has(:sharp)
+    == (is_found
+      and is_settled
+      and @known.peeked is none
+      and @known.talk.said.size <= @deal.solution.size)
+  claim result.has(:unaided) == (is_found and is_settled and not was_helped)
+
+  proof open_ways_are_those_that_fit(self)
+  proof one_way_left(@known.open(), @deal.truth)
   is_certain = @known.open().size == 1
   Star.all.filter(
     star => @is_won() and match star {

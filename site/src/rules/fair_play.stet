@@ -1,0 +1,60 @@
+// What would make the game unfair, and proofs that it never happens. Nothing calls these.
+part of round
+
+// The notebook never crosses out a child's real place, and is never certain of a wrong one.
+pub proof fn the_notebook_never_misleads(
+  round: Round,
+  marks: Marks,
+  has_helper: Bool,
+  square: Square,
+) {
+  spec status = sheet_for(round.known, marks, has_helper).status(square)
+  claim if status == :ruled_out { round.deal.truth.place_of(square.child) != square.place }
+  claim if status == :certain { round.deal.truth.place_of(square.child) == square.place }
+
+  open_ways_are_those_that_fit(round)
+  fits_so_far(round.deal.yard, round.known.talk.said, round.deal.truth, 0)
+  prove round.known.open_by_eye().has(round.deal.truth)
+}
+
+// A player whose placements are all right is never told that they don't fit.
+pub proof fn right_placements_fit(round: Round, sheet: Sheet, has_helper: Bool) {
+  require every square in sheet.marks.placed {
+    round.deal.truth.place_of(square.child) == square.place
+  }
+
+  claim advise(round.known, sheet, has_helper) is not :misfit(_)
+
+  open_ways_are_those_that_fit(round)
+  prove every turn in round.known.turns { sheet.fitting(turn.open).has(round.deal.truth) }
+}
+
+// An answer that the helper foresees is the one that the child would give.
+pub proof fn foreseen_answers_come_true(round: Round, question: Question) {
+  claim if foreseen_answer(round.known, question) is some(knew) {
+    knew == knows(round.deal.yard, round.known.talk.said, round.deal.truth, question)
+  }
+
+  open_ways_are_those_that_fit(round)
+}
+
+// A player who asks the dealer's questions has time for them all, is left with just the truth, and
+// earns every star by calling it.
+pub fn every_deal_can_be_won(dealt: Deal) -> Bool {
+  claim result
+
+  var round = Round(dealt)
+  for at, exchange in dealt.solution {
+    invariant round.deal == dealt and round.known.peeked is none and round.known.called is none
+    invariant round.known.talk.said == dealt.solution[..at]
+
+    proof fits_so_far(dealt.yard, dealt.solution, dealt.truth, at + 1)
+    round.ask(exchange.question)
+  }
+
+  proof open_ways_are_those_that_fit(round)
+  proof one_way_left(round.known.open(), dealt.truth)
+  [way] = round.known.open() else return false
+  round.call(way)
+  Star.all.all(star => round.stars(false).has(star))
+}
