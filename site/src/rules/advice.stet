@@ -1,8 +1,8 @@
 // What the page can tell a player about where they stand.
 import ./known { Known }
 import ./marks { Marks, Sheet, Square }
-import ./question { Question }
-import ./seeker
+import ./question { Question, is_offered }
+import ./seeker { worst_left }
 
 // What the notebook's squares and the map's faces are drawn from. Without the helper, it leaves the
 // answers for the player to work through.
@@ -29,6 +29,12 @@ pub type Advice = begin | carry_on | misfit(turn: Int) | settled | last_call | s
 
 // Only the helper says that a placement is wrong, since that follows from the answers.
 pub fn advise(known: Known, sheet: Sheet, has_helper: Bool) -> Advice {
+  claim if result is not :misfit(_) { (result == :settled) == (known.open().size == 1) }
+  claim if result == :last_call { not known.can_ask() }
+  claim if result is :stuck | :begin | :carry_on {
+    known.can_ask() and (result == :stuck) == is_dead_end(known)
+  }
+
   if has_helper
       and known.turns.find_where(turn => sheet.fitting(turn.open).is_empty()) is some(turn) {
     return :misfit(turn)
@@ -40,7 +46,26 @@ pub fn advise(known: Known, sheet: Sheet, has_helper: Bool) -> Advice {
   if known.turns.is_empty() { :begin } else { :carry_on }
 }
 
+// No question on the radio could rule out any of the open ways.
+spec fn is_dead_end(known: Known) -> Bool {
+  every question: Question {
+    if is_offered(known.talk.yard, question) {
+      worst_left(known.talk, known.open(), question) >= known.open().size
+    }
+  }
+}
+
 pub fn hint(known: Known) -> Question? {
+  claim (result is none) == (not known.can_ask() or is_dead_end(known))
+  claim if result is some(question) {
+    is_offered(known.talk.yard, question) and every other: Question {
+      if is_offered(known.talk.yard, other) {
+        worst_left(known.talk, known.open(), question)
+          <= worst_left(known.talk, known.open(), other)
+      }
+    }
+  }
+
   if known.can_ask() { seeker.best_question(known.talk, known.open()) } else { none }
 }
 

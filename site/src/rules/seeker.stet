@@ -1,9 +1,9 @@
 // What the player knows, and the best question to ask next.
-import ./logic { is_open, settles }
-import ./question { Question, is_offered, outlook, topics_for }
+import ./logic { answers_use_only_eyes_and_ears, is_open, knows, outlook_is_sight, settles }
+import ./question { Outlook, Question, Topic, is_offered, outlook, topics_for }
 import ./talk { Talk }
 import ./way { Way, has_no_repeats, one_way_left }
-import ./yard { Child, Place }
+import ./yard { Child, Place, Yard }
 
 // The ways that the seeker can't rule out. The children don't know what the seeker has seen, so
 // they have more ways in mind than these.
@@ -22,8 +22,18 @@ pub fn open_ways(talk: Talk, looked: [Place], truth: Way) -> List<Way> {
   open
 }
 
+// How many of the open ways a question's worse answer would leave.
+pub spec fn worst_left(talk: Talk, open: [Way], question: Question) -> Int {
+  yeses = open.sum(way => Int(knows(talk.yard, talk.said, way, question)))
+  max(yeses, open.size - yeses)
+}
+
 // A question, and how many of the seeker's ways its worse answer would leave.
 data Split { question: Question, worst: Int }
+
+spec fn is_measured(split: Split, talk: Talk, open: [Way]) -> Bool {
+  is_offered(talk.yard, split.question) and split.worst == worst_left(talk, open, split.question)
+}
 
 // The question that comes closest to halving the open ways. It isn't given the truth, so it's one
 // that a player could have chosen. It's none if the seeker can foresee every answer.
@@ -31,10 +41,31 @@ data Split { question: Question, worst: Int }
 // The dealer plays by this too, so any change in its choice, even between equals, changes what old
 // links deal, and links.tests fails. To change only the hint, do that in advice.stet.
 pub fn best_question(talk: Talk, open: [Way]) -> Question? {
+  proved require every way in open { talk.ways.has(way) }
   claim if result is some(question) { is_offered(talk.yard, question) }
+  claim if result is some(question) { worst_left(talk, open, question) < open.size }
+  claim every other: Question {
+    if is_offered(talk.yard, other) {
+      worst_left(talk, open, other)
+        >= if result is some(question) { worst_left(talk, open, question) } else { open.size }
+    }
+  }
 
-  useful = Child.all.flat_map(child => splits(talk, open, child)).filter(it => it.worst < open.size)
+  var all = List<Split>()
+  for at, child in Child.all {
+    invariant every split in all { is_measured(split, talk, open) }
+    invariant every other: Question {
+      if is_offered(talk.yard, other) and Child.all[..at].has(other.asked) {
+        any split in all { split.question == other }
+      }
+    }
+
+    all.append(splits(talk, open, child))
+  }
+
+  useful = all.filter(it => it.worst < open.size)
   best = try useful.min_by(split => rank(talk, split))
+  prove every split in useful { best.worst <= split.worst }
   best.question
 }
 
@@ -46,16 +77,88 @@ fn rank(talk: Talk, split: Split) -> (Int, Bool, Int) {
 
 // Ways that look alike to a child get the same answer, so each group is only answered once.
 fn splits(talk: Talk, open: [Way], asked: Child) -> List<Split> {
-  claim every split in result { is_offered(talk.yard, split.question) }
+  proved require every way in open { talk.ways.has(way) }
+  claim every split in result { is_measured(split, talk, open) }
+
+  claim every topic: Topic {
+    question = Question { asked, topic }
+    if is_offered(talk.yard, question) {
+      any split in result { split.question == question }
+    }
+  }
 
   imagined = talk.ways.group_by(way => outlook(talk.yard, asked, way))
   groups = open.group_by(way => outlook(talk.yard, asked, way))
-  topics_for(asked, talk.yard).map(topic => {
-    var yeses = 0
-    for seen, ways in groups {
-      if topic.is_settled_by(imagined[seen], ways[0]) { yeses += ways.size }
+  topics = topics_for(asked, talk.yard)
+  var found = List<Split>()
+  for at, topic in topics {
+    invariant every split in found { is_measured(split, talk, open) }
+
+    invariant every done in topics[..at] {
+      any split in found { split.question == Question { asked, topic: done } }
     }
 
-    Split { question: Question { asked, topic }, worst: max(yeses, open.size - yeses) }
-  })
+    question = Question { asked, topic }
+    yeses = count_yeses(talk, open, question, imagined, groups)
+    found.push(Split { question, worst: max(yeses, open.size - yeses) })
+  }
+
+  found
+}
+
+// Whether `groups` has these ways, sorted by what the child would see in each.
+spec fn is_grouping(
+  groups: Map<Outlook, List<Way>>,
+  ways: [Way],
+  yard: Yard,
+  child: Child,
+) -> Bool {
+  (every way in ways { groups.has(outlook(yard, child, way)) }) and every seen, group in groups {
+    group.size > 0 and identical(group, ways.filter(way => outlook(yard, child, way) == seen))
+  }
+}
+
+fn count_yeses(
+  talk: Talk,
+  open: [Way],
+  question: Question,
+  imagined: Map<Outlook, List<Way>>,
+  groups: Map<Outlook, List<Way>>,
+) -> Int {
+  proved require every way in open { talk.ways.has(way) }
+  proved require is_grouping(imagined, talk.ways, talk.yard, question.asked)
+  proved require is_grouping(groups, open, talk.yard, question.asked)
+  claim result == open.sum(way => Int(knows(talk.yard, talk.said, way, question)))
+
+  var yeses = 0
+  for seen, ways in groups {
+    invariant yeses + _rest.entry_list()
+        .sum(entry => entry.value.sum(way => Int(knows(talk.yard, talk.said, way, question))))
+      == groups.entry_list()
+        .sum(entry => entry.value.sum(way => Int(knows(talk.yard, talk.said, way, question))))
+
+    spec knew = talk.answer(question, ways[0])
+    prove imagined[seen] == talk.ways_for(question.asked, ways[0])
+    prove question.topic.is_settled_by(imagined[seen], ways[0]) == knew
+    prove every way in ways { knows(talk.yard, talk.said, way, question) == knew } by {
+      outlook_is_sight(talk.yard, question.asked, ways[0], way)
+      answers_use_only_eyes_and_ears(talk.yard, talk.said, ways[0], way, question)
+    }
+
+    proof sum_bounds(
+      ways,
+      way => Int(knows(talk.yard, talk.said, way, question)),
+      Int(knew),
+      Int(knew),
+    )
+    if question.topic.is_settled_by(imagined[seen], ways[0]) { yeses += ways.size }
+  }
+
+  proof sum_by_groups(
+    open,
+    way => outlook(talk.yard, question.asked, way),
+    groups,
+    way => Int(knows(talk.yard, talk.said, way, question)),
+  )
+  yeses
 }
