@@ -19,8 +19,9 @@ var current = first_round()
 var pencilled = saved_for(@current.code()).marks()
 pub var has_helper = profile.wants_helper
 
-// Whether the player has been shown anything that follows from the answers.
-var was_helped = saved_for(@current.code()).was_helped
+// Whether the player has been shown anything that follows from the answers. The helper may be on
+// from the first moment after a reload, if another tab has turned it on.
+var was_helped = saved_for(@current.code()).was_helped or is_being_helped()
 
 pub live known = @current.known
 pub live yard = @known.talk.yard
@@ -77,8 +78,12 @@ pub fn set_helper(is_on: Bool) {
   note_help()
 }
 
+fn is_being_helped() -> Bool {
+  @has_helper and not @current.known.talk.said.is_empty() and not @current.known.is_over()
+}
+
 fn note_help() {
-  if @has_helper and not @current.known.talk.said.is_empty() { @was_helped = true }
+  if is_being_helped() { @was_helped = true }
 }
 
 task save {

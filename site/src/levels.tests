@@ -131,3 +131,25 @@ test "help is remembered over a reload, and forgotten in the next round" {
   tab.click("Another round")
   expect (tab.stored(:session, "round") else "").contains(`"was_helped":false`)
 }
+
+// The helper's switch is shared by the tabs, and a reload picks up what another tab has set.
+test "a helper that another tab turned on costs the third star, unless the call has been made" {
+  has_called = each(false, true)
+  (tab, other) = (open_sample(), open_sample())
+  tab.click("Helper")
+  settle(tab)
+  place(tab, ["ada-tent", "cleo-oak", "elsie-shed"])
+  if has_called { tab.click("Call them out!") }
+
+  for _ in 0..2 {
+    other.reload()
+    other.click("Helper")
+    tab.reload()
+    if not has_called {
+      expect tab.is_checked("Helper") == other.is_checked("Helper")
+    }
+  }
+
+  if not has_called { tab.click("Call them out!") }
+  expect tab.count(css(".earned")) == if has_called { 3 } else { 2 }
+}
