@@ -1,5 +1,9 @@
 import test_tabs { css }
 import ./playing { ask, look, open_round, open_sample, place, rows }
+import ./rules/deal { deal }
+import ./rules/question { topics_for }
+import ./rules/yard { Child }
+import ./words
 
 with test_tabs
 
@@ -17,6 +21,19 @@ test "nobody can be asked where they are themselves" {
   tab.click("Ask where Ada is")
   tab.click("Call Ada")
   expect tab.is_disabled("Ask") and tab.is_disabled("Ask where Ada is")
+}
+
+// The dealer's questions are proved to be among `topics_for`, and the view lists its keys by
+// itself.
+test "the radio has a key for just the topics that the dealer may use" {
+  dealt = deal(:teatime, 1) else panic("nothing was dealt")
+  tab = open_round("/?round=teatime-1")
+  for child in Child.all {
+    tab.click("Call {child.label}")
+    topics = topics_for(child, dealt.yard)
+    expect topics.all(topic => tab.is_enabled("Ask {words.about(topic)}"))
+    expect tab.count(css(`.key[aria-label^="Ask "]:not([disabled])`)) == topics.size
+  }
 }
 
 test "a place on the map can be clicked to ask about it" {

@@ -24,6 +24,7 @@ test "a peek is named in the tally, and as the reason for a cross" {
   round.ask(where_is(:ben, :ada))
   round.peek(:tent)
   round.ask(where_is(:ben, :cleo))
+  expect turn_name(round.known, 1) == "your peek" and turn_name(round.known, 2) == "answer 3"
   expect victory(round.known) == "It took 2 questions and a peek. Par is 3."
   expect ruling_out(round.known, Square { child: :ada, place: :shed })
     == "Your peek ruled this out."

@@ -11,6 +11,10 @@ test "every level deals a round that its solution settles" {
       talk.ask(exchange.question, dealt.truth)
     }
 
+    for place in dealt.yard.places {
+      expect 1 <= dealt.yard.seen_from(place).size <= level.places - 3
+    }
+
     // Someone admits ignorance, and someone knows a thing that they didn't at the start.
     start = Talk(dealt.yard)
     expect talk.said.any(it => not it.knew)

@@ -19,3 +19,12 @@ test "a child who sees all but one of the others knows the last by elimination" 
   yard.sights.push(Sight { from: :oak, to: :hedge })
   expect reason([Talk(yard)], where_is(:ben, :elsie), in_order()) == :by_elimination
 }
+
+test "a child has everyone in sight only if they see all four of the others" {
+  everyone = Question { asked: :ben, topic: :everyone }
+  var yard = small_yard()
+  yard.sights.push(Sight { from: :oak, to: :hedge })
+  expect reason([Talk(yard)], everyone, in_order()) == :by_elimination
+  yard.sights.push(Sight { from: :oak, to: :barrel })
+  expect reason([Talk(yard)], everyone, in_order()) == :in_sight
+}

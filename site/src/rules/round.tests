@@ -87,3 +87,37 @@ test "the stars are for finding everyone, for par, and for doing without help" {
   peeking.peek(:oak)
   expect stars_of(peeking, false) == [:found, :unaided]
 }
+
+type Step = ask(Question) | peek(Place) | call(Way)
+
+// The proofs share `child_at` and `place_of` with the code, so this has its own list of the hiders.
+test "any run of moves keeps to the steps, and peeks find the right child" (steps: List<Step>) {
+  hiders = [(Place.tent, Child.ada), (Place.oak, Child.cleo), (Place.shed, Child.elsie)]
+  var round = sample_round(), left = 5, turns = 0, has_peeked = false, has_called = false
+  for step in steps {
+    match step {
+      :ask(question) => {
+        round.ask(question)
+        if not has_called and left >= 1 { (left, turns) = (left - 1, turns + 1) }
+      }
+      :peek(place) => {
+        round.peek(place)
+        if not has_called
+            and not has_peeked
+            and left >= 2
+            and hiders.first_where(it => it.0 == place) is some((_, child)) {
+          (left, turns, has_peeked) = (left - 2, turns + 1, true)
+          expect round.known.turns.last()?.event == Event.peeked(place, child)
+        }
+      }
+      :call(guess) => {
+        round.call(guess)
+        if not has_called { expect round.is_won() == (guess == truth) }
+        has_called = true
+      }
+    }
+
+    expect round.known.steps_left() == left and round.known.turns.size == turns
+    expect round.known.open().has(truth) and (round.revealed() is not none) == has_called
+  }
+}
