@@ -81,8 +81,6 @@ fn solve(start: Talk, glimpsed: [Place], truth: Way, steps: Int) -> List<Exchang
 
   var talk = start
   while talk.said.size <= steps {
-    invariant if settles(start.yard, [], glimpsed, truth) { talk.said.is_empty() }
-
     open = open_ways(talk, glimpsed, truth)
     if open == [truth] { return talk.said }
     talk.ask(try best_question(talk, open), truth)

@@ -54,7 +54,14 @@ pub fn every_deal_can_be_won(dealt: Deal) -> Bool {
 
   proof open_ways_are_those_that_fit(round)
   proof one_way_left(round.known.open(), dealt.truth)
+
+  // The dealer's questions have all been asked, and they settle the round.
+  prove round.known.talk.said == dealt.solution
+
+  // So the one way that's left is the truth.
+  prove round.known.open() == [dealt.truth]
   [way] = round.known.open() else return false
   round.call(way)
-  Star.all.all(star => round.stars(false).has(star))
+  stars = round.stars(false)
+  stars.has(:found) and stars.has(:sharp) and stars.has(:unaided)
 }

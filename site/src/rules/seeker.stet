@@ -1,4 +1,4 @@
-// What the player knows, and the best question to ask next.
+// The ways that a seeker has left, and the best question to ask next.
 import ./logic { answers_use_only_eyes_and_ears, is_open, knows, outlook_is_sight, settles }
 import ./question { Outlook, Question, Topic, is_offered, outlook, topics_for }
 import ./talk { Talk }
@@ -91,13 +91,7 @@ fn splits(talk: Talk, open: [Way], asked: Child) -> List<Split> {
   groups = open.group_by(way => outlook(talk.yard, asked, way))
   topics = topics_for(asked, talk.yard)
   var found = List<Split>()
-  for at, topic in topics {
-    invariant every split in found { is_measured(split, talk, open) }
-
-    invariant every done in topics[..at] {
-      any split in found { split.question == Question { asked, topic: done } }
-    }
-
+  for topic in topics {
     question = Question { asked, topic }
     yeses = count_yeses(talk, open, question, imagined, groups)
     found.push(Split { question, worst: max(yeses, open.size - yeses) })

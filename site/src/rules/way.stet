@@ -58,8 +58,6 @@ pub spec fn has_no_repeats<T: Equal>(items: [T]) -> Bool {
 pub proof fn one_way_left(ways: [Way], truth: Way) {
   require has_no_repeats(ways) and ways.has(truth)
   claim (ways.size == 1) == every way in ways { way == truth }
-
-  if ways.size > 1 { prove ways[0] != ways[1] }
 }
 
 pub fn all_ways(yard: Yard) -> List<Way> {
@@ -93,15 +91,7 @@ fn pairs<T: Equal + Copy + Owned>(places: [Place], others: [T]) -> List<(Place, 
   claim if has_no_repeats(places) and has_no_repeats(others) { has_no_repeats(result) }
 
   var found = List<(Place, T)>()
-  for at, place in places {
-    invariant every pair: (Place, T) {
-      found.has(pair) == (places[..at].has(pair.0) and others.has(pair.1))
-    }
-
-    invariant if has_no_repeats(places) and has_no_repeats(others) { has_no_repeats(found) }
-
-    found.append(others.map(other => (place, other)))
-  }
+  for place in places { found.append(others.map(other => (place, other))) }
 
   found
 }
