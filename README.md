@@ -51,30 +51,69 @@ questions took, which isn’t always the fewest possible.
 ## The rules that it keeps
 
 [logic.stet](site/src/rules/logic.stet) defines what it means for a child to know something, in about
-40 lines that never run. These are **proved**, for every yard and every run of questions:
+40 lines that never run. These are **proved**, for every yard and every run of moves:
 
 - **Each hiding place holds at most one child.** The type for a way of hiding can’t say otherwise,
-  and the notebook’s placements can’t either.
+  and nor can the notebook’s placements, or the places that it gives the map.
 - **Children answer only from what they see and what’s been said.** Two ways of hiding that fit the
   talk and look the same to a child get the same answer from that child. A peek doesn’t change the talk.
 - **They never lie, and they reason perfectly.** A child says yes exactly when every way that fits
   their view and all the earlier answers agrees on the matter. No such way is left out, and no answer
   ever rules out the truth.
-- **A round is dealt only with questions in hand that settle it.** Their answers and the player’s
-  glimpses leave the true way and no other, within the level’s steps.
-- **The ways left are exactly those that fit** what the player has heard and seen.
+- **A round is dealt only with questions in hand that settle it.** They’re all questions that the
+  radio should offer, and a player who asks them and calls the one way that’s left is in time, right
+  and within par. The yard has the level’s number of places, and the player glimpses the level’s
+  number of children, which is never enough by itself. The answers include a no, and a yes that the
+  child couldn’t have given at the start.
+- **The hiding places stay secret until the call.** Two rounds with the same level, yard, glimpses and
+  par tell the player just the same, for as long as the answers and the peek are the same. The
+  advice, the hint and the notebook are worked out from what’s been told and the player’s own marks.
+- **With the helper off,** no answer changes the sheet that the squares and the map’s faces are drawn
+  from, and no mark changes the advice.
+- **The transcript’s turns are true and complete.** They have each answer and the peek, in order, and
+  none is ever changed or dropped. A peek finds whoever is really there.
+- **The ways left are exactly those that fit** the answers, the glimpses and the peek, both now and
+  after each earlier turn. None is counted twice.
+- **The notebook never misleads.** It never rules out a child’s real place, is never certain of a
+  wrong one, and never says that right placements don’t fit. An answer that it foresees is the real one.
+- **A hint is the most even split** of the ways left. While there’s time to ask, there’s a hint unless
+  no question could narrow them, and only then is the player told that they’re stuck.
 - **The round keeps to its steps,** and answers any question while there are steps left and no call
-  has been made. It has at most one peek and one call, and is won exactly when the call is right.
+  has been made. It has at most one peek, which takes two steps, at any of the yard’s places that
+  wasn’t glimpsed. It has one call, and is won exactly when the call is right.
+- **The stars** are given just as “How to play” says, if the round is rightly told whether the player
+  had help.
 
-The definitions share three small functions with the code: where a child is, whether one place sees
-another, and whether two ways agree on a topic. A slip in those wouldn’t break a proof, so they’re
-tested against riddles worked by hand and a slow model.
+### Where the proofs stop
+
+- **They cover rules/, and not what a view draws.** The compiler keeps the views from the secret: a
+  round’s deal is private and is given out only after the call, and only game.stet may deal one.
+  That file’s own wiring is tested, with twin rounds that hide the children differently and have to
+  look the same at each step.
+- **The secret is kept from the screen, and not from a cheat.** The address names the round, so anyone
+  can open it in a second tab and make a call there. Par says a little about the hiding places, and so
+  does the fact that the dealer accepted them.
+- **With the helper off,** the count of ways, the advice and whether there’s a hint still follow from
+  the answers, as they’re meant to.
+- **The definitions share four small functions with the code:** where a child is, who is in a place,
+  whether one place sees another, and whether two ways agree on a topic. A slip in those might not
+  break a proof, so they’re tested against riddles worked by hand and a slow model.
+- **A proof says nothing of a call that panics or never ends.** Indexes and sums are checked at run time.
+
+The dealer searches, and **checks each round as it deals it**. So it’s proved that a round which is
+dealt is settled and is a riddle, but not that one is ever found.
 
 These are **only tested**:
 
-- that the dealer does find a round, and that its questions include a no and a yes that came from listening;
-- that no way is counted twice, and that a hint is the most even split;
-- where you may peek, the stars, the advice, the explanations, and saving and restoring a round;
+- that the dealer does find a round, and that each place sees at least one other and can’t see at least two;
+- that a link goes on dealing the same round. One whole deal is pinned for each level, and played on
+  the page, and twenty more are pinned by a fingerprint. The dealer and the hint share
+  `best_question`, so [links.tests](site/src/rules/links.tests) fails if a change there alters those deals;
+- that the radio has a key for each question that it should offer;
+- noticing that the helper or a hint was used, and that the tips and the warning of a foreseen answer
+  need the helper;
+- which turn a tip or the advice blames, the sizes of the dots, the explanations, and saving and
+  restoring a round;
 - everything that’s drawn or worded, including the arrows, the notebook’s squares and the transcript.
 
 Nothing checks how the sounds sound.
@@ -83,7 +122,7 @@ Nothing checks how the sounds sound.
 
 | In site/src | What it has |
 |-|-|
-| rules/ | The rules, with no vars or views. Start with logic.stet, then talk.stet, deal.stet and round.stet |
+| rules/ | The rules, with no vars or views. Start with logic.stet, then talk.stet, deal.stet, known.stet and round.stet. secrecy.stet and fair_play.stet have only proofs |
 | game.stet, draft.stet, review.stet, profile.stet | The page’s state |
 | app.stet, and the other views beside it | The radio, the map, the notebook and the rest |
 | picture/ | The SVG drawings, and where they go |
