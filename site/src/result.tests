@@ -93,6 +93,22 @@ test "a player who has run out of useful questions is told so, and can still pee
   expect tab.has_text(css(".advice"), "You’ll have to guess.") and tab.is_disabled("Peek")
 }
 
+// The player saw Ben and Elsie hide, and so knows that Ada will say yes. Ben doesn't know that, and
+// once he's heard it, his own answer tells the last two ways apart.
+test "a player isn't told to give up while an answer could teach the children something" {
+  tab = open_round("/?round=noon-75")
+  ask(tab, "Elsie", "where Dev is")
+  advice = tab.texts(css(".advice"))
+  ask(tab, "Ada", "where Cleo is")
+  ask(tab, "Ben", "where Dev is")
+  expect tab.texts(css(".narrowed")) == ["2 → 1 way", "nothing new", "6 → 2 ways"]
+  tab.click("Call them out!")
+  expect tab.is_visible("It took 3 questions. Par is 3.")
+  expect advice == [
+    "You can foresee every answer now. The children may still learn from one and tell you more, or you can peek.",
+  ]
+}
+
 test "with no steps left, a guess needs no confirming" {
   tab = open_sample()
   for _ in 0..5 { ask(tab, "Ben", "where Ada is") }
