@@ -38,6 +38,23 @@ pub proof fn foreseen_answers_come_true(round: Round, question: Question) {
   open_ways_are_those_that_fit(round)
 }
 
+// A player who is told that they're stuck loses nothing by believing it. No run of questions,
+// however long, would rule out another way.
+pub fn a_dead_end_is_final(
+  edit round: Round,
+  sheet: Sheet,
+  has_helper: Bool,
+  questions: [Question],
+) -> Bool {
+  proved require every question in questions { is_offered(round.deal.yard, question) }
+  claim result
+
+  if advise(round.known, sheet, has_helper) != :stuck { return true }
+  before = copy round.known
+  for question in questions { round.ask(question) }
+  before.open().all(way => round.known.open().has(way))
+}
+
 // A player who asks the dealer's questions has time for them all, is left with just the truth, and
 // earns every star by calling it.
 pub fn every_deal_can_be_won(dealt: Deal) -> Bool {

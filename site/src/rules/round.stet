@@ -5,7 +5,7 @@ import ./deal { Deal }
 import ./known { Event, Known, carries_on, fits_sight, said_in }
 import ./logic { fits_so_far, is_open, knows }
 import ./marks { Marks, Sheet, Square }
-import ./question { Exchange, Question }
+import ./question { Exchange, Question, is_offered }
 import ./way { Way, one_way_left }
 import ./yard { Child, Place }
 
