@@ -19,7 +19,7 @@ only been tried in Chromium.
   place, or where everyone is. Knowing that a place is empty counts as knowing who is in it.
 - **Take notes.** Click the notebook’s squares to place children or cross them out. Its helper
   crosses out whatever the answers rule out. Turn it off to do that yourself, and the page then only
-  counts the ways that are left, and says when no question can narrow them.
+  counts the ways that are left, and says when you can foresee every answer.
 - **Peek,** once a round, for two steps. **Hint** fills in the question that splits the ways most evenly.
 - **Call them out.** There’s one call, which you can still make after the last step. You get a star
   for being right, one for being certain within par with no peek, and one for being certain with no
@@ -44,6 +44,10 @@ The brief has neither. But a player who knows only what’s been said never know
 does, and once two ways are left, every question has the same answer in both. Most games played like
 that end in a guess. So all but the last level start with something that you saw and the children
 don’t know you saw, and the peek is a way out of a dead end. The dealer never uses the peek.
+
+An answer that you can foresee from a glimpse may be news to the children, and change what they say
+next. So when no single question would help, but they could still learn something, the page says just
+that. It doesn’t work out whether that leads anywhere, and has no hint then.
 
 Every round can be settled, but not by every choice of questions. Par is what the dealer’s own
 questions took, which isn’t always the fewest possible.
@@ -77,7 +81,8 @@ questions took, which isn’t always the fewest possible.
 - **The notebook never misleads.** It never rules out a child’s real place, is never certain of a
   wrong one, and never says that right placements don’t fit. An answer that it foresees is the real one.
 - **A hint is the most even split** of the ways left. While there’s time to ask, there’s a hint unless
-  no question could narrow them, and only then is the player told that they’re stuck.
+  no single question could narrow them.
+- **A player who’s told that they’re stuck really is.** No run of questions would rule out another way.
 - **The round keeps to its steps,** and answers any question while there are steps left and no call
   has been made. It has at most one peek, which takes two steps, at any of the yard’s places that
   wasn’t glimpsed. It has one call, and is won exactly when the call is right.

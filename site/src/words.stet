@@ -66,6 +66,7 @@ pub fn distance(steps_left: Int) -> Text {
 }
 
 pub fn advising(given: Advice, known: Known, has_helper: Bool) -> Text {
+  can_peek = known.talk.yard.places.any(place => known.can_peek(place))
   match given {
     :begin => "Ask until only one way is left for them to be hiding. Par is {known.par} questions."
     :carry_on =>
@@ -74,7 +75,9 @@ pub fn advising(given: Advice, known: Known, has_helper: Bool) -> Text {
     :settled if has_helper => "That settles it!"
     :settled => "That settles it! Work out where everyone is, and place them."
     :last_call => "There’s no time for more questions. Place everyone, and make your call."
-    :stuck if known.talk.yard.places.any(place => known.can_peek(place)) =>
+    :lull if can_peek => "You can foresee every answer now. The children may still learn from one and tell you more, or you can peek."
+    :lull => "You can foresee every answer now, but the children may still learn from one and tell you more."
+    :stuck if can_peek =>
       "Every question now has an answer that you can foresee. It’s time to peek, or to guess."
     :stuck => "Every question now has an answer that you can foresee. You’ll have to guess."
   }

@@ -2,7 +2,7 @@
 import ./known { Known }
 import ./marks { Marks, Sheet, Square }
 import ./question { Question, is_offered }
-import ./seeker { worst_left }
+import ./seeker { is_foreseeable, worst_left }
 
 // What the notebook's squares and the map's faces are drawn from. Without the helper, it leaves the
 // answers for the player to work through.
@@ -25,14 +25,18 @@ pub proof fn unaided_advice_ignores_marks(known: Known, one: Sheet, other: Sheet
   claim advise(known, one, false) == advise(known, other, false)
 }
 
-pub type Advice = begin | carry_on | misfit(turn: Int) | settled | last_call | stuck
+// In a lull the player can foresee every answer, but the children can't, since they don't know what
+// the player saw. So one answer may still change the next.
+pub type Advice = begin | carry_on | misfit(turn: Int) | settled | last_call | lull | stuck
 
 // Only the helper says that a placement is wrong, since that follows from the answers.
 pub fn advise(known: Known, sheet: Sheet, has_helper: Bool) -> Advice {
   claim if result is not :misfit(_) { (result == :settled) == (known.open().size == 1) }
   claim if result == :last_call { not known.can_ask() }
-  claim if result is :stuck | :begin | :carry_on {
-    known.can_ask() and (result == :stuck) == is_dead_end(known)
+  claim if result is :stuck | :lull | :begin | :carry_on {
+    known.can_ask()
+      and (result is :stuck | :lull) == is_foreseeable(known.talk, known.open())
+      and (result == :stuck) == is_dead_end(known)
   }
 
   if has_helper
@@ -42,21 +46,23 @@ pub fn advise(known: Known, sheet: Sheet, has_helper: Bool) -> Advice {
 
   if known.open().size == 1 { return :settled }
   if not known.can_ask() { return :last_call }
-  if hint(known) is none { return :stuck }
+  if hint(known) is none {
+    can_children_learn = seeker.best_question(known.talk, known.talk.ways) is not none
+    return if can_children_learn and known.steps_left() > 1 { :lull } else { :stuck }
+  }
+
   if known.turns.is_empty() { :begin } else { :carry_on }
 }
 
-// No question on the radio could rule out any of the open ways.
+// The next answer can't tell the player anything, and either it's the last or it can't tell the
+// children anything either.
 spec fn is_dead_end(known: Known) -> Bool {
-  every question: Question {
-    if is_offered(known.talk.yard, question) {
-      worst_left(known.talk, known.open(), question) >= known.open().size
-    }
-  }
+  is_foreseeable(known.talk, known.open())
+    and (known.steps_left() <= 1 or is_foreseeable(known.talk, known.talk.ways))
 }
 
 pub fn hint(known: Known) -> Question? {
-  claim (result is none) == (not known.can_ask() or is_dead_end(known))
+  claim (result is none) == (not known.can_ask() or is_foreseeable(known.talk, known.open()))
   claim if result is some(question) {
     is_offered(known.talk.yard, question) and every other: Question {
       if is_offered(known.talk.yard, other) {

@@ -53,6 +53,17 @@ test "a seeker is stuck if everyone has the same two ways in mind" {
   expect advice_for(round, []) == :stuck and hint(round.known) is none
 }
 
+test "a lull becomes a dead end when there's no time left to hear what the children learn" {
+  var round = Round(deal(:noon, 75) else panic("nothing was dealt"))
+  for _ in 0..3 {
+    round.ask(where_is(:elsie, :dev))
+    expect advice_for(round, []) == :lull and hint(round.known) is none
+  }
+
+  round.ask(where_is(:elsie, :dev))
+  expect round.known.steps_left() == 1 and advice_for(round, []) == :stuck
+}
+
 test "an answer is foreseen only if it's the same in every open way" {
   expect foreseen_answer(sample_round().known, where_is(:ben, :dev)) == false
   expect foreseen_answer(sample_round().known, where_is(:ben, :ada)) is none

@@ -51,7 +51,46 @@ pub fn a_dead_end_is_final(
 
   if advise(round.known, sheet, has_helper) != :stuck { return true }
   before = copy round.known
-  for question in questions { round.ask(question) }
+  spec yard = round.deal.yard
+  spec truth = round.deal.truth
+  proof open_ways_are_those_that_fit(round)
+  for question in questions {
+    invariant round.deal.yard == yard and round.deal.truth == truth
+    invariant round.known.glimpses == before.glimpses and round.known.peeked == before.peeked
+    invariant every way in before.open() { fits(yard, round.known.talk.said, way) }
+
+    // While there's time to ask, the children have learned nothing, so they answer as before.
+    invariant if round.known.can_ask() {
+      round.known.steps_left() <= before.steps_left() and every way: Way {
+        fits(yard, round.known.talk.said, way) == fits(yard, before.talk.said, way)
+      }
+    }
+
+    spec said = round.known.talk.said
+    prove if round.known.can_ask() {
+      every way: Way {
+        knows(yard, said, way, question) == knows(yard, before.talk.said, way, question)
+      }
+    }
+
+    prove every way in before.open() {
+      knows(yard, before.talk.said, way, question) == knows(yard, before.talk.said, truth, question)
+    } by {
+      foreseeable_answers_agree(before.talk, before.open(), question, way, truth)
+    }
+
+    proof if before.steps_left() > 1 {
+      prove every way in before.talk.ways {
+        knows(yard, before.talk.said, way, question)
+          == knows(yard, before.talk.said, truth, question)
+      } by {
+        foreseeable_answers_agree(before.talk, before.talk.ways, question, way, truth)
+      }
+    }
+
+    round.ask(question)
+  }
+
   before.open().all(way => round.known.open().has(way))
 }
 

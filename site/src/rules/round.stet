@@ -3,9 +3,10 @@ import ./advice { advise, foreseen_answer, sheet_for }
 import ./code { Code }
 import ./deal { Deal }
 import ./known { Event, Known, carries_on, fits_sight, said_in }
-import ./logic { fits_so_far, is_open, knows }
+import ./logic { fits, fits_so_far, is_open, knows }
 import ./marks { Marks, Sheet, Square }
 import ./question { Exchange, Question, is_offered }
+import ./seeker { foreseeable_answers_agree }
 import ./way { Way, one_way_left }
 import ./yard { Child, Place }
 

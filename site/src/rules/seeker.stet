@@ -28,6 +28,34 @@ pub spec fn worst_left(talk: Talk, open: [Way], question: Question) -> Int {
   max(yeses, open.size - yeses)
 }
 
+// No one question on the radio could rule out any of these ways.
+pub spec fn is_foreseeable(talk: Talk, ways: [Way]) -> Bool {
+  every question: Question {
+    if is_offered(talk.yard, question) { worst_left(talk, ways, question) >= ways.size }
+  }
+}
+
+pub proof fn foreseeable_answers_agree(
+  talk: Talk,
+  ways: [Way],
+  question: Question,
+  one: Way,
+  other: Way,
+) {
+  require is_foreseeable(talk, ways) and is_offered(talk.yard, question)
+  require ways.has(one) and ways.has(other)
+  claim knows(talk.yard, talk.said, one, question) == knows(talk.yard, talk.said, other, question)
+
+  prove worst_left(talk, ways, question) >= ways.size
+
+  at = ways.find(one) else return
+  other_at = ways.find(other) else return
+  sum_without(ways, at, way => Int(knows(talk.yard, talk.said, way, question)))
+  sum_bounds(ways.without(at), way => Int(knows(talk.yard, talk.said, way, question)), 0, 1)
+  sum_without(ways, other_at, way => Int(knows(talk.yard, talk.said, way, question)))
+  sum_bounds(ways.without(other_at), way => Int(knows(talk.yard, talk.said, way, question)), 0, 1)
+}
+
 // A question, and how many of the seeker's ways its worse answer would leave.
 data Split { question: Question, worst: Int }
 
