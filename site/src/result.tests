@@ -36,6 +36,19 @@ test "the third star needs the helper to have been off for every answer" {
   expect tab.count(css(".earned")) == if glances { 2 } else { 3 }
 }
 
+test "picking the first question by the helper's warnings costs the third star" {
+  tab = open_sample()
+  tab.click("Call Ben")
+  tab.click("Ask where Dev is")
+  expect tab.is_visible("You can already tell that it’s a no.")
+  tab.click("Ask where Ada is")
+  tab.click("Helper")
+  settle(tab)
+  place(tab, ["ada-tent", "cleo-oak", "elsie-shed"])
+  tab.click("Call them out!")
+  expect tab.count(css(".earned")) == 2
+}
+
 test "a guess has to be confirmed, and a lucky one earns one star" {
   tab = open_sample()
   place(tab, ["ada-tent", "cleo-oak", "elsie-shed"])
