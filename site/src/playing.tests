@@ -9,8 +9,8 @@
 import test_tabs { BrowserTab, css, open_tab }
 import ./rules/yard { Child }
 
-pub fn open_round(address: Str) -> BrowserTab {
-  tab = open_tab(address)
+pub fn open_round(address: Str, browser: Str = "tab") -> BrowserTab {
+  tab = open_tab(address, browser: browser)
   if tab.is_visible("Ready or not!") {
     tab.click("Ready or not!")
 
