@@ -23,7 +23,7 @@ only been tried in Chromium.
 - **Peek,** once a round, for two steps. **Hint** fills in the question that splits the ways most evenly.
 - **Call them out.** There’s one call, which you can still make after the last step. You get a star
   for being right, one for being certain within par with no peek, and one for being certain with no
-  helper or hints.
+  helper or hints. For that one, turn the helper off before you put your first question together.
 - **Look back.** Afterward each answer is explained, and you can open any child’s own notebook at
   any moment of the round.
 
@@ -115,8 +115,9 @@ These are **only tested**:
   the page, and twenty more are pinned by a fingerprint. The dealer and the hint share
   `best_question`, so [links.tests](site/src/rules/links.tests) fails if a change there alters those deals;
 - that the radio has a key for each question that it should offer;
-- noticing that the helper or a hint was used, and that the tips and the warning of a foreseen answer
-  need the helper;
+- noticing that the helper or a hint was used. [helper.tests](site/src/helper.tests) plays beside someone
+  with no helper, and any difference between their screens has to cost the third star;
+- that the tips and the warning of a foreseen answer need the helper;
 - which turn a tip or the advice blames, the sizes of the dots, the explanations, and saving and
   restoring a round;
 - everything that’s drawn or worded, including the arrows, the notebook’s squares and the transcript.

@@ -1,6 +1,7 @@
 // The round that's being played. Each tab has its own, which lasts over a reload.
 import router
 import storage
+import ./draft
 import ./profile
 import ./rules/advice
 import ./rules/code { Code }
@@ -19,9 +20,8 @@ var current = first_round()
 var pencilled = saved_for(@current.code()).marks()
 pub var has_helper = profile.wants_helper
 
-// Whether the player has been shown anything that follows from the answers. The helper may be on
-// from the first moment after a reload, if another tab has turned it on.
-var was_helped = saved_for(@current.code()).was_helped or is_being_helped()
+// Whether the helper or a hint has done any of the player's reasoning.
+var was_helped = saved_for(@current.code()).was_helped
 
 pub live known = @current.known
 pub live yard = @known.talk.yard
@@ -47,10 +47,7 @@ pub fn start(level: Level) {
   @was_helped = false
 }
 
-pub fn ask(question: Question) {
-  @current.ask(question)
-  note_help()
-}
+pub fn ask(question: Question) { @current.ask(question) }
 
 pub live hint = advice.hint(@known)
 
@@ -62,7 +59,6 @@ pub fn take_hint() -> Question? {
 pub fn peek(place: Place) { @current.peek(place) }
 
 pub fn call(guess: Way) {
-  note_help()
   @current.call(guess)
   profile.record(@level, @stars.size)
 }
@@ -72,18 +68,20 @@ pub fn toggle_placed(square: Square) { @pencilled.toggle_placed(square) }
 pub fn toggle_crossed(square: Square) { @pencilled.toggle_crossed(square) }
 
 pub fn set_helper(is_on: Bool) {
-  note_help()
   @has_helper = is_on
   profile.set_wants_helper(is_on)
-  note_help()
 }
 
-fn is_being_helped() -> Bool {
-  @has_helper and not @current.known.talk.said.is_empty() and not @current.known.is_over()
-}
+// The helper works through the answers, and warns of a wasted question. Getting no warning tells
+// the player something too.
+live is_helper_working = @has_helper
+  and not @known.is_over()
+  and (not @known.talk.said.is_empty() or draft.ready is not none)
 
-fn note_help() {
-  if is_being_helped() { @was_helped = true }
+task note_help {
+  run while @is_helper_working
+
+  @was_helped = true
 }
 
 task save {
