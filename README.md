@@ -27,8 +27,9 @@ only been tried in Chromium.
 - **Look back.** Afterward each answer is explained, and you can open any child’s own notebook at
   any moment of the round.
 
-The address names the round, so a friend who opens it gets the same one. A round lasts over a
-reload, and your best stars are kept in the browser.
+The address names the round, so a friend who opens it gets the same one. A tab keeps each round
+that it has opened, with its marks and its helper’s switch, so a reload, Back or the round’s link takes
+up where you left off. Closing the tab forgets them. Your best stars are kept in the browser.
 
 | Level | Places | Children you see hide | Ways to start with | Steps |
 |-|-|-|-|-|

@@ -1,4 +1,4 @@
-// The round that's being played. Each tab has its own, which lasts over a reload.
+// The round that's being played. Each tab has its own, and keeps those that it has left.
 import router
 import storage
 import ./draft
@@ -13,12 +13,14 @@ import ./rules/saved { Saved }
 import ./rules/way { Way }
 import ./rules/yard { Child, Place }
 
-live store = storage.slot("round", Saved {}, area: :session)
+// Each round is kept by its name, so that following a link to another one loses nothing.
+live rounds = storage.slot("rounds", Map<Text, Saved>(), area: :session)
+live latest = storage.slot("round", Saved {}, area: :session)
 
 // The views get `known`, and never the round itself.
 var current = first_round()
 var pencilled = saved_for(@current.code()).marks()
-pub var has_helper = profile.wants_helper
+pub var has_helper = saved_for(@current.code()).has_helper else profile.wants_helper
 
 // Whether the helper or a hint has done any of the player's reasoning.
 var was_helped = saved_for(@current.code()).was_helped
@@ -35,6 +37,10 @@ pub live stars = @current.stars(@was_helped)
 pub live open = @known.open()
 
 pub live sheet = advice.sheet_for(@known, @pencilled, @has_helper)
+
+// Whether a new round would take the place of some unfinished work.
+pub live is_under_way =
+  not @known.is_over() and (not @known.turns.is_empty() or @pencilled != Marks())
 
 // Where the map shows a child. It has the truth only once the round is over.
 pub fn shown_place(child: Child) -> Place? {
@@ -85,9 +91,11 @@ task note_help {
 }
 
 task save {
-  restart on @current, @pencilled, @was_helped
+  restart on @current, @pencilled, @has_helper, @was_helped
 
-  @store.set(Saved.of(@current, @pencilled, @was_helped))
+  saved = Saved.of(@current, @pencilled, @has_helper, @was_helped)
+  @rounds.change(it => it[saved.code] = copy saved)
+  @latest.set(saved)
 }
 
 // The address always names the round, so that it can be sent to a friend.
@@ -98,7 +106,7 @@ task name_the_address {
 }
 
 fn first_round() -> Round {
-  dealt = match code.parse(router.query("round") else @store.value.code) {
+  dealt = match code.parse(router.query("round") else @latest.value.code) {
     some(named) => deal.deal(named.level, named.seed) else random_deal(named.level)
     none => random_deal(profile.first_unbeaten())
   }
@@ -106,9 +114,10 @@ fn first_round() -> Round {
   saved_for(code.of(dealt)).replay(dealt)
 }
 
-// What this tab has saved, unless that was for another round.
+// A tab that was opened by an earlier release has only its latest round.
 fn saved_for(named: Code) -> Saved {
-  if @store.value.code == named.text() { @store.value } else { Saved {} }
+  if @rounds.value.get(named.text()) is some(saved) { return saved }
+  if @latest.value.code == named.text() { @latest.value } else { Saved {} }
 }
 
 fn random_deal(level: Level) -> Deal {

@@ -29,7 +29,7 @@ pub view LevelPicker() {
 pub action new_round(level: Level) {
   skip if running
 
-  if not game.known.turns.is_empty() and not game.known.is_over() {
+  if game.is_under_way {
     if not await dialog.confirm("Give up this round?", accept: "Give up", decline: "Keep playing") {
       return
     }

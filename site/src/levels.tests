@@ -137,6 +137,7 @@ test "the link that's copied names the round" {
 test "saved text that makes no sense doesn't stop the page" {
   tab = open_sample()
   tab.store(:session, "round", `{"code":"noon-2","moves":[{"ask":5}]}`)
+  tab.store(:session, "rounds", `{"noon-2":{"moves":[{"ask":5}]}}`)
   tab.store(:local, "profile", `{"best":{"noon":99,"dusk":-1}}`)
   tab.reload()
   expect tab.texts(css(".count")) == ["6 ways left"] and tab.count(css(".levels button")) == 5
@@ -156,24 +157,27 @@ test "help is remembered over a reload, and forgotten in the next round" {
   expect (tab.stored(:session, "round") else "").contains(`"was_helped":false`)
 }
 
-// The helper's switch is shared by the tabs, and a reload picks up what another tab has set.
-test "a helper that another tab turned on costs the third star, unless the call has been made" {
+// An earlier release kept only the latest round, and didn't keep the helper's switch with it.
+test "an older save opens, and a helper that comes on with it costs the third star, unless the call has been made" {
   has_called = each(false, true)
-  (tab, other) = (open_sample(), open_sample())
+  tab = open_sample()
   tab.click("Helper")
   settle(tab)
   place(tab, ["ada-tent", "cleo-oak", "elsie-shed"])
   if has_called { tab.click("Call them out!") }
 
-  for _ in 0..2 {
-    other.reload()
-    other.click("Helper")
+  saved = tab.stored(:session, "round") else panic("nothing was saved")
+  tab.store(:session, "round", saved.replace(`"has_helper":false,`, ""))
+  tab.store(:session, "rounds", none)
+  open_sample().click("Helper")
+  tab.reload()
+  expect tab.count(css(".turn")) == 2
+  if not has_called {
+    expect tab.is_checked("Helper")
+    tab.click("Helper")
     tab.reload()
-    if not has_called {
-      expect tab.is_checked("Helper") == other.is_checked("Helper")
-    }
+    tab.click("Call them out!")
   }
 
-  if not has_called { tab.click("Call them out!") }
   expect tab.count(css(".earned")) == if has_called { 3 } else { 2 }
 }

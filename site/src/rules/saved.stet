@@ -16,12 +16,13 @@ pub data Saved {
   called: Way? = none,
   placed: List<Square> = [],
   crossed: List<Square> = [],
+  has_helper: Bool? = none,
   was_helped: Bool = false,
 }
 
 pub Saved is Json
 
-pub fn Saved.of(round: Round, marks: Marks, was_helped: Bool) -> Saved {
+pub fn Saved.of(round: Round, marks: Marks, has_helper: Bool, was_helped: Bool) -> Saved {
   moves = round.known.turns.map(turn => match turn.event {
     :heard(exchange) => Move.ask(exchange.question)
     :peeked(place, _) => Move.peek(place)
@@ -33,6 +34,7 @@ pub fn Saved.of(round: Round, marks: Marks, was_helped: Bool) -> Saved {
     called: round.known.called,
     placed: marks.placed,
     crossed: marks.crossed,
+    has_helper,
     was_helped,
   }
 }
