@@ -1,4 +1,4 @@
-import test_tabs { css }
+import test_tabs { css, role, wait }
 import ./playing { ask, look, open_sample, press_square, rows }
 
 with test_tabs
@@ -74,4 +74,18 @@ test "the helper says why a square is crossed out, and when placements don't fit
 
   tab.click("Helper")
   expect tab.count(css("td[data-tip]")) == 0 and tab.count(css(".urgent")) == 0
+}
+
+test "the keyboard can read why a square is crossed out, and what the helper costs" {
+  tab = open_sample()
+  ask(tab, "Ben", "where Ada is")
+  tab.press_in(css("[data-square=elsie-tent]"), "tab")
+  wait(1s)
+  reason = tab.texts(role(:tooltip))
+  tab.press_in("Cross out", "tab")
+  wait(1s)
+  expect reason + tab.texts(role(:tooltip)) == [
+    "With Ada up the oak, Ben would have said yes to question 1.",
+    "Crosses out whatever the answers rule out. Without it, you can earn a third star.",
+  ]
 }
