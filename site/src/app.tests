@@ -1,5 +1,5 @@
-import test_tabs { css, open_tab }
-import ./playing { open_round, open_sample, settle }
+import test_tabs { BrowserTab, css, open_tab, role, wait }
+import ./playing { ask, look, open_round, open_sample, settle }
 
 with test_tabs
 
@@ -48,4 +48,31 @@ test "a round plays with sound, which stays off once it's been turned off" {
   tab.click("Sound")
   tab.reload()
   expect tab.attribute("Sound", "aria-pressed") == "false"
+}
+
+// The tips that appear as the focus goes once round the page.
+fn tips_by_keyboard(tab: BrowserTab) -> List<Text> {
+  var tips = List<Text>()
+  tab.focus("New round")
+  for _ in 0..tab.count(css("button, input, summary, [tabindex]")) {
+    tab.press("tab")
+    wait(1s)
+    tips.append(tab.texts(role(:tooltip)))
+  }
+
+  tips
+}
+
+test "every tip that the pointer can bring up, the keyboard can too" {
+  set_time_limit(120s)
+  tab = open_sample()
+  ask(tab, "Ben", "where Ada is")
+  look(tab, "in the shed")
+  if each(false, true) {
+    ask(tab, "Ada", "where Cleo is")
+    tab.click("Call them out!")
+  }
+
+  seen = tips_by_keyboard(tab).map(tip => ":not([data-tip=\"{tip}\"])").join("")
+  expect tab.count(css("[data-tip]:not([disabled]){seen}")) == 0
 }
