@@ -6,6 +6,7 @@
 .grid thead :global(.portrait) { display: block; margin: 0 auto; }
 .grid tbody th { vertical-align: middle; }
 .grid tbody td { border: 1px solid #d9caa3; }
+.grid td:focus-visible { position: relative; outline: 2px solid var(--ink); }
 
 .square {
   display: grid;

@@ -30,7 +30,8 @@ pub view Grid(
           <th scope="row">{place.label}</th>
           for child in Child.all {
             square = Square { child, place }
-            <td data-tip={tips.get(square)}>
+            // A square with a tip has a disabled button, so its cell takes the focus.
+            <td data-tip={tips.get(square)} tabindex={if tips.has(square) { 0 }}>
               <Cell
                 square={square}
                 status={sheet.status(square)}

@@ -12,6 +12,10 @@ import ./words
 
 type Pencil = place | cross
 
+// The label shows this to the pointer, and the switch to the keyboard.
+const helper_tip =
+  "Crosses out whatever the answers rule out. Without it, you can earn a third star."
+
 var pencil = Pencil.place
 
 live tips = if game.has_helper { reasons_for_crosses() } else { Map() }
@@ -46,13 +50,11 @@ pub view Notebook() {
           <Icon name={icons.x}/> "Cross out"
         </button>
       </div>
-      <label
-        class="helper"
-        data-tip="Crosses out whatever the answers rule out. Without it, you can earn a third star."
-      >
+      <label class="helper" data-tip={helper_tip}>
         <input
           type="checkbox"
           role="switch"
+          data-tip={helper_tip}
           checked={game.has_helper}
           on.change={game.set_helper(checked)}
         />
