@@ -29,6 +29,20 @@ pub proof fn right_placements_fit(round: Round, sheet: Sheet, has_helper: Bool) 
   prove every turn in round.known.turns { sheet.fitting(turn.open).has(round.deal.truth) }
 }
 
+// Nor does the square of a child's real place lose its dot, which would say that it doesn't fit.
+pub proof fn real_places_fit(round: Round, marks: Marks, has_helper: Bool, child: Child) {
+  require every square in marks.placed { round.deal.truth.place_of(square.child) == square.place }
+
+  spec real = Square { child, place: round.deal.truth.place_of(child) }
+  spec sheet = sheet_for(round.known, marks, has_helper)
+  claim if sheet.status(real) is :open(ways) { ways > 0 }
+
+  open_ways_are_those_that_fit(round)
+  fits_so_far(round.deal.yard, round.known.talk.said, round.deal.truth, 0)
+  prove round.known.open_by_eye().has(round.deal.truth)
+  prove sheet.fitting(sheet.ways).has(round.deal.truth)
+}
+
 // An answer that the helper foresees is the one that the child would give.
 pub proof fn foreseen_answers_come_true(round: Round, question: Question) {
   claim if foreseen_answer(round.known, question) is some(knew) {

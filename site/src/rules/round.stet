@@ -135,10 +135,10 @@ pub fn Round.call(edit self, guess: Way) {
   claim if old @known.is_over() {
     identical(self, old self)
   } else {
-    @is_won() == (guess == @deal.truth)
+    @known.called == guess and @is_won() == (guess == @deal.truth)
   }
 
-  claim @known.is_over() and @deal == old @deal
+  claim @known.is_over() and @deal == old @deal and @known.turns == old @known.turns
 
   @known.call(guess)
 }
