@@ -45,15 +45,6 @@ pub proof fn foreseeable_answers_agree(
   require is_foreseeable(talk, ways) and is_offered(talk.yard, question)
   require ways.has(one) and ways.has(other)
   claim knows(talk.yard, talk.said, one, question) == knows(talk.yard, talk.said, other, question)
-
-  prove worst_left(talk, ways, question) >= ways.size
-
-  at = ways.find(one) else return
-  other_at = ways.find(other) else return
-  sum_without(ways, at, way => Int(knows(talk.yard, talk.said, way, question)))
-  sum_bounds(ways.without(at), way => Int(knows(talk.yard, talk.said, way, question)), 0, 1)
-  sum_without(ways, other_at, way => Int(knows(talk.yard, talk.said, way, question)))
-  sum_bounds(ways.without(other_at), way => Int(knows(talk.yard, talk.said, way, question)), 0, 1)
 }
 
 // A question, and how many of the seeker's ways its worse answer would leave.
