@@ -122,6 +122,15 @@ test "a player isn't told to give up while an answer could teach the children so
   ]
 }
 
+test "once the peek is spent, the advice in a lull doesn't offer it" {
+  tab = open_round("/?round=noon-75")
+  ask(tab, "Elsie", "where Dev is")
+  look(tab, "in the tent")
+  expect tab.texts(css(".advice")) == [
+    "You can foresee every answer now, but the children may still learn from one and tell you more.",
+  ]
+}
+
 test "with no steps left, a guess needs no confirming" {
   tab = open_sample()
   for _ in 0..5 { ask(tab, "Ben", "where Ada is") }
