@@ -80,7 +80,8 @@ questions took, which isn’t always the fewest possible.
 - **The ways left are exactly those that fit** the answers, the glimpses and the peek, both now and
   after each earlier turn. None is counted twice.
 - **The notebook never misleads.** It never rules out a child’s real place, is never certain of a
-  wrong one, and never says that right placements don’t fit. An answer that it foresees is the real one.
+  wrong one, and never says that right placements don’t fit, or that a child’s real place doesn’t
+  fit them. An answer that it foresees is the real one.
 - **A hint is the most even split** of the ways left. While there’s time to ask, there’s a hint unless
   no single question could narrow them.
 - **A player who’s told that they’re stuck really is.** No run of questions would rule out another way.
@@ -97,8 +98,9 @@ questions took, which isn’t always the fewest possible.
   That file’s own wiring is tested, with twin rounds that hide the children differently and have to
   look the same at each step.
 - **The secret is kept from the screen, and not from a cheat.** The address names the round, so anyone
-  can open it in a second tab and make a call there. Par says a little about the hiding places, and so
-  does the fact that the dealer accepted them.
+  can open it in a second tab and make a call there. Par, and the fact that the dealer accepted the
+  hiding places, also narrow them down for someone who runs the dealer on each way. At Noon that
+  leaves just the truth in about half of the rounds.
 - **With the helper off,** the count of ways, the advice and whether there’s a hint still follow from
   the answers, as they’re meant to.
 - **The definitions share four small functions with the code:** where a child is, who is in a place,
@@ -120,7 +122,9 @@ These are **only tested**:
   with no helper, and any difference between their screens has to cost the third star;
 - that the tips and the warning of a foreseen answer need the helper;
 - which turn a tip or the advice blames, the sizes of the dots, the explanations, and saving and
-  restoring a round;
+  restoring a round. [keeping.tests](site/src/keeping.tests) tries each kind of work against each way
+  of leaving it;
+- that the keyboard can bring up each tip;
 - everything that’s drawn or worded, including the arrows, the notebook’s squares and the transcript.
 
 Nothing checks how the sounds sound.
