@@ -1,0 +1,82 @@
+// What the page says and offers once the player can foresee every answer.
+import test_tabs { BrowserTab, css }
+import ./playing { ask, open_round, place }
+
+with test_tabs
+
+const way_out = "You can foresee every answer, but the right one would teach the children something, and then they could tell you more."
+const no_way_out = "No one or two questions can rule out a way, and longer runs seldom do."
+
+fn advice(tab: BrowserTab) -> Text { tab.texts(css(".advice")).join("") }
+
+fn has_left(tab: BrowserTab, ways: Str, steps: Str) -> Bool {
+  tab.texts(css(".count")) == ["{ways} left"] and tab.is_visible("Pip is {steps} from the can")
+}
+
+fn take_hint(tab: BrowserTab) -> Text {
+  tab.click("Hint")
+  tab.texts(css(".screen .line")).join("")
+}
+
+test "Hint leads out of a lull that two questions can end, and costs the third star" {
+  has_helper = each(true, false)
+  tab = open_round("/?round=noon-75")
+  if not has_helper { tab.click("Helper") }
+  ask(tab, "Elsie", "where Dev is")
+  expect has_left(tab, "2 ways", "4 steps")
+  expect advice(tab) == way_out and tab.is_enabled("Hint")
+
+  var ways_out: List<Text> = ["Ada, do you know where Cleo is?", "Cleo, do you know where Ada is?"]
+  for topic in ["where Elsie is", "who is in the shed", "who is in the tent", "where everyone is"] {
+    ways_out.extend(["Ada, do you know {topic}?", "Cleo, do you know {topic}?"])
+  }
+
+  expect ways_out.has(take_hint(tab))
+  tab.click("Ask")
+  expect tab.texts(css(".screen .reply")) == ["Yes, I know!"] and has_left(tab, "2 ways", "3 steps")
+  expect take_hint(tab).starts_with("Ben, ")
+  tab.click("Ask")
+  expect has_left(tab, "1 way", "2 steps")
+
+  if not has_helper { place(tab, ["ada-shed", "cleo-barrel", "dev-tent"]) }
+  tab.click("Call them out!")
+  expect tab.texts(css(".stars li")) == [
+    "Earned: Found all five",
+    "Earned: Certain within par, with no peek",
+    "Missed: Certain with no helper or hints",
+  ]
+}
+
+test "a way out needs a step for each of its questions" {
+  tab = open_round("/?round=noon-75")
+  for _ in 0..3 { ask(tab, "Elsie", "where Dev is") }
+  expect has_left(tab, "2 ways", "2 steps")
+  expect advice(tab) == way_out and tab.is_enabled("Hint")
+  ask(tab, "Elsie", "where Dev is")
+  expect has_left(tab, "2 ways", "1 step") and tab.is_disabled("Hint")
+  expect advice(tab)
+    == "Every question now has an answer that you can foresee. You’ll have to guess."
+}
+
+test "in a lull with no way out, the advice is to peek" {
+  tab = open_round("/?round=noon-22")
+  ask(tab, "Elsie", "where Dev is")
+  ask(tab, "Cleo", "who is in the kennel")
+  expect has_left(tab, "2 ways", "3 steps") and tab.is_disabled("Hint")
+  expect advice(tab) == "{no_way_out} It’s time to peek."
+}
+
+test "a lull that takes three questions to end is neither a way out nor a dead end" {
+  tab = open_round("/?round=teatime-110")
+  ask(tab, "Cleo", "who is in the barrel")
+  ask(tab, "Elsie", "who is in the tent")
+  expect has_left(tab, "2 ways", "6 steps") and tab.is_disabled("Hint")
+  expect advice(tab) == "{no_way_out} It’s time to peek."
+  ask(tab, "Ada", "where Cleo is")
+  expect advice(tab) == way_out and tab.is_enabled("Hint")
+  ask(tab, "Cleo", "who is in the shed")
+  ask(tab, "Ada", "where Cleo is")
+  expect has_left(tab, "1 way", "3 steps")
+  expect tab.texts(css(".turn .answer")).reversed()
+    == ["Yes, I know!", "Yes, I know!", "I don’t know.", "I don’t know either.", "Yes, I know!"]
+}
