@@ -108,6 +108,22 @@ pub fn a_dead_end_is_final(
   before.open().all(way => round.known.open().has(way))
 }
 
+// A player who is offered no hint misses nothing that one or two questions would have found.
+pub fn without_a_hint_two_questions_are_wasted(
+  edit round: Round,
+  first: Question,
+  second: Question,
+) -> Bool {
+  proved require is_offered(round.deal.yard, first) and is_offered(round.deal.yard, second)
+  claim result
+
+  if hint(round.known) is not none { return true }
+  before = round.known.open()
+  round.ask(first)
+  round.ask(second)
+  before.all(way => round.known.open().has(way))
+}
+
 // A player who asks the dealer's questions has time for them all, is left with just the truth, and
 // earns every star by calling it.
 pub fn every_deal_can_be_won(dealt: Deal) -> Bool {
