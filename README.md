@@ -20,7 +20,8 @@ only been tried in Chromium.
 - **Take notes.** Click the notebook’s squares to place children or cross them out. Its helper
   crosses out whatever the answers rule out. Turn it off to do that yourself, and the page then only
   counts the ways that are left, and says when you can foresee every answer.
-- **Peek,** once a round, for two steps. **Hint** fills in the question that splits the ways most evenly.
+- **Peek,** once a round, for two steps. **Hint** fills in the question that splits the ways most
+  evenly, or if you can foresee every answer, the first question of a way out.
 - **Call them out.** There’s one call, which you can still make after the last step. You get a star
   for being right, one for being certain within par with no peek, and one for being certain with no
   helper or hints. For that one, turn the helper off before you put your first question together.
@@ -47,8 +48,13 @@ that end in a guess. So all but the last level start with something that you saw
 don’t know you saw, and the peek is a way out of a dead end. The dealer never uses the peek.
 
 An answer that you can foresee from a glimpse may be news to the children, and change what they say
-next. So when no single question would help, but they could still learn something, the page says just
-that. It doesn’t work out whether that leads anywhere, and has no hint then.
+next. So in a *lull*, when no single question would help but they could still learn something, the
+page looks one question ahead. A *way out* is a question whose answer you can foresee, after which
+some second question could rule out a way, with steps left for both. If there is one, the advice says
+so and Hint gives it. If not, Hint is off, and the advice is to peek, or that you may have to guess.
+
+**The page looks no further than two questions.** A longer run seldom helps, but it can, as in
+teatime-110, so a lull with no way out isn’t called a dead end.
 
 Every round can be settled, but not by every choice of questions. Par is what the dealer’s own
 questions took, which isn’t always the fewest possible.
@@ -82,8 +88,12 @@ questions took, which isn’t always the fewest possible.
 - **The notebook never misleads.** It never rules out a child’s real place, is never certain of a
   wrong one, and never says that right placements don’t fit, or that a child’s real place doesn’t
   fit them. An answer that it foresees is the real one.
-- **A hint is the most even split** of the ways left. While there’s time to ask, there’s a hint unless
-  no single question could narrow them.
+- **A hint is the most even split** of the ways left. If no single question could narrow them, it
+  starts the way out whose second question splits them most evenly.
+- **Hint is on just when one or two questions could rule out a way** in the steps that are left, and a
+  player who follows it does rule one out within two.
+- **A player who’s told of a way out has one,** and Hint gives it. One who’s told that no one or two
+  questions can rule out a way has none.
 - **A player who’s told that they’re stuck really is.** No run of questions would rule out another way.
 - **The round keeps to its steps,** and answers any question while there are steps left and no call
   has been made. It has at most one peek, which takes two steps, at any of the yard’s places that

@@ -1,6 +1,6 @@
 // What the page says and offers once the player can foresee every answer.
 import test_tabs { BrowserTab, css }
-import ./playing { ask, open_round, place }
+import ./playing { ask, look, open_round, place }
 
 with test_tabs
 
@@ -79,4 +79,26 @@ test "a lull that takes three questions to end is neither a way out nor a dead e
   expect has_left(tab, "1 way", "3 steps")
   expect tab.texts(css(".turn .answer")).reversed()
     == ["Yes, I know!", "Yes, I know!", "I don’t know.", "I don’t know either.", "Yes, I know!"]
+}
+
+test "once the peek is spent, the advice in a lull doesn't offer it" {
+  tab = open_round("/?round=teatime-110")
+  ask(tab, "Cleo", "who is in the barrel")
+  ask(tab, "Elsie", "who is in the tent")
+  look(tab, "in the tent")
+  expect has_left(tab, "2 ways", "4 steps") and tab.is_disabled("Hint")
+  expect advice(tab) == "{no_way_out} You may have to guess."
+}
+
+test "a way out is still offered after the peek" {
+  tab = open_round("/?round=noon-75")
+  ask(tab, "Elsie", "where Dev is")
+  look(tab, "in the tent")
+  expect has_left(tab, "2 ways", "2 steps") and advice(tab) == way_out
+  for _ in 0..2 {
+    tab.click("Hint")
+    tab.click("Ask")
+  }
+
+  expect tab.texts(css(".count")) == ["1 way left"]
 }

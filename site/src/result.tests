@@ -118,16 +118,7 @@ test "a player isn't told to give up while an answer could teach the children so
   tab.click("Call them out!")
   expect tab.is_visible("It took 3 questions. Par is 3.")
   expect advice == [
-    "You can foresee every answer now. The children may still learn from one and tell you more, or you can peek.",
-  ]
-}
-
-test "once the peek is spent, the advice in a lull doesn't offer it" {
-  tab = open_round("/?round=noon-75")
-  ask(tab, "Elsie", "where Dev is")
-  look(tab, "in the tent")
-  expect tab.texts(css(".advice")) == [
-    "You can foresee every answer now, but the children may still learn from one and tell you more.",
+    "You can foresee every answer, but the right one would teach the children something, and then they could tell you more.",
   ]
 }
 

@@ -75,8 +75,10 @@ pub fn advising(given: Advice, known: Known, has_helper: Bool) -> Text {
     :settled if has_helper => "That settles it!"
     :settled => "That settles it! Work out where everyone is, and place them."
     :last_call => "There’s no time for more questions. Place everyone, and make your call."
-    :lull if can_peek => "You can foresee every answer now. The children may still learn from one and tell you more, or you can peek."
-    :lull => "You can foresee every answer now, but the children may still learn from one and tell you more."
+    :way_out => "You can foresee every answer, but the right one would teach the children something, and then they could tell you more."
+    :lull if can_peek =>
+      "No one or two questions can rule out a way, and longer runs seldom do. It’s time to peek."
+    :lull => "No one or two questions can rule out a way, and longer runs seldom do. You may have to guess."
     :stuck if can_peek =>
       "Every question now has an answer that you can foresee. It’s time to peek, or to guess."
     :stuck => "Every question now has an answer that you can foresee. You’ll have to guess."

@@ -3,6 +3,7 @@ import ./known { Known }
 import ./marks { Marks, Sheet, Square }
 import ./question { Question, is_offered }
 import ./seeker { is_foreseeable, worst_left }
+import ./way_out { Pair, best_way_out, is_best_way_out, leads_out, no_way_out_without_learning }
 
 // What the notebook's squares and the map's faces are drawn from. Without the helper, it leaves the
 // answers for the player to work through.
@@ -26,16 +27,26 @@ pub proof fn unaided_advice_ignores_marks(known: Known, one: Sheet, other: Sheet
 }
 
 // In a lull the player can foresee every answer, but the children can't, since they don't know what
-// the player saw. So one answer may still change the next.
-pub type Advice = begin | carry_on | misfit(turn: Int) | settled | last_call | lull | stuck
+// the player saw. So one answer may still change the next. It's `way_out` if two questions could
+// then rule out a way, and `lull` if only a longer run might.
+pub type Advice =
+  | begin
+  | carry_on
+  | misfit(turn: Int)
+  | settled
+  | last_call
+  | way_out
+  | lull
+  | stuck
 
 // Only the helper says that a placement is wrong, since that follows from the answers.
 pub fn advise(known: Known, sheet: Sheet, has_helper: Bool) -> Advice {
   claim if result is not :misfit(_) { (result == :settled) == (known.open().size == 1) }
   claim if result == :last_call { not known.can_ask() }
-  claim if result is :stuck | :lull | :begin | :carry_on {
+  claim if result is :stuck | :lull | :way_out | :begin | :carry_on {
     known.can_ask()
-      and (result is :stuck | :lull) == is_foreseeable(known.talk, known.open())
+      and (result is :stuck | :lull | :way_out) == is_foreseeable(known.talk, known.open())
+      and (result == :way_out) == has_way_out(known)
       and (result == :stuck) == is_dead_end(known)
   }
 
@@ -46,9 +57,16 @@ pub fn advise(known: Known, sheet: Sheet, has_helper: Bool) -> Advice {
 
   if known.open().size == 1 { return :settled }
   if not known.can_ask() { return :last_call }
-  if hint(known) is none {
+  if seeker.best_question(known.talk, known.open()) is none {
     can_children_learn = seeker.best_question(known.talk, known.talk.ways) is not none
-    return if can_children_learn and known.steps_left() > 1 { :lull } else { :stuck }
+    proof if not can_children_learn {
+      prove every pair: Pair { not leads_out(known.talk, known.open(), pair) } by {
+        no_way_out_without_learning(known.talk, known.open(), pair)
+      }
+    }
+
+    if not can_children_learn or known.steps_left() <= 1 { return :stuck }
+    return if hint(known) is none { :lull } else { :way_out }
   }
 
   if known.turns.is_empty() { :begin } else { :carry_on }
@@ -61,8 +79,18 @@ spec fn is_dead_end(known: Known) -> Bool {
     and (known.steps_left() <= 1 or is_foreseeable(known.talk, known.talk.ways))
 }
 
+// The next answer can't tell the player anything, but the one after it could, and there are steps
+// left for both.
+spec fn has_way_out(known: Known) -> Bool {
+  is_foreseeable(known.talk, known.open())
+    and known.steps_left() >= 2
+    and any pair: Pair { leads_out(known.talk, known.open(), pair) }
+}
+
+// The question that splits the ways most evenly, or failing that, the start of the best way out.
 pub fn hint(known: Known) -> Question? {
-  claim (result is none) == (not known.can_ask() or is_foreseeable(known.talk, known.open()))
+  spec is_foreseen = is_foreseeable(known.talk, known.open())
+  claim (result is none) == (not known.can_ask() or (is_foreseen and not has_way_out(known)))
   claim if result is some(question) {
     is_offered(known.talk.yard, question) and every other: Question {
       if is_offered(known.talk.yard, other) {
@@ -72,7 +100,16 @@ pub fn hint(known: Known) -> Question? {
     }
   }
 
-  if known.can_ask() { seeker.best_question(known.talk, known.open()) } else { none }
+  claim if result is some(question) and is_foreseen {
+    any pair: Pair {
+      pair.first == question and is_best_way_out(known.talk, known.open(), pair)
+    }
+  }
+
+  if not known.can_ask() { return none }
+  open = known.open()
+  if seeker.best_question(known.talk, open) is some(question) { return question }
+  if known.steps_left() >= 2 { best_way_out(known.talk, open)?.first } else { none }
 }
 
 // The answer that a question is bound to get, if it's the same in every open way.

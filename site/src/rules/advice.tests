@@ -53,11 +53,11 @@ test "a seeker is stuck if everyone has the same two ways in mind" {
   expect advice_for(round, []) == :stuck and hint(round.known) is none
 }
 
-test "a lull becomes a dead end when there's no time left to hear what the children learn" {
+test "a way out becomes a dead end when there's no time left to hear what the children learn" {
   var round = Round(deal(:noon, 75) else panic("nothing was dealt"))
   for _ in 0..3 {
     round.ask(where_is(:elsie, :dev))
-    expect advice_for(round, []) == :lull and hint(round.known) is none
+    expect advice_for(round, []) == :way_out and hint(round.known) is not none
   }
 
   round.ask(where_is(:elsie, :dev))

@@ -119,9 +119,80 @@ pub fn without_a_hint_two_questions_are_wasted(
 
   if hint(round.known) is not none { return true }
   before = round.known.open()
+  spec talk = round.known.talk
+  spec truth = round.deal.truth
+  spec pair = Pair { first, second }
+  proof open_ways_are_those_that_fit(round)
+  proof if round.known.can_ask() {
+    prove every way in before {
+      knows(talk.yard, talk.said, way, first) == knows(talk.yard, talk.said, truth, first)
+    } by {
+      foreseeable_answers_agree(talk, before, first, way, truth)
+    }
+  }
+
+  proof if round.known.can_ask() and round.known.steps_left() >= 2 {
+    prove not leads_out(talk, before, pair)
+    leading_out_is_telling_apart(talk, before, pair, truth)
+  }
+
   round.ask(first)
+  prove every way in before { fits(talk.yard, round.known.talk.said, way) }
+  prove if round.known.can_ask() {
+    every way in before {
+      knows(talk.yard, round.known.talk.said, way, second) == second_answer(talk, truth, pair)
+    }
+  }
+
   round.ask(second)
+  prove every way in before { fits(talk.yard, round.known.talk.said, way) }
   before.all(way => round.known.open().has(way))
+}
+
+// A player who follows the hints has time to rule out a way, and does so within two questions.
+pub fn hints_lead_somewhere(edit round: Round) -> Bool {
+  claim result
+
+  first = hint(round.known) else return true
+  before = round.known.open()
+  spec talk = round.known.talk
+  spec truth = round.deal.truth
+  proof open_ways_are_those_that_fit(round)
+  proof splitting_is_telling_apart(talk, before, first, truth)
+  round.ask(first)
+  if before.any(way => not round.known.open().has(way)) { return true }
+
+  // That answer ruled nothing out, so the hint was the start of a way out.
+  prove every way in before {
+    knows(talk.yard, talk.said, way, first) == knows(talk.yard, talk.said, truth, first)
+  }
+
+  prove is_foreseeable(talk, before)
+  spec next = round.known.talk
+  spec open = round.known.open()
+  prove every way: Way { open.has(way) == before.has(way) }
+  prove every pair: Pair {
+    if pair.first == first and leads_out(talk, before, pair) { not is_foreseeable(next, open) }
+  } by {
+    leading_out_is_telling_apart(talk, before, pair, truth)
+    splitting_is_telling_apart(next, open, pair.second, truth)
+  }
+
+  prove not is_foreseeable(next, open)
+  a_split_rules_out_a_way(edit round, hint(round.known) else return false)
+}
+
+// A question that splits the ways rules one out, whatever its answer.
+fn a_split_rules_out_a_way(edit round: Round, question: Question) -> Bool {
+  proved require round.known.can_ask()
+  proved require worst_left(round.known.talk, round.known.open(), question) < round.known.open().size
+  claim result
+
+  before = round.known.open()
+  proof open_ways_are_those_that_fit(round)
+  proof splitting_is_telling_apart(round.known.talk, before, question, round.deal.truth)
+  round.ask(question)
+  before.any(way => not round.known.open().has(way))
 }
 
 // A player who asks the dealer's questions has time for them all, is left with just the truth, and

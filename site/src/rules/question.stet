@@ -46,6 +46,22 @@ pub fn topics_for(asked: Child, yard: Yard) -> List<Topic> {
     + [Topic.everyone]
 }
 
+pub fn questions_for(yard: Yard) -> List<Question> {
+  claim every question: Question { result.has(question) == is_offered(yard, question) }
+
+  var questions = List<Question>()
+  for at, asked in Child.all {
+    invariant every question: Question {
+      questions.has(question)
+        == (is_offered(yard, question) and Child.all[..at].has(question.asked))
+    }
+
+    questions.append(topics_for(asked, yard).map(topic => Question { asked, topic }))
+  }
+
+  questions
+}
+
 // All that a child's eyes tell them: where they are, and where each child in sight is.
 pub data Outlook { from: Place, ada: Place?, ben: Place?, cleo: Place?, dev: Place?, elsie: Place? }
 

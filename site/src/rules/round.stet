@@ -6,8 +6,11 @@ import ./known { Event, Known, carries_on, fits_sight, said_in }
 import ./logic { fits, fits_so_far, is_open, knows }
 import ./marks { Marks, Sheet, Square }
 import ./question { Exchange, Question, is_offered }
-import ./seeker { foreseeable_answers_agree }
+import ./seeker {
+  foreseeable_answers_agree, is_foreseeable, splitting_is_telling_apart, worst_left,
+}
 import ./way { Way, one_way_left }
+import ./way_out { Pair, leading_out_is_telling_apart, leads_out, second_answer }
 import ./yard { Child, Place }
 
 part fair_play

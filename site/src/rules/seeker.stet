@@ -47,8 +47,16 @@ pub proof fn foreseeable_answers_agree(
   claim knows(talk.yard, talk.said, one, question) == knows(talk.yard, talk.said, other, question)
 }
 
+// A question that splits the ways tells at least one of them from the truth.
+pub proof fn splitting_is_telling_apart(talk: Talk, ways: [Way], question: Question, truth: Way) {
+  require ways.has(truth)
+  claim (worst_left(talk, ways, question) < ways.size) == any way in ways {
+    knows(talk.yard, talk.said, way, question) != knows(talk.yard, talk.said, truth, question)
+  }
+}
+
 // A question, and how many of the seeker's ways its worse answer would leave.
-data Split { question: Question, worst: Int }
+pub data Split { question: Question, worst: Int }
 
 spec fn is_measured(split: Split, talk: Talk, open: [Way]) -> Bool {
   is_offered(talk.yard, split.question) and split.worst == worst_left(talk, open, split.question)
@@ -70,6 +78,19 @@ pub fn best_question(talk: Talk, open: [Way]) -> Question? {
     }
   }
 
+  best_split(talk, open)?.question
+}
+
+// The same question, with how many ways it may leave.
+pub fn best_split(talk: Talk, open: [Way]) -> Split? {
+  proved require every way in open { talk.ways.has(way) }
+  claim if result is some(split) { is_measured(split, talk, open) and split.worst < open.size }
+  claim every other: Question {
+    if is_offered(talk.yard, other) {
+      worst_left(talk, open, other) >= (result?.worst else open.size)
+    }
+  }
+
   var all = List<Split>()
   for at, child in Child.all {
     invariant every split in all { is_measured(split, talk, open) }
@@ -85,7 +106,7 @@ pub fn best_question(talk: Talk, open: [Way]) -> Question? {
   useful = all.filter(it => it.worst < open.size)
   best = try useful.min_by(split => rank(talk, split))
   prove every split in useful { best.worst <= split.worst }
-  best.question
+  best
 }
 
 // Among equal splits, it's better to ask about a child, and to ask someone who has said less.
