@@ -33,7 +33,8 @@ fn reasons_for_crosses() -> Map<Square, Text> {
 }
 
 pub view Notebook() {
-  live advised = advice.advise(game.known, game.sheet, game.has_helper)
+  live standing = advice.advise(game.known)
+  live advised = advice.warn_of_misfit(game.known, game.sheet, game.has_helper) else @standing
 
   <section class="paper light" aria-label="Notebook">
     <header>

@@ -22,8 +22,8 @@ pub proof fn unaided_sheet_ignores_answers(one: Known, other: Known, marks: Mark
 }
 
 // Nor can a player without the helper test a placement by watching the advice.
-pub proof fn unaided_advice_ignores_marks(known: Known, one: Sheet, other: Sheet) {
-  claim advise(known, one, false) == advise(known, other, false)
+pub proof fn unaided_advice_ignores_marks(known: Known, sheet: Sheet) {
+  claim warn_of_misfit(known, sheet, false) is none
 }
 
 // In a lull the player can foresee every answer, but the children can't, since they don't know what
@@ -39,20 +39,25 @@ pub type Advice =
   | lull
   | stuck
 
-// Only the helper says that a placement is wrong, since that follows from the answers.
-pub fn advise(known: Known, sheet: Sheet, has_helper: Bool) -> Advice {
-  claim if result is not :misfit(_) { (result == :settled) == (known.open().size == 1) }
+// This comes before any other advice. Only the helper says that a placement is wrong, since that
+// follows from the answers.
+pub fn warn_of_misfit(known: Known, sheet: Sheet, has_helper: Bool) -> Advice? {
+  claim result is none | some(:misfit(_))
+
+  if not has_helper { return none }
+  Advice.misfit(try known.turns.find_where(turn => sheet.fitting(turn.open).is_empty()))
+}
+
+// This isn't given the marks, so that making one doesn't start the search for a way out again.
+pub fn advise(known: Known) -> Advice {
+  claim result is not :misfit(_)
+  claim (result == :settled) == (known.open().size == 1)
   claim if result == :last_call { not known.can_ask() }
   claim if result is :stuck | :lull | :way_out | :begin | :carry_on {
     known.can_ask()
       and (result is :stuck | :lull | :way_out) == is_foreseeable(known.talk, known.open())
       and (result == :way_out) == has_way_out(known)
       and (result == :stuck) == is_dead_end(known)
-  }
-
-  if has_helper
-      and known.turns.find_where(turn => sheet.fitting(turn.open).is_empty()) is some(turn) {
-    return :misfit(turn)
   }
 
   if known.open().size == 1 { return :settled }

@@ -8,7 +8,8 @@ import ./yard { Child }
 fn advice_for(round: Round, placed: [Square], has_helper: Bool = true) -> Advice {
   var marks = Marks()
   for square in placed { marks.toggle_placed(square) }
-  advise(round.known, Sheet { ways: round.known.open(), marks }, has_helper)
+  sheet = Sheet { ways: round.known.open(), marks }
+  warn_of_misfit(round.known, sheet, has_helper) else advise(round.known)
 }
 
 test "the advice follows the round" {

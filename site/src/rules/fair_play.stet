@@ -23,7 +23,7 @@ pub proof fn right_placements_fit(round: Round, sheet: Sheet, has_helper: Bool) 
     round.deal.truth.place_of(square.child) == square.place
   }
 
-  claim advise(round.known, sheet, has_helper) is not :misfit(_)
+  claim warn_of_misfit(round.known, sheet, has_helper) is none
 
   open_ways_are_those_that_fit(round)
   prove every turn in round.known.turns { sheet.fitting(turn.open).has(round.deal.truth) }
@@ -54,16 +54,11 @@ pub proof fn foreseen_answers_come_true(round: Round, question: Question) {
 
 // A player who is told that they're stuck loses nothing by believing it. No run of questions,
 // however long, would rule out another way.
-pub fn a_dead_end_is_final(
-  edit round: Round,
-  sheet: Sheet,
-  has_helper: Bool,
-  questions: [Question],
-) -> Bool {
+pub fn a_dead_end_is_final(edit round: Round, questions: [Question]) -> Bool {
   proved require every question in questions { is_offered(round.deal.yard, question) }
   claim result
 
-  if advise(round.known, sheet, has_helper) != :stuck { return true }
+  if advise(round.known) != :stuck { return true }
   before = copy round.known
   spec yard = round.deal.yard
   spec truth = round.deal.truth
