@@ -1,6 +1,7 @@
 // The page on a phone, which has no pointer to rest on a square and no keyboard.
 import test_tabs { BrowserTab, css, open_blank_tab, wait }
-import ./playing { ask, rows }
+import ./playing { ask, look, rows }
+import ./rules/yard { Child }
 
 with test_tabs
 
@@ -36,6 +37,65 @@ test "without the helper, the same tap places the child and gives no reason" {
   tab.tap(cell("ada-oak"))
   wait(1s)
   expect rows(tab)[3] == "Px.x." and not tab.is_visible(oak_reason)
+}
+
+fn is_on_screen(tab: BrowserTab, sentence: Str, width: Int) -> Bool {
+  target = css("body *", text: sentence)
+  not tab.overflows_horizontally(target) and tab.bounding_boxes(target).all(box => {
+    0.0 <= box.x <= F64(width) - box.width and 0.0 <= box.y <= 800.0 - box.height
+  })
+}
+
+// The hints settle this round, so there are crosses all round the notebook's edge.
+test "a tap shows, whole and on screen, each reason that the pointer can bring up" {
+  set_time_limit(240s)
+  width = each(320, 390)
+  tab = open_on_phone("/?round=dusk-48211", width: width)
+  look(tab, "in the shed")
+  while tab.is_enabled("Hint") {
+    tab.tap("Hint")
+    tab.tap("Ask")
+  }
+
+  before = rows(tab)
+  var tapped = 0
+  for place in tab.texts(css(".grid tbody th")) {
+    for child in Child.all {
+      square = cell("{child.name}-{place.lower_ascii()}")
+      reason = tab.attribute(square, "data-tip") else continue
+      tab.tap(square)
+      expect tab.is_visible(reason) and is_on_screen(tab, reason, width)
+      tapped += 1
+    }
+  }
+
+  expect tapped == 16 and rows(tab) == before
+}
+
+test "wherever the next tap lands, the reason goes and no square changes" {
+  set_time_limit(120s)
+  tab = open_on_phone("/?round=noon-2")
+  ask(tab, "Ben", "where Ada is")
+  before = rows(tab)
+  sentence = css("body *:not(:has(*))", text: oak_reason)
+  for target in [sentence, cell("ben-kennel"), "Call them out!", "Cross out", css("h1")] {
+    tab.tap(cell("ada-oak"))
+    expect tab.is_visible(oak_reason)
+    tab.tap(target)
+    expect not tab.is_visible(oak_reason) and rows(tab) == before
+  }
+}
+
+test "a finger that scrolls the page isn't a tap" {
+  tab = open_on_phone("/?round=noon-2")
+  ask(tab, "Ben", "where Ada is")
+  for is_shown in [false, true] {
+    if is_shown { tab.tap(cell("ada-oak")) }
+    tab.finger_down(cell("ada-oak"), 10.0, 10.0)
+    tab.finger_move(cell("ada-oak"), 10.0, -60.0)
+    tab.finger_up()
+    expect tab.is_visible(oak_reason) == is_shown
+  }
 }
 
 test "How to play says what earns each star, and so that Hint costs one" {
