@@ -18,8 +18,9 @@ only been tried in Chromium.
 - **Ask.** Pick a child on the radio, and ask if they know where another child is, who is in some
   place, or where everyone is. Knowing that a place is empty counts as knowing who is in it.
 - **Take notes.** Click the notebook’s squares to place children or cross them out. Its helper
-  crosses out whatever the answers rule out. Turn it off to do that yourself, and the page then only
-  counts the ways that are left, and says when you can foresee every answer.
+  crosses out whatever the answers rule out. Point at one of those crosses, tab to it or tap it to
+  read why. Turn the helper off to do that yourself, and the page then only counts the ways that are
+  left, and gives its advice.
 - **Peek,** once a round, for two steps. **Hint** fills in the question that splits the ways most
   evenly, or if you can foresee every answer, the first question of a way out.
 - **Call them out.** There’s one call, which you can still make after the last step. You get a star
@@ -134,7 +135,7 @@ These are **only tested**:
 - which turn a tip or the advice blames, the sizes of the dots, the explanations, and saving and
   restoring a round. [keeping.tests](site/src/keeping.tests) tries each kind of work against each way
   of leaving it;
-- that the keyboard can bring up each tip;
+- that the keyboard can bring up each tip, and a tap the reason for each of the helper’s crosses;
 - everything that’s drawn or worded, including the arrows, the notebook’s squares and the transcript.
 
 Nothing checks how the sounds sound.
@@ -149,6 +150,7 @@ Nothing checks how the sounds sound.
 | picture/ | The SVG drawings, and where they go |
 | words.stet | The sentences that are built from the rules’ values |
 
-The page uses Stet’s look, icons, dialogs, menus, tabs, toasts and tooltips. It leaves out
+The page uses Stet’s look, icons, dialogs, menus, tabs, toasts and tooltips. Those don’t answer to a
+tap, so a tapped cross has its reason in a floating panel. The page leaves out
 extra/data_table, since the notebook is a board of buttons with nothing to sort, filter or page, and
 it has to stay a grid on a phone. It leaves out extra/zoomable too, since the whole map always fits.

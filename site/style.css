@@ -66,7 +66,8 @@ body { background: #151d33 radial-gradient(120% 80% at 50% 0, #26335a, #151d33) 
   & p { margin: 0; }
 }
 
-.page { max-width: 1560px; min-height: 100dvh; margin: 0 auto; padding: 0.9rem 1.25rem 1.5rem; }
+/* It's centered by its padding, so that it hears a tap anywhere in the window. */
+.page { min-height: 100dvh; padding: 0.9rem calc(max(0px, 50% - 780px) + 1.25rem) 1.5rem; }
 
 .masthead {
   display: grid;

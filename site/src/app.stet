@@ -4,6 +4,7 @@ import widgets/dialog
 import widgets/toasts
 import widgets/tooltips
 import ./game
+import ./grid
 import ./heads { Heads }
 import ./help { HelpButton }
 import ./levels { LevelPicker, ShareButton }
@@ -15,7 +16,7 @@ import ./sound { SoundButton }
 import ./transcript { Transcript }
 
 view Page() {
-  <div class="page" id="top">
+  <div class="page" id="top" on.pointerup={grid.hide_tapped_tip()}>
     <header class="masthead">
       <hgroup>
         <h1>"I Don’t Know " <em>"Either"</em></h1>

@@ -29,3 +29,14 @@
 }
 
 .dot { aspect-ratio: 1; border-radius: 50%; background: var(--child); transition: width 0.5s; }
+
+.tip {
+  display: block;
+  max-width: 18rem;
+  padding: 0.45rem 0.7rem;
+  border-radius: 10px;
+  background: var(--ink);
+  color: var(--paper);
+  font-size: 0.86rem;
+  line-height: 1.35;
+}

@@ -1,9 +1,16 @@
 // A grid with a row for each place and a column for each child.
 import icons { Icon }
+import widgets/floating
 import ./picture/faces { Portrait }
 import ./rules/marks { Sheet, Square, Status }
 import ./rules/yard { Child, Place }
 import ./words
+
+// Tooltips don't answer to a finger, so a tap on a square shows its tip until the next tap. A tap
+// is heard as a pointerup, which a disabled button gets too, and which doesn't follow a scroll.
+var tapped: Square? = none
+
+pub fn hide_tapped_tip() { @tapped = none }
 
 // The squares that the ways decide can't be pressed, and nor can any in a grid that's locked.
 pub view Grid(
@@ -31,7 +38,16 @@ pub view Grid(
           for child in Child.all {
             square = Square { child, place }
             // A square with a tip has a disabled button, so its cell takes the focus.
-            <td data-tip={tips.get(square)} tabindex={if tips.has(square) { 0 }}>
+            <td
+              data-tip={tips.get(square)}
+              tabindex={if tips.has(square) { 0 }}
+              on.pointerup={
+                if tips.has(square) and (event.touch or event.pen) {
+                  @tapped = square
+                  event.stop_propagation()
+                }
+              }
+            >
               <Cell
                 square={square}
                 status={sheet.status(square)}
@@ -45,6 +61,22 @@ pub view Grid(
       }
     </tbody>
   </table>
+  if @tapped is some(square) and tips.get(square) is some(tip) {
+    <TappedTip square={square} tip={tip}/>
+  }
+}
+
+// A tap on the tip itself hides it only at the click, which would otherwise mark the square below.
+view TappedTip(square: Square, tip: Str) {
+  <floating.Panel
+    id="tapped-tip"
+    anchor={:element("[data-square={square.child.name}-{square.place.name}]")}
+    placement={floating.Placement { side: :top, align: :center }}
+  >
+    <button class="plain tip" on.pointerup={event.stop_propagation()} on.click={hide_tapped_tip()}>
+      {tip}
+    </button>
+  </floating.Panel>
 }
 
 view Cell(square: Square, status: Status, total: Int, is_locked: Bool, on.press) {

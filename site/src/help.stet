@@ -47,6 +47,10 @@ pub view HelpButton() {
           <b>"Call them out"</b>
           " when you have a place for everyone. If you’re wrong, Pip kicks the can."
         </li>
+        <li>
+          <b>"Three stars:"</b>
+          " one for finding all five, one for being certain within par with no peek, and one for being certain with no helper or hints. For that one, turn the helper off before you put your first question together."
+        </li>
       </ul>
       <p>
         "Every round can be settled by questions alone, and par is how many it took the computer. But choose with care: once the children know everything, all that they’ll say is yes."

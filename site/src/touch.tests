@@ -72,16 +72,20 @@ test "a tap shows, whole and on screen, each reason that the pointer can bring u
   expect tapped == 16 and rows(tab) == before
 }
 
+// The tap on the radio's controls lands on Ask, which is disabled. On the wide screen, the last tap
+// is in the margin.
 test "wherever the next tap lands, the reason goes and no square changes" {
   set_time_limit(120s)
-  tab = open_on_phone("/?round=noon-2")
+  (width, corner) = each((390, css("h1")), (1920, css("body")))
+  tab = open_on_phone("/?round=noon-2", width: width)
   ask(tab, "Ben", "where Ada is")
   before = rows(tab)
   sentence = css("body *:not(:has(*))", text: oak_reason)
-  for target in [sentence, cell("ben-kennel"), "Call them out!", "Cross out", css("h1")] {
+  for target in [sentence, cell("ben-kennel"), css(".controls"), "Cross out", corner] {
     tab.tap(cell("ada-oak"))
     expect tab.is_visible(oak_reason)
-    tab.tap(target)
+    tab.finger_down(target, 20.0, 15.0)
+    tab.finger_up()
     expect not tab.is_visible(oak_reason) and rows(tab) == before
   }
 }
