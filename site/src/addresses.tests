@@ -1,6 +1,6 @@
 // An address opens the round that it names, or else the player is told that it didn't.
 import test_tabs { css, open_tab, wait }
-import ./playing { ask, open_round }
+import ./playing { ask, open_round, open_sample }
 
 with test_tabs
 
@@ -22,5 +22,41 @@ test "a damaged link deals a new round and says so, until a reload" {
 
 test "a good link has no notice, and nor has an address with no round" {
   tab = open_round(each("/?round=dusk-12", "/", "/?from=ada"))
+  expect not tab.is_visible(notice)
+}
+
+// What a message may do to a link: cut it short, or put something in it or on its end.
+const scraps: List<Text> = [
+  "", ".", ")", ",", "!", "%20", "%", "%FF", "%E2%80%A6", "/", "-", "7", "x",
+]
+
+test "whatever is done to a link, it opens the round that it spells or has the notice" (
+  kept: u8,
+  scrap: u8,
+  keeps_rest: Bool,
+  was_playing: Bool,
+) {
+  set_time_limit(120s)
+  name = "noon-12"
+  cut = kept % (name.size + 1)
+  damage = scraps[scrap % scraps.size]
+  address = "/?round={name[..cut]}{damage}{if keeps_rest { name[cut..] } else { "" }}"
+  tab = if was_playing { open_sample() } else { open_round(address) }
+  if was_playing { tab.visit(address) }
+  expect tab.is_visible(notice) == (tab.address() != address)
+}
+
+test "the notice stays through play, until it's dismissed or another round starts" {
+  tab = open_round("/?round")
+  ask(tab, "Ben", "where Ada is")
+  tab.click("New round")
+  tab.click("Keep playing")
+  wait(1h)
+  expect tab.is_visible(notice)
+
+  button = each("Dismiss", "New round", "Dusk, 0 stars")
+  tab.click(button)
+  if button != "Dismiss" { tab.click("Give up") }
+  wait(1s)
   expect not tab.is_visible(notice)
 }
