@@ -33,6 +33,9 @@ The address names the round, so a friend who opens it gets the same one. A tab k
 that it has opened, with its marks and its helper’s switch, so a reload, Back or the round’s link takes
 up where you left off. Closing the tab forgets them. Your best stars are kept in the browser.
 
+If the address has a round that can’t be opened, the page doesn’t guess what was meant. It deals a new
+one, and says so until you dismiss the notice, start another round or reload.
+
 | Level | Places | Children you see hide | Ways to start with | Steps |
 |-|-|-|-|-|
 | Noon | 5 | 2 | 6 | 5 |
@@ -128,6 +131,7 @@ These are **only tested**:
 - that a link goes on dealing the same round. One whole deal is pinned for each level, and played on
   the page, and twenty more are pinned by a fingerprint. The dealer and the hint share
   `best_question`, so [links.tests](site/src/rules/links.tests) fails if a change there alters those deals;
+- that a link which doesn’t open its round gets the notice, and that no other does;
 - that the radio has a key for each question that it should offer;
 - noticing that the helper or a hint was used. [helper.tests](site/src/helper.tests) plays beside someone
   with no helper, and any difference between their screens has to cost the third star;
@@ -150,7 +154,8 @@ Nothing checks how the sounds sound.
 | picture/ | The SVG drawings, and where they go |
 | words.stet | The sentences that are built from the rules’ values |
 
-The page uses Stet’s look, icons, dialogs, menus, tabs, toasts and tooltips. Those don’t answer to a
-tap, so a tapped cross has its reason in a floating panel. The page leaves out
-extra/data_table, since the notebook is a board of buttons with nothing to sort, filter or page, and
-it has to stay a grid on a phone. It leaves out extra/zoomable too, since the whole map always fits.
+The page uses Stet’s look, icons, dialogs, menus, tabs, toasts and tooltips. Tooltips don’t answer to
+a tap, so a tapped cross has its reason in a floating panel. The notice of a damaged link is the
+look’s alert, since on a phone a toast would cover the button that closes How to play. The page leaves
+out extra/data_table, since the notebook is a board of buttons with nothing to sort, filter or page,
+and it has to stay a grid on a phone. It leaves out extra/zoomable too, since the whole map always fits.

@@ -7,7 +7,7 @@ import ./game
 import ./grid
 import ./heads { Heads }
 import ./help { HelpButton }
-import ./levels { LevelPicker, ShareButton }
+import ./levels { LevelPicker, LinkNotice, ShareButton }
 import ./map { YardMap }
 import ./notebook { Notebook }
 import ./radio { Radio }
@@ -32,6 +32,7 @@ view Page() {
         <HelpButton/>
       </div>
     </header>
+    <LinkNotice/>
     <main class="table" id="table" tabindex="-1">
       <YardMap/>
       <div class="radio-column">

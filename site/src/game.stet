@@ -25,6 +25,10 @@ pub var has_helper = saved_for(@current.code()).has_helper else profile.wants_he
 // Whether the helper or a hint has done any of the player's reasoning.
 var was_helped = saved_for(@current.code()).was_helped
 
+// Whether the player is being told that this round isn't the one that their link asked for.
+pub var has_link_notice =
+  router.query("round") is some(asked) and code.parse(asked) != @current.code()
+
 pub live known = @current.known
 pub live yard = @known.talk.yard
 pub live level = @known.level
@@ -51,7 +55,10 @@ pub fn start(level: Level) {
   @current = Round(random_deal(level))
   @pencilled = Marks()
   @was_helped = false
+  @has_link_notice = false
 }
+
+pub fn dismiss_link_notice() { @has_link_notice = false }
 
 pub fn ask(question: Question) { @current.ask(question) }
 

@@ -59,3 +59,20 @@ fn share() {
     toasts.show("This browser wouldn’t copy it. The page’s address is the link.", kind: :warning)
   }
 }
+
+// This isn't a toast, which on a phone would cover the button that closes How to play.
+pub view LinkNotice() {
+  if game.has_link_notice {
+    <div class="alert warning link-notice" role="alert">
+      <p>"That link doesn’t name a round, so here’s a new one."</p>
+      <button class="ghost icon" aria-label="Dismiss" on.click={dismiss_notice()}>
+        <Icon name={icons.x}/>
+      </button>
+    </div>
+  }
+}
+
+fn dismiss_notice() {
+  game.dismiss_link_notice()
+  Window.focus("table")
+}

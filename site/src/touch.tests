@@ -102,6 +102,11 @@ test "a finger that scrolls the page isn't a tap" {
   }
 }
 
+test "a first visitor with a damaged link can close How to play, and then has the notice in sight" {
+  tab = open_on_phone("/?round=noon-2.", width: 320)
+  expect is_on_screen(tab, "That link doesn’t name a round, so here’s a new one.", 320)
+}
+
 test "How to play says what earns each star, and so that Hint costs one" {
   tab = open_on_phone("/?round=noon-2")
   tab.tap("How to play")

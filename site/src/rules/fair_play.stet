@@ -180,7 +180,8 @@ pub fn hints_lead_somewhere(edit round: Round) -> Bool {
 // A question that splits the ways rules one out, whatever its answer.
 fn a_split_rules_out_a_way(edit round: Round, question: Question) -> Bool {
   proved require round.known.can_ask()
-  proved require worst_left(round.known.talk, round.known.open(), question) < round.known.open().size
+  proved require worst_left(round.known.talk, round.known.open(), question)
+    < round.known.open().size
   claim result
 
   before = round.known.open()
