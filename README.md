@@ -63,6 +63,13 @@ teatime-110, so a lull with no way out isn’t called a dead end.
 Every round can be settled, but not by every choice of questions. Par is what the dealer’s own
 questions took, which isn’t always the fewest possible.
 
+### Decisions
+
+- The glimpses and the peek stay, though the brief has neither.
+- Rounds stay with their tab. It’s accepted that a player can learn the answer in a second tab, and
+  that par tells a lot to someone who runs the dealer.
+- The count of ways and the advice show with the helper off, and cost no star.
+
 ## The rules that it keeps
 
 [logic.stet](site/src/rules/logic.stet) defines what it means for a child to know something, in about
@@ -135,6 +142,7 @@ These are **only tested**:
 - that the radio has a key for each question that it should offer;
 - noticing that the helper or a hint was used. [helper.tests](site/src/helper.tests) plays beside someone
   with no helper, and any difference between their screens has to cost the third star;
+- that the notebook shows the advice, unless there’s a warning that the placements don’t fit;
 - that the tips and the warning of a foreseen answer need the helper;
 - which turn a tip or the advice blames, the sizes of the dots, the explanations, and saving and
   restoring a round. [keeping.tests](site/src/keeping.tests) tries each kind of work against each way
@@ -148,7 +156,7 @@ Nothing checks how the sounds sound.
 
 | In site/src | What it has |
 |-|-|
-| rules/ | The rules, with no vars or views. Start with logic.stet, then talk.stet, deal.stet, known.stet and round.stet. secrecy.stet and fair_play.stet have only proofs |
+| rules/ | The rules, with no vars or views. Start with logic.stet, then talk.stet, deal.stet, known.stet and round.stet. way_out.stet looks a question ahead for advice.stet. secrecy.stet and fair_play.stet have only proofs |
 | game.stet, draft.stet, review.stet, profile.stet | The page’s state |
 | app.stet, and the other views beside it | The radio, the map, the notebook and the rest |
 | picture/ | The SVG drawings, and where they go |
