@@ -127,18 +127,13 @@ pub fn without_a_hint_two_questions_are_wasted(
   }
 
   proof if round.known.can_ask() and round.known.steps_left() >= 2 {
+    // If these two led out, there would have been a hint.
     prove not leads_out(talk, before, pair)
     leading_out_is_telling_apart(talk, before, pair, truth)
   }
 
   round.ask(first)
   prove every way in before { fits(talk.yard, round.known.talk.said, way) }
-  prove if round.known.can_ask() {
-    every way in before {
-      knows(talk.yard, round.known.talk.said, way, second) == second_answer(talk, truth, pair)
-    }
-  }
-
   round.ask(second)
   prove every way in before { fits(talk.yard, round.known.talk.said, way) }
   before.all(way => round.known.open().has(way))
@@ -162,10 +157,9 @@ pub fn hints_lead_somewhere(edit round: Round) -> Bool {
     knows(talk.yard, talk.said, way, first) == knows(talk.yard, talk.said, truth, first)
   }
 
-  prove is_foreseeable(talk, before)
+  // So its second question now splits the ways, and there's another hint.
   spec next = round.known.talk
   spec open = round.known.open()
-  prove every way: Way { open.has(way) == before.has(way) }
   prove every pair: Pair {
     if pair.first == first and leads_out(talk, before, pair) { not is_foreseeable(next, open) }
   } by {

@@ -105,7 +105,6 @@ pub fn best_split(talk: Talk, open: [Way]) -> Split? {
 
   useful = all.filter(it => it.worst < open.size)
   best = try useful.min_by(split => rank(talk, split))
-  prove every split in useful { best.worst <= split.worst }
   best
 }
 

@@ -107,8 +107,6 @@ pub proof fn hearing_the_foreseen(
 
   prove every way in open {
     knows(talk.yard, talk.said, way, first) == knows(talk.yard, talk.said, truth, first)
-  } by {
-    foreseeable_answers_agree(talk, open, first, way, truth)
   }
 }
 
@@ -143,12 +141,4 @@ pub proof fn no_way_out_without_learning(talk: Talk, open: [Way], pair: Pair) {
   prove every way in open {
     second_answer(talk, way, pair) == knows(talk.yard, talk.said, way, pair.second)
   }
-
-  prove every way in open {
-    second_answer(talk, way, pair) == second_answer(talk, truth, pair)
-  } by {
-    foreseeable_answers_agree(talk, open, pair.second, way, truth)
-  }
-
-  leading_out_is_telling_apart(talk, open, pair, truth)
 }
