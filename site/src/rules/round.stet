@@ -10,7 +10,7 @@ import ./seeker {
   foreseeable_answers_agree, is_foreseeable, splitting_is_telling_apart, worst_left,
 }
 import ./way { Way, one_way_left }
-import ./way_out { Pair, leading_out_is_telling_apart, leads_out, second_answer }
+import ./way_out { Pair, leading_out_is_telling_apart, leads_out }
 import ./yard { Child, Place }
 
 part fair_play

@@ -104,8 +104,7 @@ pub fn best_split(talk: Talk, open: [Way]) -> Split? {
   }
 
   useful = all.filter(it => it.worst < open.size)
-  best = try useful.min_by(split => rank(talk, split))
-  best
+  useful.min_by(split => rank(talk, split))
 }
 
 // Among equal splits, it's better to ask about a child, and to ask someone who has said less.
