@@ -1,9 +1,9 @@
 # I Don’t Know Either
 
 Five children are hiding in a yard, and a map shows which hiding places can see which. You ask them
-things like “Ada, do you know where Ben is?” over toy radios. They reason perfectly and everyone
-hears every answer, so even a no teaches the others something. Place all five before Pip, who takes
-a step for each question, kicks the can.
+things like “Ada, do you know where Ben is?” over toy radios. They reason perfectly and hear
+every answer that’s given aloud, so even a no teaches the others something, unless you whisper. Place
+all five before Pip, who takes a step for each question, kicks the can.
 
 It’s a web page of HTML and SVG, written in Stet. Stet’s pages are experimental, and this one has
 only been tried in Chromium.
@@ -17,6 +17,9 @@ only been tried in Chromium.
 
 - **Ask.** Pick a child on the radio, and ask if they know where another child is, who is in some
   place, or where everyone is. Knowing that a place is empty counts as knowing who is in it.
+- **Whisper.** Turn on the radio’s Whisper switch, and your next question gets the yes or no that it
+  would get aloud, but only you hear it. No child learns from it, not even the one you asked. It takes
+  one step and counts against par like any question, and costs no star. A round has only a few.
 - **Take notes.** Click the notebook’s squares to place children or cross them out. Its helper
   crosses out whatever the answers rule out. Point at one of those crosses, tab to it or tap it to
   read why. Turn the helper off to do that yourself, and the page then only counts the ways that are
@@ -36,23 +39,37 @@ up where you left off. Closing the tab forgets them. Your best stars are kept in
 If the address has a round that can’t be opened, the page doesn’t guess what was meant. It deals a new
 one, and says so until you dismiss the notice, start another round or reload.
 
-| Level | Places | Children you see hide | Ways to start with | Steps |
-|-|-|-|-|-|
-| Noon | 5 | 2 | 6 | 5 |
-| Teatime | 6 | 2 | 24 | 8 |
-| Sunset | 7 | 2 | 60 | 10 |
-| Dusk | 6 | 1 | 120 | 11 |
-| Night | 6 | 0 | 720 | 13 |
+| Level | Places | Children you see hide | Ways to start with | Steps | Whispers |
+|-|-|-|-|-|-|
+| Noon | 5 | 2 | 6 | 5 | 1 |
+| Teatime | 6 | 2 | 24 | 8 | 1 |
+| Sunset | 7 | 2 | 60 | 10 | 2 |
+| Dusk | 6 | 1 | 120 | 11 | 2 |
+| Night | 6 | 0 | 720 | 13 | 3 |
+
+### Why a whisper is worth spending
+
+An answer aloud teaches the children as much as it teaches you, until they know everything and only
+say yes. A whisper keeps them guessing, so that their later answers can still tell you something.
+Spend it before the dead end: once you’re told that you’re stuck, a whisper won’t help either.
+
+- The switch goes off after each question or peek, and with a new round or a reload. Hint turns it off
+  too, since a way out has to begin aloud. It can’t be turned on with no whispers or no steps left.
+- A whisper is numbered with the other turns, and marked “whispered”. It tells what the child knew
+  when asked, whatever they learn later, and the count of ways and the helper use it like any answer.
+- A whispered no is always “I don’t know.” An answer aloud is worded as if the whispers hadn’t happened.
+- A round that you come back to has each whisper as a whisper, and none is refunded.
+- The dealer never whispers, so every round can be settled aloud within par.
 
 ### Why you get glimpses and a peek
 
-The brief has neither. But a player who knows only what’s been said never knows more than a child
+The brief has neither. But a player who knows only what’s been said aloud never knows more than a child
 does, and once two ways are left, every question has the same answer in both. Most games played like
 that end in a guess. So all but the last level start with something that you saw and the children
 don’t know you saw, and the peek is a way out of a dead end. The dealer never uses the peek.
 
-An answer that you can foresee from a glimpse may be news to the children, and change what they say
-next. So in a *lull*, when no single question would help but they could still learn something, the
+An answer that you can foresee from a glimpse or a whisper may be news to the children, and change what
+they say next. So in a *lull*, when no single question would help but they could still learn something, the
 page looks one question ahead. A *way out* is a question whose answer you can foresee, after which
 some second question could rule out a way, with steps left for both. If there is one, the advice says
 so and Hint gives it. If not, Hint is off, and the advice is to peek, or that you may have to guess.
