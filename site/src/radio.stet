@@ -118,7 +118,7 @@ view Screen() {
       }
     } else if game.known.turns.last() is some(turn) {
       match turn.event {
-        :heard(exchange) => {
+        :heard(exchange) | :whispered(exchange) => {
           <p class="small">{words.asking(exchange.question)}</p>
           <p class="line reply" key={game.known.turns.size}>
             <Portrait child={exchange.question.asked}/>

@@ -21,7 +21,7 @@ view Entry(index: Int, turn: Turn) {
 
   <li class="turn">
     match turn.event {
-      :heard(exchange) => {
+      :heard(exchange) | :whispered(exchange) => {
         <Portrait child={exchange.question.asked}/>
         <p class="question">"{index + 1}. {words.asking(exchange.question)}"</p>
         <p class="answer" class.yes={exchange.knew}>

@@ -27,8 +27,8 @@ pub proof fn unaided_advice_ignores_marks(known: Known, sheet: Sheet) {
 }
 
 // In a lull the player can foresee every answer, but the children can't, since they don't know what
-// the player saw. So one answer may still change the next. It's `way_out` if two questions could
-// then rule out a way, and `lull` if only a longer run might.
+// the player saw, or heard in a whisper. So one answer aloud may still change the next. It's
+// `way_out` if two questions could then rule out a way, and `lull` if only a longer run might.
 pub type Advice =
   | begin
   | carry_on

@@ -7,13 +7,14 @@ import ./talk { Talk }
 import ./way { Way, has_no_repeats }
 import ./yard { Child, Place, Sight, Yard }
 
-// `glimpses` is how many children the seeker sees hide, and `steps` is how far off the can is.
-pub table Level | label: Str | places: Int | glimpses: Int | steps: Int {
-  noon          | "Noon"     | 5           | 2             | 5
-  teatime       | "Teatime"  | 6           | 2             | 8
-  sunset        | "Sunset"   | 7           | 2             | 10
-  dusk          | "Dusk"     | 6           | 1             | 11
-  night         | "Night"    | 6           | 0             | 13
+// `glimpses` is how many children the seeker sees hide, and `steps` is how far off the can is. The
+// `whispers` are the player's alone, since the dealer asks everything aloud.
+pub table Level | label: Str | places: Int | glimpses: Int | steps: Int | whispers: Int {
+  noon          | "Noon"     | 5           | 2             | 5          | 1
+  teatime       | "Teatime"  | 6           | 2             | 8          | 1
+  sunset        | "Sunset"   | 7           | 2             | 10         | 2
+  dusk          | "Dusk"     | 6           | 1             | 11         | 2
+  night         | "Night"    | 6           | 0             | 13         | 3
 }
 
 pub type Seed = Int where 0 <= it <= 999_999

@@ -1,7 +1,7 @@
 // All that the player knows of a round: the map, what they've seen and heard, and their own call.
 // Nothing here is given the hiding places, so nothing that's worked out from it can give them away.
 import ./deal { Level }
-import ./logic { fits }
+import ./logic { fits, knows }
 import ./marks { Square }
 import ./question { Exchange }
 import ./talk { Talk }
@@ -13,24 +13,50 @@ pub const peek_steps = 2
 
 pub data Peek { place: Place, found: Child? }
 
-pub type Event = heard(Exchange) | peeked(Place, Child?)
+// Everyone has `heard` an answer aloud, but only the player hears one that's `whispered`.
+pub type Event = heard(Exchange) | whispered(Exchange) | peeked(Place, Child?)
+
+// The question and its answer, whoever heard them.
+pub fn Event.exchange(self) -> Exchange? {
+  match self {
+    :heard(exchange) | :whispered(exchange) => exchange
+    :peeked(_, _) => none
+  }
+}
 
 // What happened on a turn, and the ways that were still open to the seeker after it.
 pub data Turn { event: Event, open: List<Way> }
 
-// The answers among some turns, in order.
+// The answers given aloud among some turns, in order.
 pub spec fn said_in(turns: [Turn]) -> [Exchange] {
   turns.flat_map(turn => match turn.event {
     :heard(exchange) => [exchange]
-    :peeked(_, _) => []
+    :whispered(_) | :peeked(_, _) => []
+  })
+}
+
+pub spec fn whispers_in(turns: [Turn]) -> [Exchange] {
+  turns.flat_map(turn => match turn.event {
+    :whispered(exchange) => [exchange]
+    :heard(_) | :peeked(_, _) => []
   })
 }
 
 pub spec fn peeks_in(turns: [Turn]) -> [Peek] {
   turns.flat_map(turn => match turn.event {
-    :heard(_) => []
+    :heard(_) | :whispered(_) => []
     :peeked(place, found) => [Peek { place, found }]
   })
+}
+
+// A way fits the whispers if each child would have answered as they did, from what had been said
+// aloud by then. What they've learned since doesn't come into it.
+pub spec fn fits_whispers(yard: Yard, turns: [Turn], way: Way) -> Bool {
+  every at, turn in turns {
+    if turn.event is :whispered(exchange) {
+      knows(yard, said_in(turns[..at]), way, exchange.question) == exchange.knew
+    }
+  }
 }
 
 // Whether these are the ways that someone who reads the transcript this far couldn't rule out, with
@@ -38,7 +64,9 @@ pub spec fn peeks_in(turns: [Turn]) -> [Peek] {
 pub spec fn are_left_by(ways: [Way], yard: Yard, glimpses: [Square], turns: [Turn]) -> Bool {
   (if has_no_repeats(yard.places) { has_no_repeats(ways) }) and every way: Way {
     ways.has(way)
-      == (fits(yard, said_in(turns), way) and fits_sight(glimpses, peeks_in(turns).first(), way))
+      == (fits(yard, said_in(turns), way)
+        and fits_whispers(yard, turns, way)
+        and fits_sight(glimpses, peeks_in(turns).first(), way))
   }
 }
 
@@ -60,13 +88,17 @@ pub type Known {
   pub readonly glimpses: List<Square>,
   pub readonly talk: Talk,
   first_open: List<Way>,
+  pub readonly whispered: List<Exchange> = [],
   pub readonly peeked: Peek? = none,
   pub readonly turns: List<Turn> = [],
   pub readonly called: Way? = none,
 }
-  claim @talk.said.size + (if @peeked is none { 0 } else { peek_steps }) <= @level.steps
+  claim @talk.said.size + @whispered.size + (if @peeked is none { 0 } else { peek_steps })
+    <= @level.steps
+  claim @whispered.size <= @level.whispers
   // The turns, which the player reads, have every answer and the peek, and nothing else.
   claim said_in(@turns) == @talk.said
+  claim whispers_in(@turns) == @whispered
   claim peeks_in(@turns) == if @peeked is some(peek) { [peek] } else { [] }
   // The ways that are kept for each moment are those that were left then.
   claim are_left_by(@first_open, @talk.yard, @glimpses, [])
@@ -75,9 +107,7 @@ pub type Known {
   }
   // A way that's open now was open after every turn.
   claim every turn in @turns {
-    every way in @talk.ways {
-      if fits_sight(@glimpses, @peeked, way) { turn.open.has(way) }
-    }
+    every way in @turns[@turns.size - 1].open { turn.open.has(way) }
   }
   claim every method { carries_on(old self, self) }
 
@@ -108,7 +138,7 @@ fn fitting_sight(ways: [Way], glimpses: [Square], peeked: Peek?) -> List<Way> {
 pub fn Known.open(self) -> List<Way> {
   claim are_left_by(result, @talk.yard, @glimpses, @turns)
 
-  fitting_sight(@talk.ways, @glimpses, @peeked)
+  @open_after(@turns.size)
 }
 
 // The ways that would be open to a seeker who had looked, but hadn't listened.
@@ -133,11 +163,21 @@ pub fn Known.said_before(self, turn: Int) -> Exchange? {
   exchange
 }
 
+// A whisper counts as a question, both for the steps and for par.
+pub fn Known.questions_asked(self) -> Int { @talk.said.size + @whispered.size }
+
+pub fn Known.whispers_left(self) -> Int {
+  claim result >= 0 and result == @level.whispers - whispers_in(@turns).size
+
+  @level.whispers - @whispered.size
+}
+
 pub fn Known.steps_left(self) -> Int {
   claim result >= 0
-  claim result == @level.steps - said_in(@turns).size - 2 * peeks_in(@turns).size
+  claim result
+    == @level.steps - said_in(@turns).size - whispers_in(@turns).size - 2 * peeks_in(@turns).size
 
-  @level.steps - @talk.said.size - (if @peeked is none { 0 } else { peek_steps })
+  @level.steps - @questions_asked() - (if @peeked is none { 0 } else { peek_steps })
 }
 
 pub fn Known.is_over(self) -> Bool { @called is not none }
@@ -145,16 +185,23 @@ pub fn Known.is_over(self) -> Bool { @called is not none }
 pub fn Known.can_ask(self) -> Bool {
   claim result
     == (@called is none
-      and @talk.said.size + (if @peeked is none { 0 } else { peek_steps }) < @level.steps)
+      and @talk.said.size + @whispered.size + (if @peeked is none { 0 } else { peek_steps })
+        < @level.steps)
 
   not @is_over() and @steps_left() >= 1
+}
+
+pub fn Known.can_whisper(self) -> Bool {
+  claim result == (@can_ask() and whispers_in(@turns).size < @level.whispers)
+
+  @can_ask() and @whispers_left() >= 1
 }
 
 pub fn Known.can_peek(self, place: Place) -> Bool {
   claim result
     == (@called is none
       and peeks_in(@turns).is_empty()
-      and said_in(@turns).size + 2 <= @level.steps
+      and said_in(@turns).size + whispers_in(@turns).size + 2 <= @level.steps
       and @talk.yard.places.has(place)
       and every square in @glimpses { square.place != place })
 
@@ -168,15 +215,26 @@ pub fn Known.can_peek(self, place: Place) -> Bool {
 pub fn Known.hear(edit self, exchange: Exchange) {
   proved require @can_ask()
 
+  open = @talk.ways_answering(@open(), exchange.question, exchange.knew)
   @talk.hear(exchange)
-  @turns.push(Turn { event: :heard(exchange), open: fitting_sight(@talk.ways, @glimpses, @peeked) })
+  @turns.push(Turn { event: :heard(exchange), open })
+}
+
+// The player rules out the same ways as for an answer aloud, but the talk doesn't get it.
+pub fn Known.hear_whisper(edit self, exchange: Exchange) {
+  proved require @can_whisper()
+
+  open = @talk.ways_answering(@open(), exchange.question, exchange.knew)
+  @whispered.push(exchange)
+  @turns.push(Turn { event: :whispered(exchange), open })
 }
 
 pub fn Known.see(edit self, place: Place, found: Child?) {
   proved require @can_peek(place)
 
-  @peeked = Peek { place, found }
-  open = fitting_sight(@talk.ways, @glimpses, @peeked)
+  peek = Peek { place, found }
+  open = fitting_sight(@open(), @glimpses, peek)
+  @peeked = peek
   @turns.push(Turn { event: :peeked(place, found), open })
 }
 

@@ -2,7 +2,7 @@
 import ./advice { advise, foreseen_answer, hint, sheet_for, warn_of_misfit }
 import ./code { Code }
 import ./deal { Deal }
-import ./known { Event, Known, carries_on, fits_sight, said_in }
+import ./known { Event, Known, carries_on, fits_sight, fits_whispers, said_in }
 import ./logic { fits, fits_so_far, is_open, knows }
 import ./marks { Marks, Sheet, Square }
 import ./question { Exchange, Question, is_offered }
@@ -27,11 +27,11 @@ pub type Round { deal: Deal, pub readonly known: Known }
       == (@deal.glimpsed.has(square.place) and square.holds_in(@deal.truth))
   }
   claim if @known.peeked is some(peek) { peek.found == @deal.truth.child_at(peek.place) }
-  // Each turn is true. An answer is what the child knew from the answers before it, and a peek
-  // names whoever is there.
+  // Each turn is true. An answer is what the child knew from the answers aloud before it, and a
+  // peek names whoever is there.
   claim every at, turn in @known.turns {
     match turn.event {
-      :heard(exchange) => exchange.knew
+      :heard(exchange) | :whispered(exchange) => exchange.knew
         == knows(@deal.yard, said_in(@known.turns[..at]), @deal.truth, exchange.question)
       :peeked(place, found) => found == @deal.truth.child_at(place)
     }
@@ -58,7 +58,8 @@ spec fn Round.looked(self) -> [Place] {
 pub proof fn open_ways_are_those_that_fit(round: Round) {
   claim every way: Way {
     round.known.open().has(way)
-      == is_open(round.deal.yard, round.known.talk.said, round.looked(), round.deal.truth, way)
+      == (is_open(round.deal.yard, round.known.talk.said, round.looked(), round.deal.truth, way)
+        and fits_whispers(round.deal.yard, round.known.turns, way))
   }
 
   // The seeker is never led to rule out the truth, so a last remaining way is the right one.
@@ -104,11 +105,36 @@ pub fn Round.ask(edit self, question: Question) {
   }
 
   claim @deal == old @deal
+    and @known.whispered == old @known.whispered
     and @known.peeked == old @known.peeked
     and @known.called == old @known.called
 
   if not @known.can_ask() { return }
   @known.hear(Exchange { question, knew: @known.talk.answer(question, @deal.truth) })
+}
+
+// A whisper gets the answer that the question would get aloud, and teaches the children nothing.
+pub fn Round.whisper(edit self, question: Question) {
+  spec answer = Exchange {
+    question,
+    knew: old knows(@deal.yard, @known.talk.said, @deal.truth, question),
+  }
+
+  claim if old @known.can_whisper() {
+    @known.whispered == old @known.whispered + [answer]
+      and @known.turns.size == old @known.turns.size + 1
+      and @known.turns.last()?.event == Event.whispered(answer)
+  } else {
+    identical(self, old self)
+  }
+
+  claim @known.talk == old @known.talk
+  claim @deal == old @deal
+    and @known.peeked == old @known.peeked
+    and @known.called == old @known.called
+
+  if not @known.can_whisper() { return }
+  @known.hear_whisper(Exchange { question, knew: @known.talk.answer(question, @deal.truth) })
 }
 
 // A peek isn't said aloud, so it teaches the children nothing.
@@ -161,7 +187,7 @@ pub fn Round.stars(self, was_helped: Bool) -> List<Star> {
     == (is_found
       and is_settled
       and @known.peeked is none
-      and @known.talk.said.size <= @deal.solution.size)
+      and @known.talk.said.size + @known.whispered.size <= @deal.solution.size)
   claim result.has(:unaided) == (is_found and is_settled and not was_helped)
 
   proof open_ways_are_those_that_fit(self)
@@ -170,7 +196,7 @@ pub fn Round.stars(self, was_helped: Bool) -> List<Star> {
   Star.all.filter(
     star => @is_won() and match star {
       :found => true
-      :sharp => is_certain and @known.peeked is none and @known.talk.said.size <= @known.par
+      :sharp => is_certain and @known.peeked is none and @known.questions_asked() <= @known.par
       :unaided => is_certain and not was_helped
     }
   )

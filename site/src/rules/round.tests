@@ -1,4 +1,5 @@
-import ./samples { sample_round, where_is }
+import ./samples { model_knows, sample_round, where_is }
+import ./way { all_ways }
 
 const truth = Way { ada: :tent, ben: :kennel, cleo: :oak, dev: :laundry, elsie: :shed }
 
@@ -88,17 +89,45 @@ test "the stars are for finding everyone, for par, and for doing without help" {
   expect stars_of(peeking, false) == [:found, :unaided]
 }
 
-type Step = ask(Question) | peek(Place) | call(Way)
+test "a whisper tells the seeker what the answer would aloud, and the children nothing" {
+  var round = sample_round(), aloud = sample_round()
+  round.whisper(where_is(:ben, :ada))
+  aloud.ask(where_is(:ben, :ada))
+  expect round.known.open() == aloud.known.open() and round.known.talk == sample_round().known.talk
+
+  round.ask(where_is(:ada, :ben))
+  aloud.ask(where_is(:ada, :ben))
+  expect round.known.talk.said.map(it => it.knew) == [false] and round.known.open().size == 4
+  expect aloud.known.talk.said.map(it => it.knew) == [false, true] and aloud.known.open().size == 2
+}
+
+test "a whispered no stays true once the child has learned better, and counts against par" {
+  var round = sample_round()
+  round.whisper(where_is(:ada, :ben))
+  for exchange in round.deal.solution.list() { round.ask(exchange.question) }
+  expect round.known.turns.map(turn => turn.event.exchange()?.knew) == [false, false, true, false]
+  expect round.known.turns.map(turn => turn.open.size) == [6, 4, 2, 1]
+  expect stars_of(round, false) == [:found, :unaided]
+}
+
+type Step = ask(Question) | whisper(Question) | peek(Place) | call(Way)
 
 // The proofs share `child_at` and `place_of` with the code, so this has its own list of the hiders.
 test "any run of moves keeps to the steps, and peeks find the right child" (steps: List<Step>) {
   hiders = [(Place.tent, Child.ada), (Place.oak, Child.cleo), (Place.shed, Child.elsie)]
   var round = sample_round(), left = 5, turns = 0, has_peeked = false, has_called = false
+  var has_whispered = false
   for step in steps {
     match step {
       :ask(question) => {
         round.ask(question)
         if not has_called and left >= 1 { (left, turns) = (left - 1, turns + 1) }
+      }
+      :whisper(question) => {
+        round.whisper(question)
+        if not has_called and not has_whispered and left >= 1 {
+          (left, turns, has_whispered) = (left - 1, turns + 1, true)
+        }
       }
       :peek(place) => {
         round.peek(place)
@@ -120,4 +149,57 @@ test "any run of moves keeps to the steps, and peeks find the right child" (step
     expect round.known.steps_left() == left and round.known.turns.size == turns
     expect round.known.open().has(truth) and (round.revealed() is not none) == has_called
   }
+}
+
+// The model keeps two lists of ways: the children's, which only an answer aloud narrows, and the
+// seeker's.
+fn expect_to_match_model(take round: Round, steps: [Step]) {
+  (yard, real) = (copy round.deal.yard, round.deal.truth)
+  var shared = all_ways(yard)
+  var open = shared.filter(way => {
+    round.deal.glimpsed.all(place => way.child_at(place) == real.child_at(place))
+  })
+
+  for step in steps {
+    turns = round.known.turns.size
+    match step {
+      :ask(question) => round.ask(question)
+      :whisper(question) => round.whisper(question)
+      :peek(place) => round.peek(place)
+      :call(_) => continue
+    }
+
+    if round.known.turns.size == turns { continue }
+    if step is :peek(place) {
+      open.retain(way => way.child_at(place) == real.child_at(place))
+    }
+
+    if step is :ask(question) | :whisper(question) {
+      knew = model_knows(yard, shared, real, question)
+      expect round.known.turns[turns].event.exchange() == Exchange { question, knew }
+      open.retain(way => model_knows(yard, shared, way, question) == knew)
+      if step is :ask(_) {
+        shared = shared.filter(way => model_knows(yard, shared, way, question) == knew)
+      }
+    }
+
+    expect round.known.open() == open and round.known.talk.ways == shared
+  }
+}
+
+test "any run of moves agrees with a slow model" (steps: List<Step>) {
+  expect_to_match_model(sample_round(), steps)
+}
+
+test "so do three whispers, each at a different point in the talk" {
+  round = Round(deal.deal(:night, 1) else panic("nothing was dealt"))
+  expect_to_match_model(round, [
+    :whisper(where_is(:dev, :ada)),
+    :ask(where_is(:cleo, :ben)),
+    :whisper(where_is(:elsie, :ben)),
+    :ask(where_is(:ben, :dev)),
+    :peek(:kennel),
+    :whisper(where_is(:ada, :cleo)),
+    :ask(where_is(:elsie, :ben)),
+  ])
 }

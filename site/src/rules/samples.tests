@@ -1,4 +1,5 @@
-// A small yard that the tests of the rules share, and can be worked through by hand.
+// What the tests of the rules share: a small yard that can be worked through by hand, a round, and
+// a slow model of what a child knows.
 import ./deal { Deal, deal }
 import ./question { Question }
 import ./round { Round }
@@ -45,3 +46,15 @@ pub fn who_is_at(asked: Child, place: Place) -> Question {
 pub fn sample_deal() -> Deal { deal(:noon, 2) else panic("nothing was dealt") }
 
 pub fn sample_round() -> Round { Round(sample_deal()) }
+
+// This model shares no reasoning with the code. It compares every way with every other.
+pub fn model_knows(yard: Yard, ways: [Way], truth: Way, question: Question) -> Bool {
+  here = truth.place_of(question.asked)
+  in_sight = [here].list() + yard.sights.filter(it => it.from == here).map(it => it.to)
+  imagined = ways.filter(way => in_sight.all(place => way.child_at(place) == truth.child_at(place)))
+  match question.topic {
+    :where_is(child) => Set.of(imagined.map(way => way.place_of(child))).size == 1
+    :who_is_at(place) => Set.of(imagined.map(way => way.child_at(place))).size == 1
+    :everyone => imagined.size == 1
+  }
+}

@@ -8,7 +8,7 @@ import ./round { Round }
 import ./way { Way }
 import ./yard { Place }
 
-pub type Move = ask(Question) | peek(Place)
+pub type Move = ask(Question) | peek(Place) | whisper(Question)
 
 pub data Saved {
   code: Text = "",
@@ -25,6 +25,7 @@ pub Saved is Json
 pub fn Saved.of(round: Round, marks: Marks, has_helper: Bool, was_helped: Bool) -> Saved {
   moves = round.known.turns.map(turn => match turn.event {
     :heard(exchange) => Move.ask(exchange.question)
+    :whispered(exchange) => Move.whisper(exchange.question)
     :peeked(place, _) => Move.peek(place)
   })
 
@@ -44,6 +45,7 @@ pub fn Saved.replay(self, deal: Deal) -> Round {
   for move in @moves {
     match move {
       :ask(question) => round.ask(question)
+      :whisper(question) => round.whisper(question)
       :peek(place) => round.peek(place)
     }
   }

@@ -1,4 +1,4 @@
-// What's been said over the radios, and what a perfect reasoner makes of it.
+// What's been said aloud over the radios, and what a perfect reasoner makes of it.
 import ./logic { fits, knows, look_alike, outlook_is_sight }
 import ./question { Exchange, Question, outlook }
 import ./way { Way, all_ways, has_no_repeats }
@@ -42,22 +42,23 @@ pub fn Talk.answer(self, question: Question, truth: Way) -> Bool {
   question.topic.is_settled_by(@ways_for(question.asked, truth), truth)
 }
 
-// The ways in which this would be the answer. It's `answer` for every way at once.
-fn Talk.ways_answering(self, question: Question, knew: Bool) -> List<Way> {
+// Those of `among` in which this would be the answer. It's `answer` for all of them at once.
+pub fn Talk.ways_answering(self, among: [Way], question: Question, knew: Bool) -> List<Way> {
+  proved require every way in among { @ways.has(way) }
   claim every way: Way {
-    result.has(way) == (@ways.has(way) and knows(@yard, @said, way, question) == knew)
+    result.has(way) == (among.has(way) and knows(@yard, @said, way, question) == knew)
   }
 
-  claim if has_no_repeats(@ways) { has_no_repeats(result) }
+  claim if has_no_repeats(among) { has_no_repeats(result) }
 
   groups = @ways.group_by(way => outlook(@yard, question.asked, way))
   var kept = List<Way>()
-  for at, way in @ways {
+  for at, way in among {
     invariant every other: Way {
-      kept.has(other) == (@ways[..at].has(other) and knows(@yard, @said, other, question) == knew)
+      kept.has(other) == (among[..at].has(other) and knows(@yard, @said, other, question) == knew)
     }
 
-    invariant if has_no_repeats(@ways) { has_no_repeats(kept) }
+    invariant if has_no_repeats(among) { has_no_repeats(kept) }
 
     alike = groups[outlook(@yard, question.asked, way)]
     prove alike == @ways_for(question.asked, way)
@@ -72,7 +73,7 @@ fn Talk.ways_answering(self, question: Question, knew: Bool) -> List<Way> {
 pub fn Talk.hear(edit self, exchange: Exchange) {
   claim @yard == old @yard and @said == old @said + [exchange]
 
-  @ways = @ways_answering(exchange.question, exchange.knew)
+  @ways = @ways_answering(@ways, exchange.question, exchange.knew)
   @said.push(exchange)
 }
 

@@ -1,5 +1,5 @@
 import ./question { Topic, topics_for }
-import ./samples { in_order, small_yard, where_is, who_is_at }
+import ./samples { in_order, model_knows, small_yard, where_is, who_is_at }
 import ./yard { Place, Sight }
 
 test "at first a child knows only what's in sight" {
@@ -33,18 +33,6 @@ test "a child who sees an empty place knows who is in it" {
   yard.sights.push(Sight { from: :shed, to: :kennel })
   expect Talk(yard).answer(who_is_at(:ada, :kennel), in_order())
   expect not Talk(yard).answer(who_is_at(:ben, :kennel), in_order())
-}
-
-// This model shares no reasoning with the code. It compares every way with every other.
-fn model_knows(yard: Yard, ways: [Way], truth: Way, question: Question) -> Bool {
-  here = truth.place_of(question.asked)
-  in_sight = [here].list() + yard.sights.filter(it => it.from == here).map(it => it.to)
-  imagined = ways.filter(way => in_sight.all(place => way.child_at(place) == truth.child_at(place)))
-  match question.topic {
-    :where_is(child) => Set.of(imagined.map(way => way.place_of(child))).size == 1
-    :who_is_at(place) => Set.of(imagined.map(way => way.child_at(place))).size == 1
-    :everyone => imagined.size == 1
-  }
 }
 
 type Questions = List<Question> where it.size <= 6
