@@ -122,7 +122,7 @@ view Screen() {
           <p class="small">{words.asking(exchange.question)}</p>
           <p class="line reply" key={game.known.turns.size}>
             <Portrait child={exchange.question.asked}/>
-            {words.reply(exchange, game.known.said_before(game.known.turns.size - 1))}
+            {words.reply_on(game.known, game.known.turns.size - 1, exchange)}
           </p>
         }
         :peeked(place, child) => {

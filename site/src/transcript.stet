@@ -25,7 +25,7 @@ view Entry(index: Int, turn: Turn) {
         <Portrait child={exchange.question.asked}/>
         <p class="question">"{index + 1}. {words.asking(exchange.question)}"</p>
         <p class="answer" class.yes={exchange.knew}>
-          {words.reply(exchange, game.known.said_before(index))}
+          {words.reply_on(game.known, index, exchange)}
         </p>
       }
       :peeked(place, child) => {
@@ -41,7 +41,7 @@ view Entry(index: Int, turn: Turn) {
         "{@before} → {words.ways(turn.open.size)}"
       }
     </p>
-    if turn.event is :heard(exchange)
+    if turn.event.exchange() is some(exchange)
         and review.explanation(index, exchange.question) is some(why) {
       <p class="why">{why}</p>
     }

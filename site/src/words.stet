@@ -43,6 +43,12 @@ pub fn reply(exchange: Exchange, previous: Exchange?) -> Text {
   if is_echo { "I don’t know either." } else { "I don’t know." }
 }
 
+// A whispered no is never an echo.
+pub fn reply_on(known: Known, turn: Int, exchange: Exchange) -> Text {
+  is_whispered = known.turns[turn].event is :whispered(_)
+  reply(exchange, if is_whispered { none } else { known.said_before(turn) })
+}
+
 pub fn found_at(place: Place, child: Child?) -> Text {
   "{child?.label else "Nobody"} is {at(place)}."
 }
@@ -69,8 +75,7 @@ pub fn advising(given: Advice, known: Known, has_helper: Bool) -> Text {
   can_peek = known.talk.yard.places.any(place => known.can_peek(place))
   match given {
     :begin => "Ask until only one way is left for them to be hiding. Par is {known.par} questions."
-    :carry_on =>
-      "The children hear every answer, so they may know more than they can see. Par is {known.par}."
+    :carry_on => "The children hear all but your whispers, so they may know more than they can see. Par is {known.par}."
     :misfit(turn) => "Your placements can’t all be right. They don’t fit {turn_name(known, turn)}."
     :settled if has_helper => "That settles it!"
     :settled => "That settles it! Work out where everyone is, and place them."
@@ -86,13 +91,13 @@ pub fn advising(given: Advice, known: Known, has_helper: Bool) -> Text {
 }
 
 pub fn turn_name(known: Known, turn: Int) -> Text {
-  if known.turns[turn].event is :heard(_) { "answer {turn + 1}" } else { "your peek" }
+  if known.turns[turn].event is :peeked(_, _) { "your peek" } else { "answer {turn + 1}" }
 }
 
 // Why the helper crossed a square out.
 pub fn ruling_out(known: Known, square: Square) -> Text? {
   turn = try advice.turn_ruling_out(known, square)
-  :heard(exchange) = known.turns[turn].event else return "Your peek ruled this out."
+  exchange = known.turns[turn].event.exchange() else return "Your peek ruled this out."
   otherwise = if exchange.knew { "no" } else { "yes" }
   "With {square.child.label} {at(square.place)}, {exchange.question.asked.label} would have said {otherwise} to question {turn + 1}."
 }
@@ -130,7 +135,7 @@ pub fn victory(known: Known) -> Text {
     return "That was a lucky guess, with {ways(open)} still open."
   }
 
-  questions = known.talk.said.size.with_noun("question", "questions")
+  questions = known.questions_asked().with_noun("question", "questions")
   "It took {questions}{if known.peeked is none { "" } else { " and a peek" }}. Par is {known.par}."
 }
 

@@ -157,9 +157,11 @@ pub fn Known.open_after(self, turns: Int) -> List<Way> {
   if turns == 0 { @first_open } else { @turns[turns - 1].open }
 }
 
-// The answer that was heard on the turn before this one, if that was a question.
+// The answer that was heard on the turn before this one, if that was a question. Whispers are
+// passed over, since the children don't know of them.
 pub fn Known.said_before(self, turn: Int) -> Exchange? {
-  :heard(exchange) = (try @turns.get(turn - 1)).event else return none
+  previous = try @turns[..turn].last_where(it => it.event is not :whispered(_))
+  :heard(exchange) = previous.event else return none
   exchange
 }
 
