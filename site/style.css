@@ -9,6 +9,8 @@
   --ink: #33281c;
   --paper: #fff8e3;
   --yellow: #ffcf3f;
+  --whisper: #e2d9ff;
+  --whisper-ink: #3d2a80;
 }
 
 body { background: #151d33 radial-gradient(120% 80% at 50% 0, #26335a, #151d33) no-repeat; }

@@ -5,6 +5,7 @@ import ./rules/yard { Child }
 
 pub var asked: Child? = none
 pub var topic: Topic? = none
+pub var is_whisper = false
 
 pub live is_blank = @asked is none and @topic is none
 
@@ -25,20 +26,26 @@ pub fn choose_topic(chosen: Topic) {
   if game.known.can_ask() { @topic = chosen }
 }
 
-// A hint only fills in the question, and the player can still choose another.
+pub fn set_whisper(is_on: Bool) { @is_whisper = is_on and game.known.can_whisper() }
+
+// A hint only fills in the question, and the player can still choose another. It's to be asked
+// aloud, since a way out begins by teaching the children something.
 pub fn fill_from_hint() {
   question = game.take_hint() else return
   @asked = question.asked
   @topic = question.topic
+  @is_whisper = false
 }
 
 pub fn clear() {
   @asked = none
   @topic = none
+  @is_whisper = false
 }
 
 // The draft is cleared, so that a double click can't spend two steps.
 pub fn send() {
-  game.ask(@ready else return)
+  question = @ready else return
+  if @is_whisper { game.whisper(question) } else { game.ask(question) }
   clear()
 }

@@ -62,6 +62,8 @@ pub fn dismiss_link_notice() { @has_link_notice = false }
 
 pub fn ask(question: Question) { @current.ask(question) }
 
+pub fn whisper(question: Question) { @current.whisper(question) }
+
 pub live hint = advice.hint(@known)
 
 pub fn take_hint() -> Question? {
@@ -89,7 +91,7 @@ pub fn set_helper(is_on: Bool) {
 // the player something too.
 live is_helper_working = @has_helper
   and not @known.is_over()
-  and (not @known.talk.said.is_empty() or draft.ready is not none)
+  and (@known.questions_asked() > 0 or draft.ready is not none)
 
 task note_help {
   run while @is_helper_working

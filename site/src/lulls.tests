@@ -1,22 +1,11 @@
 // What the page says and offers once the player can foresee every answer.
-import test_tabs { BrowserTab, css }
-import ./playing { ask, look, open_round, place }
+import test_tabs { css }
+import ./playing { advice, ask, has_left, look, open_round, place, take_hint }
 
 with test_tabs
 
 const way_out = "You can foresee every answer, but the right one would teach the children something, and then they could tell you more."
 const no_way_out = "No one or two questions can rule out a way, and longer runs seldom do."
-
-fn advice(tab: BrowserTab) -> Text { tab.texts(css(".advice")).join("") }
-
-fn has_left(tab: BrowserTab, ways: Str, steps: Str) -> Bool {
-  tab.texts(css(".count")) == ["{ways} left"] and tab.is_visible("Pip is {steps} from the can")
-}
-
-fn take_hint(tab: BrowserTab) -> Text {
-  tab.click("Hint")
-  tab.texts(css(".screen .line")).join("")
-}
 
 test "Hint leads out of a lull that two questions can end, and costs the third star" {
   has_helper = each(true, false)

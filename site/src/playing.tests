@@ -29,6 +29,11 @@ pub fn ask(tab: BrowserTab, child: Str, topic: Str) {
   tab.click("Ask")
 }
 
+pub fn whisper(tab: BrowserTab, child: Str, topic: Str) {
+  tab.click("Whisper")
+  ask(tab, child, topic)
+}
+
 pub fn look(tab: BrowserTab, place: Str) {
   tab.click("Peek")
   tab.click("Look {place}")
@@ -63,4 +68,15 @@ pub fn place(tab: BrowserTab, squares: [Str]) {
 pub fn settle(tab: BrowserTab) {
   ask(tab, "Ben", "where Ada is")
   ask(tab, "Ada", "where Cleo is")
+}
+
+pub fn advice(tab: BrowserTab) -> Text { tab.texts(css(".advice")).join("") }
+
+pub fn has_left(tab: BrowserTab, ways: Str, steps: Str) -> Bool {
+  tab.texts(css(".count")) == ["{ways} left"] and tab.is_visible("Pip is {steps} from the can")
+}
+
+pub fn take_hint(tab: BrowserTab) -> Text {
+  tab.click("Hint")
+  tab.texts(css(".screen .line")).join("")
 }

@@ -33,6 +33,7 @@
   color: #1f3316;
 
   & p { margin: 0; }
+  &.hushed { border-style: dashed; background: var(--whisper); color: var(--whisper-ink); }
 }
 
 .line { font-size: 1.1rem; font-weight: 700; line-height: 1.25; }
@@ -88,7 +89,24 @@
 }
 
 .radio :global(.key) { flex-direction: column; padding: 0.25rem 0 0.15rem; }
+
+.whisper {
+  display: flex;
+  align-items: center;
+  gap: 0.5rem;
+  margin-bottom: -0.3rem;
+  background: none;
+  color: inherit;
+  font-size: 0.8rem;
+
+  & label { display: flex; flex: 1; align-items: center; gap: 0.5rem; min-height: 2.2rem; color: inherit; font-size: 0.9rem; font-weight: 700; }
+  & input { background-color: #85702f; }
+  & input:checked { background-color: var(--whisper-ink); }
+  & input:focus-visible { outline: 3px solid #1d3f7a; outline-offset: 1px; }
+}
+
 .controls { display: flex; gap: 0.35rem; margin-top: 0.2rem; }
 .ask, .minor { gap: 0.3rem; min-height: 2.6rem; padding: 0 0.65rem; }
 .ask { flex: 1; background: #d3303a; box-shadow: 0 3px 0 #8f1c24; color: #fff; font-size: 1.05rem; }
+.ask.hushed { background: var(--whisper-ink); box-shadow: 0 3px 0 #1f1445; }
 .price { margin: 0; padding: 0.3rem 0.6rem; color: var(--muted-foreground); font-size: 0.8rem; }

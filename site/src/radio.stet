@@ -33,9 +33,15 @@ pub view Radio() {
         <TopicKey topic={:everyone}>"Everyone"</TopicKey>
       </div>
     </fieldset>
+    <WhisperSwitch/>
     <div class="controls">
-      <button class="plain ask" disabled={draft.ready is none} on.click={send()}>
-        <Icon name={icons.radio}/>
+      <button
+        class="plain ask"
+        class.hushed={draft.is_whisper}
+        disabled={draft.ready is none}
+        on.click={send()}
+      >
+        <Icon name={if draft.is_whisper { icons.ear } else { icons.radio }}/>
         "Ask"
       </button>
       <button
@@ -75,10 +81,31 @@ view TopicKey(topic: Topic, children: view(), ...button) {
   </button>
 }
 
+view WhisperSwitch() {
+  <div class="whisper light">
+    <label>
+      // Without `autocomplete`, a browser may turn the switch back on after a reload or Back.
+      <input
+        type="checkbox"
+        role="switch"
+        autocomplete="off"
+        aria-describedby="whispers-left"
+        checked={draft.is_whisper}
+        disabled={not game.known.can_whisper()}
+        on.change={draft.set_whisper(checked)}
+      />
+      "Whisper"
+    </label>
+    <span id="whispers-left">
+      "{game.known.whispers_left().with_noun("whisper", "whispers")} left"
+    </span>
+  </div>
+}
+
 // The button is disabled once it's pressed, so the focus goes back to the top of the keys.
 fn send() {
   draft.send()
-  if game.known.talk.said.last() is some(exchange) { sound.hum(exchange) }
+  if game.known.turns.last()?.event.exchange() is some(exchange) { sound.hum(exchange) }
   Window.focus("children")
 }
 
@@ -109,14 +136,15 @@ live foreseen = if game.has_helper and draft.ready is some(question) {
 
 // The screen shows the question that's being put together, or else what happened last.
 view Screen() {
-  <div class="screen" role="status">
+  <div class="screen" class.hushed={draft.is_whisper} role="status">
+    if draft.is_whisper { <p class="small">"This question will be whispered."</p> }
     if not draft.is_blank {
       about = draft.topic.map(words.about) else "…"
       <p class="line">"{draft.asked?.label else "…"}, do you know {about}?"</p>
       if @foreseen is some(knew) {
         <p class="small">"You can already tell that it’s a {if knew { "yes" } else { "no" }}."</p>
       }
-    } else if game.known.turns.last() is some(turn) {
+    } else if not draft.is_whisper and game.known.turns.last() is some(turn) {
       match turn.event {
         :heard(exchange) | :whispered(exchange) => {
           <p class="small">{words.asking(exchange.question)}</p>
