@@ -9,6 +9,7 @@ import ./rules/known { peek_steps }
 import ./rules/question { Topic }
 import ./rules/yard { Child, Place }
 import ./sound
+import ./transcript { WhisperMark }
 import ./words
 
 pub view Radio() {
@@ -136,7 +137,9 @@ live foreseen = if game.has_helper and draft.ready is some(question) {
 
 // The screen shows the question that's being put together, or else what happened last.
 view Screen() {
-  <div class="screen" class.hushed={draft.is_whisper} role="status">
+  live shows_whisper = draft.is_blank and game.known.turns.last()?.event is some(:whispered(_))
+
+  <div class="screen" class.hushed={draft.is_whisper or @shows_whisper} role="status">
     if draft.is_whisper { <p class="small">"This question will be whispered."</p> }
     if not draft.is_blank {
       about = draft.topic.map(words.about) else "…"
@@ -147,7 +150,10 @@ view Screen() {
     } else if not draft.is_whisper and game.known.turns.last() is some(turn) {
       match turn.event {
         :heard(exchange) | :whispered(exchange) => {
-          <p class="small">{words.asking(exchange.question)}</p>
+          <p class="small">
+            {words.asking(exchange.question)}
+            if @shows_whisper { <WhisperMark/> }
+          </p>
           <p class="line reply" key={game.known.turns.size}>
             <Portrait child={exchange.question.asked}/>
             {words.reply_on(game.known, game.known.turns.size - 1, exchange)}

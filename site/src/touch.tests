@@ -102,6 +102,14 @@ test "a finger that scrolls the page isn't a tap" {
   }
 }
 
+test "a question can be whispered by touch, and a tap gives the reason for its cross" {
+  tab = open_on_phone("/?round=noon-2", width: 320)
+  for key in ["Whisper", "Call Ben", "Ask where Ada is", "Ask"] { tab.tap(key) }
+  expect tab.texts(css(".turn .question")) == ["1. Ben, do you know where Ada is? whispered"]
+  tab.tap(cell("ada-oak"))
+  expect tab.is_visible(oak_reason)
+}
+
 test "a first visitor with a damaged link can close How to play, and then has the notice in sight" {
   tab = open_on_phone("/?round=noon-2.", width: 320)
   expect is_on_screen(tab, "That link doesn’t name a round, so here’s a new one.", 320)

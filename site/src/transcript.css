@@ -14,6 +14,8 @@ li {
 
 p { margin: 0; line-height: 1.35; }
 .turn { animation: arrive 0.3s; }
+.hushed { background: #8f6fff38; outline: 2px dashed #b7a3ff; outline-offset: -2px; }
+.hushed .answer { font-style: italic; }
 .question { grid-column: 2 / -1; color: #c9d1e6; }
 .answer { color: #ffb3a8; font-weight: 700; }
 .yes { color: #9be8a8; }
@@ -22,6 +24,20 @@ p { margin: 0; line-height: 1.35; }
 .why { grid-column: 2 / -1; color: #ffe9a8; font-style: italic; }
 .eye { display: grid; place-items: center; width: 1.75rem; height: 1.75rem; color: var(--yellow); }
 .opening p { align-self: center; grid-area: 1 / 2 / 3 / -1; color: #c9d1e6; }
+
+.whispered {
+  display: inline-flex;
+  align-items: center;
+  gap: 0.2rem;
+  padding: 0 0.45rem;
+  border-radius: 1rem;
+  background: var(--whisper-ink);
+  box-shadow: 0 0 0 1px #b7a3ff;
+  color: #fff;
+  font-size: 0.75rem;
+  font-weight: 700;
+  vertical-align: bottom;
+}
 
 @keyframes arrive {
   from { opacity: 0; translate: 0 -0.5rem; }

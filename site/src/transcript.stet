@@ -18,12 +18,16 @@ pub view Transcript() {
 
 view Entry(index: Int, turn: Turn) {
   live before = game.known.open_after(index).size
+  live is_whispered = turn.event is :whispered(_)
 
-  <li class="turn">
+  <li class="turn" class.hushed={@is_whispered}>
     match turn.event {
       :heard(exchange) | :whispered(exchange) => {
         <Portrait child={exchange.question.asked}/>
-        <p class="question">"{index + 1}. {words.asking(exchange.question)}"</p>
+        <p class="question">
+          "{index + 1}. {words.asking(exchange.question)}"
+          if @is_whispered { <WhisperMark/> }
+        </p>
         <p class="answer" class.yes={exchange.knew}>
           {words.reply_on(game.known, index, exchange)}
         </p>
@@ -46,4 +50,9 @@ view Entry(index: Int, turn: Turn) {
       <p class="why">{why}</p>
     }
   </li>
+}
+
+// This follows a question that was whispered, here and on the radio's screen.
+pub view WhisperMark() {
+  " " <span class="whispered"><Icon name={icons.ear}/>"whispered"</span>
 }

@@ -159,6 +159,54 @@ test "the radio says that a question will be whispered just while the switch is 
   expect whispers_left(tab) == "1 whisper left"
 }
 
+test "a whisper is numbered with the other turns, and only it is marked" {
+  tab = open_sample()
+  ask(tab, "Ben", "where Ada is")
+  whisper(tab, "Ada", "where Ben is")
+  expect tab.texts(css(".screen.hushed p"))
+    == ["Ada, do you know where Ben is? whispered", "Yes, I know!"]
+  tab.click("Call Ada")
+  expect tab.count(css(".radio .hushed")) == 0
+  ask(tab, "Ada", "where Cleo is")
+  expect tab.texts(css(".screen .small")) == ["Ada, do you know where Cleo is?"]
+  expect turns(tab, "question") == [
+    "1. Ben, do you know where Ada is?",
+    "2. Ada, do you know where Ben is? whispered",
+    "3. Ada, do you know where Cleo is?",
+  ]
+
+  tab.click("Call them out!")
+  expect tab.texts(css(".turn.hushed .why"))
+    == ["She couldn’t see it, but worked it out from answer 1."]
+}
+
+test "a question can be whispered with the keyboard alone" {
+  tab = open_sample()
+  tab.press_in("Call Ben", "enter")
+  tab.press_in("Ask where everyone is", "enter")
+  for key in ["tab", "space", "tab", "enter"] { tab.press(key) }
+  expect turns(tab, "question") == ["1. Ben, do you know where everyone is? whispered"]
+  expect tab.is_focused(css("#children"))
+}
+
+// This is the longest question, in a yard with the most keys, and the helper foresees its answer.
+test "at its fullest, the radio fits a phone, and a laptop with the newest turn under it" {
+  set_time_limit(120s)
+  tab = open_round("/?round=sunset-2")
+  tab.resize(1366, 768)
+  whisper(tab, "Elsie", "who is behind the laundry")
+  for key in ["Whisper", "Call Elsie", "Ask who is behind the laundry"] { tab.click(key) }
+  expect tab.count(css(".screen p")) == 3
+  (radio, newest) = (tab.bounding_box(css(".radio")), tab.bounding_box(css(".turn")))
+  expect tab.bounding_box(css("h1")).y >= 0.0
+  expect radio.y + radio.height <= newest.y and newest.y + newest.height <= 768.0
+
+  tab.resize(320, 800)
+  for part in ["html", ".radio", ".screen", ".turn"] {
+    expect not tab.overflows_horizontally(css(part))
+  }
+}
+
 test "the switch goes off after a whisper or a peek, and with a new round" {
   tab = open_round("/?round=dusk-48211")
   whisper(tab, "Ben", "where Ada is")
