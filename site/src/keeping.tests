@@ -1,14 +1,17 @@
 // Nothing that a player makes of a round is lost, unless they agree to give it up.
 import test_tabs { BrowserTab, css }
-import ./playing { ask, look, open_sample, place, press_square, settle }
+import ./playing {
+  ask, has_left, look, open_round, open_sample, place, press_square, settle, whisper,
+}
 
 with test_tabs
 
-type Work = question | peek | placement | cross | call
+type Work = question | whisper | peek | placement | cross | call
 
 fn do_work(tab: BrowserTab, work: Work) {
   match work {
     :question => ask(tab, "Ben", "where Ada is")
+    :whisper => whisper(tab, "Ben", "where Ada is")
     :peek => look(tab, "up the oak")
     :placement => press_square(tab, "cleo-oak")
     :cross => {
@@ -65,7 +68,7 @@ test "a round looks just as it was left, wherever the player has been" {
 
 test "no button replaces an unfinished round without asking, unless nothing has been done in it" {
   set_time_limit(120s)
-  work = each(Work.question, :peek, :placement, :cross)
+  work = each(Work.question, :whisper, :peek, :placement, :cross)
   tab = open_sample()
   tab.click("New round")
   expect tab.address() != "/?round=noon-2"
@@ -79,4 +82,40 @@ test "no button replaces an unfinished round without asking, unless nothing has 
     tab.click("Keep playing")
     expect tab.screen() == left
   }
+}
+
+test "a reload turns the switch off, and refunds no whisper" {
+  set_time_limit(120s)
+  tab = open_round("/?round=night-1")
+  whisper(tab, "Dev", "where Ada is")
+  whisper(tab, "Elsie", "where Ben is")
+  look(tab, "in the kennel")
+  tab.click("Whisper")
+  tab.reload()
+  expect not tab.is_checked("Whisper") and tab.is_visible("1 whisper left")
+  expect has_left(tab, "24 ways", "9 steps")
+
+  whisper(tab, "Cleo", "where Ben is")
+  expect tab.texts(css(".turn p")).chunks(3).map(turn => turn.join(" | ")) == [
+    "4. Cleo, do you know where Ben is? whispered | I don’t know. | 24 → 14 ways",
+    "3. You peeked. | Nobody is in the kennel. | 160 → 24 ways",
+    "2. Elsie, do you know where Ben is? whispered | I don’t know. | 264 → 160 ways",
+    "1. Dev, do you know where Ada is? whispered | Yes, I know! | 720 → 264 ways",
+  ]
+  expect tab.is_visible("0 whispers left") and tab.is_disabled("Whisper")
+  tab.click("New round")
+  tab.click("Give up")
+  expect tab.is_visible("3 whispers left")
+}
+
+test "a round that was saved before there were whispers resumes with them all" {
+  saved = `{"code":"noon-2","moves":[{"ask":{"asked":"ben","topic":{"where_is":"ada"}}}],"placed":[],"crossed":[],"has_helper":true,"was_helped":true}`
+  tab = open_sample()
+  tab.store(:session, "round", saved)
+  tab.store(:session, "rounds", `{"noon-2":` + saved + `}`)
+  tab.reload()
+  expect tab.texts(css(".turn .question")) == ["1. Ben, do you know where Ada is?"]
+  expect has_left(tab, "4 ways", "4 steps") and tab.is_visible("1 whisper left")
+  whisper(tab, "Ada", "where Ben is")
+  expect tab.texts(css(".screen .reply")) == ["Yes, I know!"]
 }

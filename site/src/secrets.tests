@@ -1,6 +1,6 @@
 // The rules are proved to keep the secret. These test that the page draws nothing else.
 import test_tabs { BrowserTab, css }
-import ./playing { ask, open_round, place, press_square }
+import ./playing { ask, open_round, place, press_square, whisper }
 import ./rules/deal { Level, deal }
 import ./rules/yard { Child }
 import ./words
@@ -89,6 +89,15 @@ test "two rounds that hide the children differently look the same until the call
   one.click("Take the chance")
   other.click("Take the chance")
   expect one.is_visible("Found them all!") and other.is_visible("Clang! Pip kicked the can.")
+}
+
+test "so do they after a whisper" {
+  set_time_limit(120s)
+  (one, other) = open_twins(44_756, 132_243, each(true, false))
+  in_both(one, other, tab => whisper(tab, "Elsie", "where Ada is"))
+  in_both(one, other, tab => tab.click("Hint"))
+  in_both(one, other, tab => tab.reload())
+  expect one.count(css(".turn.hushed")) == 1
 }
 
 // Ada is in the barrel in both rounds, while Ben and Dev change places.

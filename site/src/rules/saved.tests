@@ -1,4 +1,4 @@
-import ./samples { sample_deal }
+import ./samples { sample_deal, where_is }
 
 test "any round comes back as it was saved" (saved: Saved, has_helper: Bool) {
   deal = sample_deal()
@@ -7,4 +7,10 @@ test "any round comes back as it was saved" (saved: Saved, has_helper: Bool) {
   expect again.code == "noon-2" and again.was_helped == saved.was_helped
   expect again.has_helper == has_helper
   expect again.replay(deal) == round and again.marks() == marks
+}
+
+test "a saved whisper that the round has no room for is dropped, and not said aloud" {
+  saved = Saved { moves: [:whisper(where_is(:ben, :ada)), :whisper(where_is(:ada, :cleo))] }
+  known = saved.replay(sample_deal()).known
+  expect known.turns.size == 1 and known.talk.said.is_empty()
 }
