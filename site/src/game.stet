@@ -14,7 +14,7 @@ import ./rules/way { Way }
 import ./rules/yard { Child, Place }
 
 // Each round is kept by its name, so that following a link to another one loses nothing.
-live rounds = storage.slot("rounds", Map<Text, Saved>(), area: :session)
+live rounds = storage.slot("rounds", Map<Text, Saved>(), area: :session, on.outside_change: catch_up())
 live latest = storage.slot("round", Saved {}, area: :session)
 
 // The views get `known`, and never the round itself.
@@ -105,6 +105,20 @@ task save {
   saved = Saved.of(@current, @pencilled, @has_helper, @was_helped)
   @rounds.change(it => it[saved.code] = copy saved)
   @latest.set(saved)
+}
+
+// Back can wake this page as it was left, though a later page in the tab has played on in its
+// round. Going on from here would refund the steps and whispers that were spent there.
+fn catch_up() {
+  named = @current.code()
+  saved = @rounds.value.get(named.text()) else return
+  if saved == Saved.of(@current, @pencilled, @has_helper, @was_helped) { return }
+
+  @current = saved.replay(deal.deal(named.level, named.seed) else panic("it was dealt before"))
+  @pencilled = saved.marks()
+  @has_helper = saved.has_helper else profile.wants_helper
+  @was_helped = saved.was_helped
+  draft.clear()
 }
 
 // The address always names the round, so that it can be sent to a friend.

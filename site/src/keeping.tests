@@ -111,11 +111,25 @@ test "a reload turns the switch off, and refunds no whisper" {
 test "a round that was saved before there were whispers resumes with them all" {
   saved = `{"code":"noon-2","moves":[{"ask":{"asked":"ben","topic":{"where_is":"ada"}}}],"placed":[],"crossed":[],"has_helper":true,"was_helped":true}`
   tab = open_sample()
-  tab.store(:session, "round", saved)
-  tab.store(:session, "rounds", `{"noon-2":` + saved + `}`)
+  tab.store(:session, "round", saved, is_heard: false)
+  tab.store(:session, "rounds", `{"noon-2":` + saved + `}`, is_heard: false)
   tab.reload()
   expect tab.texts(css(".turn .question")) == ["1. Ben, do you know where Ada is?"]
   expect has_left(tab, "4 ways", "4 steps") and tab.is_visible("1 whisper left")
   whisper(tab, "Ada", "where Ben is")
   expect tab.texts(css(".screen .reply")) == ["Yes, I know!"]
+}
+
+// Back can wake a page that the browser had frozen, after a later page in the same tab has played
+// on in its round. A test's tab is never frozen, so this hands it the later save. The second write
+// makes the page read that again, as waking does.
+test "a page that Back wakes takes up the later play, and refunds no whisper" {
+  (woken, later) = (open_sample(), open_sample())
+  woken.click("Whisper")
+  later.click("Helper")
+  whisper(later, "Ben", "where Ada is")
+  press_square(later, "cleo-oak")
+  woken.store(:session, "rounds", later.stored(:session, "rounds"), is_heard: false)
+  woken.store(:local, "rounds", "changed")
+  expect woken.screen() == later.screen() and woken.is_disabled("Whisper")
 }
