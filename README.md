@@ -19,7 +19,7 @@ only been tried in Chromium.
   place, or where everyone is. Knowing that a place is empty counts as knowing who is in it.
 - **Whisper.** Turn on the radio’s Whisper switch, and your next question gets the yes or no that it
   would get aloud, but only you hear it. No child learns from it, not even the one you asked. It takes
-  one step and counts against par like any question, and costs no star. A round has only a few.
+  one step and counts against par like any question, and costs no star. The radio shows how many are left.
 - **Take notes.** Click the notebook’s squares to place children or cross them out. Its helper
   crosses out whatever the answers rule out. Point at one of those crosses, tab to it or tap it to
   read why. Turn the helper off to do that yourself, and the page then only counts the ways that are

@@ -33,7 +33,11 @@ pub view HelpButton() {
         </li>
         <li>
           <b>"Ask one what they know."</b>
-          " They never lie and they reason perfectly, from the map, what they see and every answer so far."
+          " They never lie and they reason perfectly, from the map, what they see and every answer given aloud."
+        </li>
+        <li>
+          <b>"Whisper"</b>
+          " a question, and only you hear the answer. That keeps the children guessing, so their later answers can still tell you something. It counts as a question, and the radio shows how many whispers you have left."
         </li>
         <li>
           <b>"Pip creeps toward the can,"</b>

@@ -13,6 +13,16 @@ fn whispers_left(tab: BrowserTab) -> Text { tab.texts(css("#whispers-left")).joi
 // One part of each turn, with the oldest first.
 fn turns(tab: BrowserTab, part: Str) -> List<Text> { tab.texts(css(".turn .{part}")).reversed() }
 
+test "How to play says what a whisper is, and why it's worth spending" {
+  tab = open_sample()
+  tab.click("How to play")
+  expect tab.has_text(css(".help"), "what they see and every answer given aloud.")
+  expect tab.has_text(
+    css(".help"),
+    "Whisper a question, and only you hear the answer. That keeps the children guessing",
+  )
+}
+
 test "each level has its own number of whispers" {
   (level, left) = each(
     ("noon", "1 whisper left"),
