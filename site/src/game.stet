@@ -14,7 +14,9 @@ import ./rules/way { Way }
 import ./rules/yard { Child, Place }
 
 // Each round is kept by its name, so that following a link to another one loses nothing.
-live rounds = storage.slot("rounds", Map<Text, Saved>(), area: :session, on.outside_change: catch_up())
+live rounds =
+  storage.slot("rounds", Map<Text, Saved>(), area: :session, on.outside_change: catch_up())
+
 live latest = storage.slot("round", Saved {}, area: :session)
 
 // The views get `known`, and never the round itself.
@@ -89,9 +91,8 @@ pub fn set_helper(is_on: Bool) {
 
 // The helper works through the answers, and warns of a wasted question. Getting no warning tells
 // the player something too.
-live is_helper_working = @has_helper
-  and not @known.is_over()
-  and (@known.questions_asked() > 0 or draft.ready is not none)
+live is_helper_working =
+  @has_helper and not @known.is_over() and (@known.questions_asked() > 0 or draft.ready is not none)
 
 task note_help {
   run while @is_helper_working

@@ -52,10 +52,43 @@ pub proof fn foreseen_answers_come_true(round: Round, question: Question) {
   open_ways_are_those_that_fit(round)
 }
 
+// Take the whispers out of a round, and every other answer is the same. A move that the round has
+// no steps left for isn't part of it.
+pub fn whispers_change_no_other_answer(dealt: Deal, moves: [Move]) -> Bool {
+  claim result
+
+  var round = Round(dealt), without = Round(dealt)
+  for move in moves {
+    invariant round.deal == dealt and without.deal == dealt and without.known.called is none
+    invariant without.known.whispered.is_empty() and without.known.peeked == round.known.peeked
+    invariant without.known.talk.said == round.known.talk.said
+
+    match move {
+      :whisper(question) => round.whisper(question)
+      :ask(question) => if round.known.can_ask() {
+        round.ask(question)
+        without.ask(question)
+      }
+      :peek(place) => if round.known.can_peek(place) {
+        round.peek(place)
+        without.peek(place)
+      }
+    }
+  }
+
+  without.known.talk.said == round.known.talk.said and without.known.peeked == round.known.peeked
+}
+
+pub data Asking { question: Question, is_whispered: Bool }
+
+fn put(edit round: Round, asking: Asking) {
+  if asking.is_whispered { round.whisper(asking.question) } else { round.ask(asking.question) }
+}
+
 // A player who is told that they're stuck loses nothing by believing it. No run of questions,
-// however long, would rule out another way.
-pub fn a_dead_end_is_final(edit round: Round, questions: [Question]) -> Bool {
-  proved require every question in questions { is_offered(round.deal.yard, question) }
+// however long, whispered or aloud, would rule out another way.
+pub fn a_dead_end_is_final(edit round: Round, askings: [Asking]) -> Bool {
+  proved require every asking in askings { is_offered(round.deal.yard, asking.question) }
   claim result
 
   if advise(round.known) != :stuck { return true }
@@ -63,10 +96,9 @@ pub fn a_dead_end_is_final(edit round: Round, questions: [Question]) -> Bool {
   spec yard = round.deal.yard
   spec truth = round.deal.truth
   proof open_ways_are_those_that_fit(round)
-  for question in questions {
+  for asking in askings {
     invariant round.deal.yard == yard and round.deal.truth == truth
-    invariant round.known.glimpses == before.glimpses and round.known.peeked == before.peeked
-    invariant every way in before.open() { fits(yard, round.known.talk.said, way) }
+    invariant every way in before.open() { round.known.open().has(way) }
 
     // While there's time to ask, the children have learned nothing, so they answer as before.
     invariant if round.known.can_ask() {
@@ -75,6 +107,7 @@ pub fn a_dead_end_is_final(edit round: Round, questions: [Question]) -> Bool {
       }
     }
 
+    spec question = asking.question
     spec said = round.known.talk.said
     prove if round.known.can_ask() {
       every way: Way {
@@ -97,17 +130,20 @@ pub fn a_dead_end_is_final(edit round: Round, questions: [Question]) -> Bool {
       }
     }
 
-    round.ask(question)
+    put(edit round, asking)
   }
 
   before.open().all(way => round.known.open().has(way))
 }
 
-// A player who is offered no hint misses nothing that one or two questions would have found.
+// A player who is offered no hint misses nothing that one or two questions would have found,
+// whispered or aloud.
 pub fn without_a_hint_two_questions_are_wasted(
   edit round: Round,
   first: Question,
   second: Question,
+  whispers_first: Bool,
+  whispers_second: Bool,
 ) -> Bool {
   proved require is_offered(round.deal.yard, first) and is_offered(round.deal.yard, second)
   claim result
@@ -124,6 +160,12 @@ pub fn without_a_hint_two_questions_are_wasted(
     } by {
       foreseeable_answers_agree(talk, before, first, way, truth)
     }
+
+    prove every way in before {
+      knows(talk.yard, talk.said, way, second) == knows(talk.yard, talk.said, truth, second)
+    } by {
+      foreseeable_answers_agree(talk, before, second, way, truth)
+    }
   }
 
   proof if round.known.can_ask() and round.known.steps_left() >= 2 {
@@ -132,10 +174,16 @@ pub fn without_a_hint_two_questions_are_wasted(
     leading_out_is_telling_apart(talk, before, pair, truth)
   }
 
-  round.ask(first)
-  prove every way in before { fits(talk.yard, round.known.talk.said, way) }
-  round.ask(second)
-  prove every way in before { fits(talk.yard, round.known.talk.said, way) }
+  put(edit round, Asking { question: first, is_whispered: whispers_first })
+  prove every way in before { round.known.open().has(way) }
+  prove if round.known.can_ask() {
+    every way in before {
+      knows(talk.yard, round.known.talk.said, way, second)
+        == knows(talk.yard, round.known.talk.said, truth, second)
+    }
+  }
+
+  put(edit round, Asking { question: second, is_whispered: whispers_second })
   before.all(way => round.known.open().has(way))
 }
 

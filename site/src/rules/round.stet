@@ -6,6 +6,7 @@ import ./known { Event, Known, carries_on, fits_sight, fits_whispers, said_in }
 import ./logic { fits, fits_so_far, is_open, knows }
 import ./marks { Marks, Sheet, Square }
 import ./question { Exchange, Question, is_offered }
+import ./saved { Move }
 import ./seeker {
   foreseeable_answers_agree, is_foreseeable, splitting_is_telling_apart, worst_left,
 }
@@ -104,6 +105,14 @@ pub fn Round.ask(edit self, question: Question) {
       and @known.turns.last()?.event == Event.heard(answer)
   }
 
+  claim if old @known.can_ask() {
+    every way: Way {
+      @known.open().has(way)
+        == (old @known.open().has(way)
+          and knows(@deal.yard, old @known.talk.said, way, question) == answer.knew)
+    }
+  }
+
   claim @deal == old @deal
     and @known.whispered == old @known.whispered
     and @known.peeked == old @known.peeked
@@ -126,6 +135,14 @@ pub fn Round.whisper(edit self, question: Question) {
       and @known.turns.last()?.event == Event.whispered(answer)
   } else {
     identical(self, old self)
+  }
+
+  claim if old @known.can_whisper() {
+    every way: Way {
+      @known.open().has(way)
+        == (old @known.open().has(way)
+          and knows(@deal.yard, old @known.talk.said, way, question) == answer.knew)
+    }
   }
 
   claim @known.talk == old @known.talk

@@ -33,6 +33,20 @@ pub fn asking_keeps_the_secret(edit one: Round, edit other: Round, question: Que
   one.known == other.known
 }
 
+pub fn whispering_keeps_the_secret(edit one: Round, edit other: Round, question: Question) -> Bool {
+  claim result
+
+  if one.known != other.known { return true }
+  talk = one.known.talk
+  if talk.answer(question, one.deal.truth) != talk.answer(question, other.deal.truth) {
+    return true
+  }
+
+  one.whisper(question)
+  other.whisper(question)
+  one.known == other.known
+}
+
 pub fn peeking_keeps_the_secret(edit one: Round, edit other: Round, place: Place) -> Bool {
   claim result
 
