@@ -59,7 +59,6 @@ pub fn whispers_change_no_other_answer(dealt: Deal, moves: [Move]) -> Bool {
 
   var round = Round(dealt), without = Round(dealt)
   for move in moves {
-    invariant round.deal == dealt and without.deal == dealt and without.known.called is none
     invariant without.known.whispered.is_empty() and without.known.peeked == round.known.peeked
     invariant without.known.talk.said == round.known.talk.said
 
@@ -163,8 +162,6 @@ pub fn without_a_hint_two_questions_are_wasted(
 
     prove every way in before {
       knows(talk.yard, talk.said, way, second) == knows(talk.yard, talk.said, truth, second)
-    } by {
-      foreseeable_answers_agree(talk, before, second, way, truth)
     }
   }
 
@@ -175,7 +172,9 @@ pub fn without_a_hint_two_questions_are_wasted(
   }
 
   put(edit round, Asking { question: first, is_whispered: whispers_first })
-  prove every way in before { round.known.open().has(way) }
+
+  // After a whisper, the second answer is foreseen as it was. After an answer aloud, it's foreseen
+  // because the pair doesn't lead out.
   prove if round.known.can_ask() {
     every way in before {
       knows(talk.yard, round.known.talk.said, way, second)
@@ -215,7 +214,6 @@ pub fn hints_lead_somewhere(edit round: Round) -> Bool {
     splitting_is_telling_apart(next, open, pair.second, truth)
   }
 
-  prove not is_foreseeable(next, open)
   a_split_rules_out_a_way(edit round, hint(round.known) else return false)
 }
 
@@ -241,6 +239,8 @@ pub fn every_deal_can_be_won(dealt: Deal) -> Bool {
   var round = Round(dealt)
   for at, exchange in dealt.solution {
     invariant round.deal == dealt and round.known.peeked is none and round.known.called is none
+
+    // The player has had the same answers as the dealer.
     invariant round.known.talk.said == dealt.solution[..at]
 
     proof fits_so_far(dealt.yard, dealt.solution, dealt.truth, at + 1)

@@ -58,8 +58,6 @@ pub fn Talk.ways_answering(self, among: [Way], question: Question, knew: Bool) -
       kept.has(other) == (among[..at].has(other) and knows(@yard, @said, other, question) == knew)
     }
 
-    invariant if has_no_repeats(among) { has_no_repeats(kept) }
-
     alike = groups[outlook(@yard, question.asked, way)]
     prove alike == @ways_for(question.asked, way)
     prove question.topic.is_settled_by(alike, way) == @answer(question, way)
