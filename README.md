@@ -86,6 +86,8 @@ questions took, which isn’t always the fewest possible.
 - Rounds stay with their tab. It’s accepted that a player can learn the answer in a second tab, and
   that par tells a lot to someone who runs the dealer.
 - The count of ways and the advice show with the helper off, and cost no star.
+- Hint never suggests a whisper, though you can turn the switch on after it. The advice doesn’t say
+  when to spend one.
 
 ## The rules that it keeps
 
@@ -94,40 +96,47 @@ questions took, which isn’t always the fewest possible.
 
 - **Each hiding place holds at most one child.** The type for a way of hiding can’t say otherwise,
   and nor can the notebook’s placements, or the places that it gives the map.
-- **Children answer only from what they see and what’s been said.** Two ways of hiding that fit the
+- **Children answer only from what they see and what’s been said aloud.** Two ways of hiding that fit the
   talk and look the same to a child get the same answer from that child. A peek doesn’t change the talk.
+- **A whisper changes nothing that any child knows or says.** It gets the yes or no that it would get
+  aloud, and leaves the talk as it was. Take the whispers out of a round, and every other yes or no is
+  the same.
 - **They never lie, and they reason perfectly.** A child says yes exactly when every way that fits
-  their view and all the earlier answers agrees on the matter. No such way is left out, and no answer
-  ever rules out the truth.
+  their view and all the earlier answers aloud agrees on the matter. No such way is left out, and no
+  answer ever rules out the truth.
 - **A round is dealt only with questions in hand that settle it.** They’re all questions that the
   radio should offer, and a player who asks them and calls the one way that’s left is in time, right
   and within par. The yard has the level’s number of places, and the player glimpses the level’s
   number of children, which is never enough by itself. The answers include a no, and a yes that the
   child couldn’t have given at the start.
 - **The hiding places stay secret until the call.** Two rounds with the same level, yard, glimpses and
-  par tell the player just the same, for as long as the answers and the peek are the same. The
-  advice, the hint and the notebook are worked out from what’s been told and the player’s own marks.
+  par tell the player just the same, for as long as the answers, whispered or aloud, and the peek are
+  the same. The advice, the hint and the notebook are worked out from what’s been told and the player’s
+  own marks.
 - **With the helper off,** no answer changes the sheet that the squares and the map’s faces are drawn
   from, and no mark changes the advice.
 - **The transcript’s turns are true and complete.** They have each answer and the peek, in order, and
-  none is ever changed or dropped. A peek finds whoever is really there.
-- **The ways left are exactly those that fit** the answers, the glimpses and the peek, both now and
-  after each earlier turn. None is counted twice.
+  none is ever changed or dropped. A whisper is recorded as one. A peek finds whoever is really there.
+- **The ways left are exactly those that fit** the answers, the whispers, the glimpses and the peek, both
+  now and after each earlier turn. A whisper is judged by what had been said aloud when it was asked. No
+  way is counted twice.
 - **The notebook never misleads.** It never rules out a child’s real place, is never certain of a
   wrong one, and never says that right placements don’t fit, or that a child’s real place doesn’t
   fit them. An answer that it foresees is the real one.
 - **A hint is the most even split** of the ways left. If no single question could narrow them, it
   starts the way out whose second question splits them most evenly.
 - **Hint is on just when one or two questions could rule out a way** in the steps that are left, and a
-  player who follows it does rule one out within two.
+  player who follows it aloud does rule one out within two.
 - **A player who’s told of a way out has one,** and Hint gives it. One who’s told that no one or two
   questions can rule out a way has none.
-- **A player who’s told that they’re stuck really is.** No run of questions would rule out another way.
+- **A player who’s told that they’re stuck really is.** No run of questions, whispered or aloud, would
+  rule out another way.
 - **The round keeps to its steps,** and answers any question while there are steps left and no call
-  has been made. It has at most one peek, which takes two steps, at any of the yard’s places that
-  wasn’t glimpsed. It has one call, and is won exactly when the call is right.
+  has been made. Any of them can be whispered, for one step, until the level’s whispers are spent. It
+  has at most one peek, which takes two steps, at any of the yard’s places that wasn’t glimpsed.
+  It has one call, and is won exactly when the call is right.
 - **The stars** are given just as “How to play” says, if the round is rightly told whether the player
-  had help.
+  had help. A whisper counts as a question against par.
 
 ### Where the proofs stop
 
@@ -157,13 +166,17 @@ These are **only tested**:
   `best_question`, so [links.tests](site/src/rules/links.tests) fails if a change there alters those deals;
 - that a link which doesn’t open its round gets the notice, and that no other does;
 - that the radio has a key for each question that it should offer;
+- how many whispers each level has, when the Whisper switch goes off, and that a question is whispered
+  just when it’s on;
 - noticing that the helper or a hint was used. [helper.tests](site/src/helper.tests) plays beside someone
   with no helper, and any difference between their screens has to cost the third star;
 - that the notebook shows the advice, unless there’s a warning that the placements don’t fit;
 - that the tips and the warning of a foreseen answer need the helper;
 - which turn a tip or the advice blames, the sizes of the dots, the explanations, and saving and
   restoring a round. [keeping.tests](site/src/keeping.tests) tries each kind of work against each way
-  of leaving it;
+  of leaving it, so it’s only tested that no whisper is refunded. For a page that Back wakes from the
+  browser’s cache, the test stands in for the waking, which was tried by hand in Chromium;
+- that looking back leaves the whispers out of the children’s notebooks;
 - that the keyboard can bring up each tip, and a tap the reason for each of the helper’s crosses;
 - everything that’s drawn or worded, including the arrows, the notebook’s squares and the transcript.
 
