@@ -24,6 +24,9 @@ only been tried in Chromium.
   crosses out whatever the answers rule out. Point at one of those crosses, tab to it or tap it to
   read why. Turn the helper off to do that yourself, and the page then only counts the ways that are
   left, and gives its advice.
+- **Watch for bulbs.** With the helper on, a lit bulb on a Call key means that the child knows where
+  everyone is, and will say yes to any question. It lights once that follows from what you’ve seen
+  and heard, so a child with no bulb may know too.
 - **Peek,** once a round, for two steps. **Hint** fills in the question that splits the ways most
   evenly, or if you can foresee every answer, the first question of a way out.
 - **Call them out.** There’s one call, which you can still make after the last step. You get a star
@@ -61,6 +64,20 @@ Spend it before the dead end: once you’re told that you’re stuck, a whisper 
 - A round that you come back to has each whisper as a whisper, and none is refunded.
 - The dealer never whispers, so every round can be settled aloud within par.
 
+### Why a child who knows may have no bulb
+
+A bulb that lit as soon as the child knew would be a free answer to “Do you know where everyone is?”,
+and would give away hiding places. So a child gets one when they know in *every* way that you have
+left. In noon-132243, once Elsie is asked where Ada is, Ben and Dev know and have no bulbs, since
+noon-44756 looks just the same to you, and there they don’t know.
+
+- A whisper or a peek teaches the children nothing, but can light a bulb by showing you that a child
+  already knew.
+- The key is described as “Knows where everyone is”, to a screen reader and in its tip. It works as
+  before, and Hint may still choose that child.
+- A round starts with no bulbs, and a reload brings back those that it had. They change no answer,
+  step, count of ways, hint or star.
+
 ### Why you get glimpses and a peek
 
 The brief has neither. But a player who knows only what’s been said aloud never knows more than a child
@@ -82,6 +99,7 @@ questions took, which isn’t always the fewest possible.
 
 ### Decisions
 
+- Bulbs go by what the player can tell, since the hiding places have to stay secret.
 - The glimpses and the peek stay, though the brief has neither.
 - Rounds stay with their tab. It’s accepted that a player can learn the answer in a second tab, and
   that par tells a lot to someone who runs the dealer.
