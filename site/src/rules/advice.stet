@@ -1,9 +1,11 @@
 // What the page can tell a player about where they stand.
 import ./known { Known }
+import ./logic { knows }
 import ./marks { Marks, Sheet, Square }
 import ./question { Question, is_offered }
 import ./seeker { is_foreseeable, worst_left }
 import ./way_out { Pair, best_way_out, is_best_way_out, leads_out, no_way_out_without_learning }
+import ./yard { Child }
 
 // What the notebook's squares and the map's faces are drawn from. Without the helper, it leaves the
 // answers for the player to work through.
@@ -126,6 +128,23 @@ pub fn foreseen_answer(known: Known, question: Question) -> Bool? {
   open = known.open()
   knew = known.talk.answer(question, open[0])
   if open.all(way => known.talk.answer(question, way) == knew) { knew } else { none }
+}
+
+// The children who get a light bulb, since they know where everyone is in each of the open ways.
+// One who knows in only some of those gets none, or the bulb would tell the player which are wrong.
+pub fn bulbs(known: Known, has_helper: Bool) -> List<Child> {
+  claim every asked: Child {
+    result.has(asked)
+      == (has_helper and every way in known.open() {
+        knows(known.talk.yard, known.talk.said, way, Question { asked, topic: :everyone })
+      })
+  }
+
+  if not has_helper { return [] }
+  open = known.open()
+  Child.all.filter(asked => {
+    known.talk.ways_answering(open, Question { asked, topic: :everyone }, false).is_empty()
+  })
 }
 
 // The turn that took away the last way with this child in this place.

@@ -79,3 +79,34 @@ test "a square was ruled out by the turn that took its last way" {
   expect turn_ruling_out(round.known, Square { child: :ada, place: :tent }) is none
   expect turn_ruling_out(round.known, Square { child: :ada, place: :kennel }) is none
 }
+
+// Ben and Dev know in the second of these twins, and not in the first.
+test "a child who knows gets a bulb only once the player could tell" {
+  (seed, really_knows) = each((44_756, false), (132_243, true))
+  dealt = deal(:noon, seed) else panic("nothing was dealt")
+  var round = Round(dealt)
+  round.ask(where_is(:elsie, :ada))
+  everyone = Question { asked: :ben, topic: :everyone }
+  expect round.known.talk.answer(everyone, dealt.truth) == really_knows
+  expect bulbs(round.known, true).is_empty()
+  round.ask(where_is(:cleo, :dev))
+  expect bulbs(round.known, true) == [:ben] and bulbs(round.known, false).is_empty()
+}
+
+test "a whisper can show that a child already knew" {
+  var round = Round(deal(:noon, 132_243) else panic("nothing was dealt"))
+  round.ask(where_is(:elsie, :ada))
+  round.whisper(Question { asked: :dev, topic: :everyone })
+  expect bulbs(round.known, true).has(:dev)
+}
+
+// The helper costs no star until a question is put together, so it mustn't show a bulb before then.
+test "nobody has a bulb before the first question, even after a peek" {
+  start = Round(deal(each(Level.all), each(0..4)) else panic("nothing was dealt"))
+  expect bulbs(start.known, true).is_empty()
+  for place in start.known.talk.yard.places {
+    var round = copy start
+    round.peek(place)
+    expect bulbs(round.known, true).is_empty()
+  }
+}

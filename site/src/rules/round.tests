@@ -1,3 +1,4 @@
+import ./advice { bulbs }
 import ./samples { model_knows, sample_round, where_is }
 import ./way { all_ways }
 
@@ -184,6 +185,9 @@ fn expect_to_match_model(take round: Round, steps: [Step]) {
     }
 
     expect round.known.open() == open and round.known.talk.ways == shared
+    expect bulbs(round.known, true) == Child.all.filter(asked => {
+      open.all(way => model_knows(yard, shared, way, Question { asked, topic: :everyone }))
+    })
   }
 }
 
