@@ -52,6 +52,7 @@ test "whoever is shown anything that a player with no helper isn't loses the thi
     take_step(unaided, step)
     if at == helped_at {
       was_shown_more = tab.screen().replace("[Helper, on]", "[Helper]") != unaided.screen()
+        or tab.count(css(".bulb")) > 0
       tab.click("Helper")
     }
   }

@@ -88,7 +88,20 @@
   &[aria-pressed="true"] { background: var(--ink); color: var(--paper); }
 }
 
-.radio :global(.key) { flex-direction: column; padding: 0.25rem 0 0.15rem; }
+.radio :global(.key) { position: relative; flex-direction: column; padding: 0.25rem 0 0.15rem; }
+
+/* It's beside the face, even on a narrow key. The dark backing shows it up on any key's color. */
+.bulb {
+  position: absolute;
+  top: -3px;
+  right: min(-2px, 50% - 1.875rem);
+  width: 1rem;
+  height: 1.5rem;
+  border-radius: 0.5rem;
+  background: radial-gradient(circle at 50% 38%, #b98a12, var(--ink) 0.55rem);
+  color: #fff3a6;
+  fill: #ffe433;
+}
 
 .whisper {
   display: flex;

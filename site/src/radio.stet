@@ -58,15 +58,26 @@ pub view Radio() {
   </section>
 }
 
+live bulbs = advice.bulbs(game.known, game.has_helper)
+
 view ChildKey(child: Child) {
+  live has_bulb = @bulbs.has(child)
+  live description = if @has_bulb { some("Knows where everyone is") } else { none }
+
   <button
     class="plain key"
     aria-label="Call {child.label}"
+    aria-description={@description}
     aria-pressed={draft.asked == child}
+    data-tip={@description}
     on.click={draft.choose_child(child)}
   >
     <Portrait child={child}/>
     {child.label}
+    if @has_bulb {
+      // The icon is square, so this crops it to the bulb.
+      <Icon class="bulb" name={icons.lightbulb} viewBox="2.5 -2.25 19 28.5"/>
+    }
   </button>
 }
 

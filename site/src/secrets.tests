@@ -53,7 +53,9 @@ test "without the helper, no answer changes a square, a tip or a face on the map
 
 // All that shows, apart from the first line, which has the address.
 fn page(tab: BrowserTab) -> List<Text> {
-  tab.screen().lines()[1..].map(line => "{line}") + squares_and_faces(tab)
+  tab.screen().lines()[1..].map(line => "{line}")
+    + squares_and_faces(tab)
+    + tab.texts(css(".key:has(.bulb)"))
 }
 
 // Takes a step in both tabs, which then have to look the same.

@@ -110,6 +110,33 @@ test "a question can be whispered by touch, and a tap gives the reason for its c
   expect tab.is_visible(oak_reason)
 }
 
+test "on a narrow phone the bulbs show whole, cover nothing, and are part of their keys" {
+  tab = open_on_phone("/?round=noon-14", width: 320)
+  ask(tab, "Ada", "where Dev is")
+  tab.tap(css("[aria-label='Call Ben'] .bulb"))
+  expect tab.attribute("Call Ben", "aria-pressed") == "true"
+  expect tab.name_of(css(".key[aria-pressed=true]")) == "Call Ben"
+  expect tab.attribute("Call Ben", "aria-description") == "Knows where everyone is"
+  expect tab.count(css("[aria-label='Ask where Ben is'] .bulb")) == 0
+
+  wait(1s)
+  radio = tab.bounding_box(css(".radio"))
+  expect tab.count(css(".bulb")) == 3 and not tab.overflows_horizontally(css("html"))
+  for name in ["Ben", "Cleo", "Elsie"] {
+    key = "[aria-label='Call {name}']"
+    (bulb, face) = (tab.bounding_box(css("{key} .bulb")), tab.bounding_box(css("{key} .portrait")))
+    expect bulb.width >= 16.0 and bulb.x + bulb.width <= radio.x + radio.width
+
+    // The name is under the face.
+    expect bulb.x >= face.x + face.width and bulb.y + bulb.height <= face.y + face.height
+    expect not tab.bounding_boxes(css(".key:not({key})")).any(other => other.overlaps(bulb))
+  }
+
+  tab.tap("Helper")
+  unlit = tab.bounding_box(css(".radio"))
+  expect tab.count(css(".bulb")) == 0 and (unlit.width, unlit.height) == (radio.width, radio.height)
+}
+
 test "a first visitor with a damaged link can close How to play, and then has the notice in sight" {
   tab = open_on_phone("/?round=noon-2.", width: 320)
   expect is_on_screen(tab, "That link doesn’t name a round, so here’s a new one.", 320)
