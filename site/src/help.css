@@ -1,4 +1,4 @@
-.help { width: min(34rem, 100vw - 1.5rem); max-width: none; background: var(--paper); color: var(--ink); }
+.help { width: min(34rem, 100vw - 1.5rem); max-width: none; padding-bottom: 0; background: var(--paper); color: var(--ink); }
 .help[open] { display: grid; gap: 0.8rem; }
 h2 { margin: 0; outline: none; font-family: var(--font-heading); font-size: 1.5rem; }
 figure, p { margin: 0; }
@@ -9,5 +9,7 @@ ul { display: grid; gap: 0.3rem; margin: 0; padding-left: 1.1rem; }
 li { margin: 0; }
 li, p { line-height: 1.4; }
 
-/* The button stays in sight when a short window makes the rules scroll. */
-.primary { position: sticky; bottom: -0.75rem; width: 100%; box-shadow: 0 0 0 0.75rem var(--paper); min-height: 2.6rem; font-weight: 700; }
+/* The button stays in sight when a short window makes the rules scroll. Its backing reaches the
+   dialog's edge, so that no text shows beneath it. */
+.ready { position: sticky; bottom: 0; margin-top: -0.75rem; padding: 0.75rem 0 1rem; background: var(--paper); }
+.primary { width: 100%; min-height: 2.6rem; font-weight: 700; }

@@ -59,7 +59,9 @@ pub view HelpButton() {
       <p>
         "Every round can be settled by questions alone, and par is how many it took the computer. But choose with care: once the children know everything, all that they’ll say is yes."
       </p>
-      <button class="primary" on.click={close()}>"Ready or not!"</button>
+      <div class="ready">
+        <button class="primary" on.click={close()}>"Ready or not!"</button>
+      </div>
     </dialog.Dialog>
   }
 }
