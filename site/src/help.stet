@@ -48,6 +48,10 @@ pub view HelpButton() {
           " has a square for each child in each place. Its helper crosses out what the answers rule out, and draws bigger dots for what’s likelier. Turn it off for the real riddle."
         </li>
         <li>
+          <b>"A light bulb"</b>
+          " on a Call key means that the child knows where everyone is, and will say yes to anything. The helper lights it once that follows from what you’ve seen and heard, so a child with no bulb may know too."
+        </li>
+        <li>
           <b>"Call them out"</b>
           " when you have a place for everyone. If you’re wrong, Pip kicks the can."
         </li>
