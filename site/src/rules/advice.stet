@@ -141,10 +141,15 @@ pub fn bulbs(known: Known, has_helper: Bool) -> List<Child> {
   }
 
   if not has_helper { return [] }
-  open = known.open()
-  Child.all.filter(asked => {
-    known.talk.ways_answering(open, Question { asked, topic: :everyone }, false).is_empty()
-  })
+  Child.all.filter(asked => is_sure_to_know(known, Question { asked, topic: :everyone }))
+}
+
+// This answers for all the ways at once, where `foreseen_answer` would start afresh for each.
+fn is_sure_to_know(known: Known, question: Question) -> Bool {
+  claim result
+    == every way in known.open() { knows(known.talk.yard, known.talk.said, way, question) }
+
+  known.talk.ways_answering(known.open(), question, false).is_empty()
 }
 
 // The turn that took away the last way with this child in this place.

@@ -52,6 +52,25 @@ pub proof fn foreseen_answers_come_true(round: Round, question: Question) {
   open_ways_are_those_that_fit(round)
 }
 
+// A child with a bulb would say yes to any question.
+pub proof fn bulbs_are_never_wrong(round: Round, has_helper: Bool, question: Question) {
+  require bulbs(round.known, has_helper).has(question.asked)
+  claim knows(round.deal.yard, round.known.talk.said, round.deal.truth, question)
+
+  open_ways_are_those_that_fit(round)
+}
+
+// A bulb gives nothing away. The yes that it stands for would rule out none of the player's ways.
+pub proof fn bulbs_tell_no_ways_apart(
+  round: Round,
+  has_helper: Bool,
+  question: Question,
+  way: Way,
+) {
+  require bulbs(round.known, has_helper).has(question.asked) and round.known.open().has(way)
+  claim knows(round.deal.yard, round.known.talk.said, way, question)
+}
+
 // Take the whispers out of a round, and every other answer is the same. A move that the round has
 // no steps left for isn't part of it.
 pub fn whispers_change_no_other_answer(dealt: Deal, moves: [Move]) -> Bool {

@@ -1,5 +1,5 @@
 // A round in play. It has the hiding places, and tells the player only what they've asked or seen.
-import ./advice { advise, foreseen_answer, hint, sheet_for, warn_of_misfit }
+import ./advice { advise, bulbs, foreseen_answer, hint, sheet_for, warn_of_misfit }
 import ./code { Code }
 import ./deal { Deal }
 import ./known { Event, Known, carries_on, fits_sight, fits_whispers, said_in }

@@ -1,4 +1,3 @@
-import ./advice { bulbs }
 import ./samples { model_knows, sample_round, where_is }
 import ./way { all_ways }
 
