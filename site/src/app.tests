@@ -16,27 +16,25 @@ test "the rules open on a first visit, and after that only when asked for" {
   expect not tab.is_visible(heading)
 }
 
-// The dialog has a border of one pixel.
 test "How to play scrolls to its last line, and no text shows beneath its button" {
   set_time_limit(120s)
   (width, height) = each((1366, 768), (320, 568))
   tab = open_tab("/")
   tab.resize(width, height)
   wait(1s)
-  (help, backing) = (tab.bounding_box(css(".help")), tab.bounding_box(css(".ready")))
-  expect backing.y + backing.height >= help.y + help.height - 1.0
-  var last = tab.bounding_box(css(".help > p"))
-  expect backing.x <= last.x and backing.x + backing.width >= last.x + last.width
+  help = tab.bounding_box(css(".help"))
   for distance in [15.0, 2000.0] {
-    expect last.y + last.height > backing.y
+    (last, backing) = (tab.bounding_box(css(".help > p")), tab.bounding_box(css(".ready")))
+    expect last.y + last.height > backing.y and backing.y + backing.height >= help.y + help.height
+    expect backing.x <= last.x and backing.x + backing.width >= last.x + last.width
     tab.scroll_by(css(".help"), 0.0, distance)
     wait(1s)
     expect tab.bounding_box(css(".help > p")).y < last.y
-    expect (tab.bounding_box(css(".ready")).y - backing.y).abs() < 1.0
-    last = tab.bounding_box(css(".help > p"))
   }
 
-  expect last.y + last.height <= backing.y
+  (last, button) = (tab.bounding_box(css(".help > p")), tab.bounding_box("Ready or not!"))
+  expect last.y + last.height <= tab.bounding_box(css(".ready")).y
+  expect button.y + button.height <= help.y + help.height
 }
 
 test "the page fits a phone, a tablet and a laptop, in play and afterward" {

@@ -9,7 +9,7 @@ ul { display: grid; gap: 0.3rem; margin: 0; padding-left: 1.1rem; }
 li { margin: 0; }
 li, p { line-height: 1.4; }
 
-/* The button stays in sight when a short window makes the rules scroll. Its backing reaches the
-   dialog's edge, so that no text shows beneath it. */
-.ready { position: sticky; bottom: 0; margin-top: -0.75rem; padding: 0.75rem 0 1rem; background: var(--paper); }
+/* The button stays in sight when a short window makes the rules scroll. Its backing goes just past
+   the dialog's edge, so that no text shows beneath it, even where a zoom splits a pixel. */
+.ready { position: sticky; bottom: -1px; margin-top: -0.75rem; padding: 0.75rem 0 1rem; background: var(--paper); }
 .primary { width: 100%; min-height: 2.6rem; font-weight: 700; }
