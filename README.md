@@ -129,8 +129,8 @@ questions took, which isn’t always the fewest possible.
   child couldn’t have given at the start.
 - **The hiding places stay secret until the call.** Two rounds with the same level, yard, glimpses and
   par tell the player just the same, for as long as the answers, whispered or aloud, and the peek are
-  the same. The advice, the hint and the notebook are worked out from what’s been told and the player’s
-  own marks.
+  the same. The advice, the hint, the bulbs and the notebook are worked out from what’s been told and
+  the player’s own marks.
 - **With the helper off,** no answer changes the sheet that the squares and the map’s faces are drawn
   from, and no mark changes the advice.
 - **The transcript’s turns are true and complete.** They have each answer and the peek, in order, and
@@ -141,6 +141,9 @@ questions took, which isn’t always the fewest possible.
 - **The notebook never misleads.** It never rules out a child’s real place, is never certain of a
   wrong one, and never says that right placements don’t fit, or that a child’s real place doesn’t
   fit them. An answer that it foresees is the real one.
+- **A bulb is never wrong, and gives nothing away.** A child who gets one would say yes to any question,
+  and that yes would rule out none of the ways left. A child gets one exactly when the helper is on and
+  they know where everyone is in each of those ways.
 - **A hint is the most even split** of the ways left. If no single question could narrow them, it
   starts the way out whose second question splits them most evenly.
 - **Hint is on just when one or two questions could rule out a way** in the steps that are left, and a
@@ -190,6 +193,8 @@ These are **only tested**:
   with no helper, and any difference between their screens has to cost the third star;
 - that the notebook shows the advice, unless there’s a warning that the placements don’t fit;
 - that the tips and the warning of a foreseen answer need the helper;
+- that the radio draws each bulb on the right key, with its description, and that nobody has one before
+  the first question. What Chromium gives a screen reader was checked by hand;
 - which turn a tip or the advice blames, the sizes of the dots, the explanations, and saving and
   restoring a round. [keeping.tests](site/src/keeping.tests) tries each kind of work against each way
   of leaving it, so it’s only tested that no whisper is refunded. For a page that Back wakes from the
