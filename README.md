@@ -109,72 +109,78 @@ questions took, which isn’t always the fewest possible.
 
 ## The rules that it keeps
 
-[logic.stet](site/src/rules/logic.stet) defines what it means for a child to know something, in about
-40 lines that never run. These are **proved**, for every yard and every run of moves:
+These are **proved**, for every yard and every run of moves. A *way* is one way that all five children
+could be hiding, and [logic.stet](site/src/rules/logic.stet) defines what it means for a child to know
+something. The proofs cover what the game works out. Showing that on the page, acting on your clicks and
+saving the round are only tested.
 
-- **Each hiding place holds at most one child.** The type for a way of hiding can’t say otherwise,
-  and nor can the notebook’s placements, or the places that it gives the map.
-- **Children answer only from what they see and what’s been said aloud.** Two ways of hiding that fit the
-  talk and look the same to a child get the same answer from that child. A peek doesn’t change the talk.
+### The children
+
+- **Each hiding place holds at most one child,** in the round, in your placements and on the map.
+- **Children answer only from what they see and what’s been said aloud.** Your glimpses and your peek
+  teach them nothing.
+- **They never lie, and they reason perfectly.** A child says yes exactly when what they see and the
+  earlier answers aloud settle the thing that they’re asked about. No answer ever rules out the truth.
 - **A whisper changes nothing that any child knows or says.** It gets the yes or no that it would get
-  aloud, and leaves the talk as it was. Take the whispers out of a round, and every other yes or no is
-  the same.
-- **They never lie, and they reason perfectly.** A child says yes exactly when every way that fits
-  their view and all the earlier answers aloud agrees on the matter. No such way is left out, and no
-  answer ever rules out the truth.
-- **A round is dealt only with questions in hand that settle it.** They’re all questions that the
-  radio should offer, and a player who asks them and calls the one way that’s left is in time, right
-  and within par. The yard has the level’s number of places, and the player glimpses the level’s
-  number of children, which is never enough by itself. The answers include a no, and a yes that the
-  child couldn’t have given at the start.
+  aloud. Take the whispers out of a round, and every other yes or no is the same.
+
+### The round
+
+- **A round is dealt only with questions in hand that settle it.** A player who asks them has the steps
+  for them all, and is left with just the truth, within par. Their answers include a no, and a yes that
+  the child couldn’t have given at the start.
+- **It has its level’s number of places and glimpses,** and the glimpses alone never settle it.
 - **The hiding places stay secret until the call.** Two rounds with the same level, yard, glimpses and
-  par tell the player just the same, for as long as the answers, whispered or aloud, and the peek are
-  the same. The advice, the hint, the bulbs and the notebook are worked out from what’s been told and
-  the player’s own marks.
-- **With the helper off,** no answer changes the sheet that the squares and the map’s faces are drawn
-  from, and no mark changes the advice.
-- **The transcript’s turns are true and complete.** They have each answer and the peek, in order, and
-  none is ever changed or dropped. A whisper is recorded as one. A peek finds whoever is really there.
+  par tell you just the same, for as long as they give you the same answers and the same peek. That
+  includes the advice, the hint, the bulbs and the notebook.
+- **The round keeps to its steps.** Any question is answered while there’s a step left and you haven’t
+  called. Aloud or whispered, it takes one step, and you can whisper until the level’s whispers are spent.
+- **There’s at most one peek.** It takes two steps, can be at any place that you didn’t glimpse, and
+  finds whoever is really there.
+- **There’s one call,** and the round is won exactly when it’s right.
+- **The transcript is true and complete.** It has each answer and the peek, in order, and records which
+  were whispered. No turn is ever changed or dropped.
+- **The stars** are given just as “How to play” says, with a whisper counting against par. For the third
+  star, noticing that you used the helper or a hint is only tested.
+
+### The notebook, the bulbs and Hint
+
 - **The ways left are exactly those that fit** the answers, the whispers, the glimpses and the peek, both
   now and after each earlier turn. A whisper is judged by what had been said aloud when it was asked. No
   way is counted twice.
-- **The notebook never misleads.** It never rules out a child’s real place, is never certain of a
-  wrong one, and never says that right placements don’t fit, or that a child’s real place doesn’t
-  fit them. An answer that it foresees is the real one.
-- **A bulb is never wrong, and gives nothing away.** A child who gets one would say yes to any question,
-  and that yes would rule out none of the ways left. A child gets one exactly when the helper is on and
-  they know where everyone is in each of those ways.
-- **A hint is the most even split** of the ways left. If no single question could narrow them, it
-  starts the way out whose second question splits them most evenly.
-- **Hint is on just when one or two questions could rule out a way** in the steps that are left, and a
-  player who follows it aloud does rule one out within two.
-- **A player who’s told of a way out has one,** and Hint gives it. One who’s told that no one or two
-  questions can rule out a way has none.
-- **A player who’s told that they’re stuck really is.** No run of questions, whispered or aloud, would
-  rule out another way.
-- **The round keeps to its steps,** and answers any question while there are steps left and no call
-  has been made. Any of them can be whispered, for one step, until the level’s whispers are spent. It
-  has at most one peek, which takes two steps, at any of the yard’s places that wasn’t glimpsed.
-  It has one call, and is won exactly when the call is right.
-- **The stars** are given just as “How to play” says, if the round is rightly told whether the player
-  had help. A whisper counts as a question against par.
+- **The notebook never rules out the truth.** It never crosses out a child’s real place for you, and is
+  never certain of a wrong one. While your placements are right, it never says that they don’t fit, or
+  that another child’s real place doesn’t. That it does warn when they can’t all be right is only tested.
+- **When the helper foresees an answer, it’s right.** That it speaks up whenever it could is only tested.
+- **With the helper off,** no answer changes the notebook’s squares or the map’s faces, and no mark
+  changes the advice. The count of ways, the advice and whether there’s a hint still follow the answers.
+- **A bulb is never wrong, and gives nothing away.** A child who has one would say yes to any question,
+  and that yes would rule out no way. A child gets one exactly when the helper is on and they know where
+  everyone is in every way that’s left, so a child with no bulb may know too.
+- **A hint is the question that splits the ways left most evenly.** If no single question could rule one
+  out, it’s the start of the way out whose second question splits them most evenly.
+- **Hint is on just when one or two questions could rule out a way** in the steps that are left. Follow
+  it aloud, and you do rule one out within two questions.
+- **The advice in a lull is true.** If it says that there’s a way out, Hint gives one. If it says that no
+  one or two questions can rule out a way, none can, though three might.
+- **If you’re told that you’re stuck, more questions won’t help.** After “Every question now has an
+  answer that you can foresee”, no run of them, whispered or aloud, would rule out another way. A peek
+  still may.
 
 ### Where the proofs stop
 
-- **They cover rules/, and not what a view draws.** The compiler keeps the views from the secret: a
-  round’s deal is private and is given out only after the call, and only game.stet may deal one.
-  That file’s own wiring is tested, with twin rounds that hide the children differently and have to
-  look the same at each step.
+- **Only code in rules/ is proved.** The compiler also keeps the hiding places from the code that draws
+  the page: only game.stet may deal a round, and a round gives them out only after the call. game.stet
+  itself is tested, with twin rounds that hide the children differently and have to look the same at
+  each step.
 - **The secret is kept from the screen, and not from a cheat.** The address names the round, so anyone
   can open it in a second tab and make a call there. Par, and the fact that the dealer accepted the
   hiding places, also narrow them down for someone who runs the dealer on each way. At Noon that
   leaves just the truth in about half of the rounds.
-- **With the helper off,** the count of ways, the advice and whether there’s a hint still follow from
-  the answers, as they’re meant to.
 - **The definitions share four small functions with the code:** where a child is, who is in a place,
   whether one place sees another, and whether two ways agree on a topic. A slip in those might not
   break a proof, so they’re tested against riddles worked by hand and a slow model.
-- **A proof says nothing of a call that panics or never ends.** Indexes and sums are checked at run time.
+- **A proof says nothing of code that crashes or never ends.** Indexes and sums are checked at run time.
 
 The dealer searches, and **checks each round as it deals it**. So it’s proved that a round which is
 dealt is settled and is a riddle, but not that one is ever found.
@@ -186,19 +192,22 @@ These are **only tested**:
   the page, and twenty more are pinned by a fingerprint. The dealer and the hint share
   `best_question`, so [links.tests](site/src/rules/links.tests) fails if a change there alters those deals;
 - that a link which doesn’t open its round gets the notice, and that no other does;
-- that the radio has a key for each question that it should offer;
-- how many whispers each level has, when the Whisper switch goes off, and that a question is whispered
-  just when it’s on;
+- that each level’s places, glimpses, steps and whispers are the numbers in the table above;
+- that the radio has a key for each question that the dealer or Hint may choose;
+- when the Whisper switch goes off, and that a question is whispered just when it’s on;
+- that “Call them out!” calls the places that the notebook shows. [REVIEWS.md](REVIEWS.md) has a rare
+  case, after Back, in which it doesn’t;
 - noticing that the helper or a hint was used. [helper.tests](site/src/helper.tests) plays beside someone
   with no helper, and any difference between their screens has to cost the third star;
 - that the notebook shows the advice, unless there’s a warning that the placements don’t fit;
 - that the tips and the warning of a foreseen answer need the helper;
 - that the radio draws each bulb on the right key, with its description, and that nobody has one before
   the first question. What Chromium gives a screen reader was checked by hand;
-- which turn a tip or the advice blames, the sizes of the dots, the explanations, and saving and
-  restoring a round. [keeping.tests](site/src/keeping.tests) tries each kind of work against each way
-  of leaving it, so it’s only tested that no whisper is refunded. For a page that Back wakes from the
-  browser’s cache, the test stands in for the waking, which was tried by hand in Chromium;
+- which turn a tip or the advice blames, the sizes of the dots, and the explanations;
+- that your best stars are kept, and that a round comes back as you left it, with no step, whisper, peek
+  or call refunded. [keeping.tests](site/src/keeping.tests) tries each kind of work against each way
+  of leaving it. Going Back to a page that the browser had frozen is imitated there, and was tried by
+  hand in Chromium;
 - that looking back leaves the whispers out of the children’s notebooks;
 - that the keyboard can bring up each tip, and a tap the reason for each of the helper’s crosses;
 - everything that’s drawn or worded, including the arrows, the notebook’s squares and the transcript.
