@@ -1,5 +1,5 @@
 // An address opens the round that it names, or else the player is told that it didn't.
-import test_tabs { css, open_tab, wait }
+import test_tabs { BrowserTab, css, open_tab, wait }
 import ./playing { ask, open_round, open_sample }
 
 with test_tabs
@@ -59,4 +59,25 @@ test "the notice stays through play, until it's dismissed or another round start
   if button != "Dismiss" { tab.click("Give up") }
   wait(1s)
   expect not tab.is_visible(notice)
+}
+
+// This is where a test's tab finds the page.
+const site = "https://page.test"
+
+fn copy_link(tab: BrowserTab) -> Text {
+  tab.click("Copy a link to this round")
+  tab.copied() else panic("nothing was copied")
+}
+
+test "the link that's copied is the whole address, and deals a friend the round afresh" {
+  tab = open_round("/?round=noon-7")
+  unplayed = tab.screen()
+  ask(tab, "Ada", "where Ben is")
+  link = copy_link(tab)
+  expect link == "{site}/?round=noon-7"
+  expect open_round(link[site.size..], browser: "friend").screen() == unplayed
+
+  tab.click("New round")
+  tab.click("Give up")
+  expect tab.address() != "/?round=noon-7" and copy_link(tab) == site + tab.address()
 }

@@ -128,12 +128,6 @@ test "a win leads on to the next level" {
   expect tab.count(css(".map.level-teatime")) == 1 and tab.count(css(".result")) == 0
 }
 
-test "the link that's copied names the round" {
-  tab = open_sample()
-  tab.click("Copy a link to this round")
-  expect (tab.copied() else "").ends_with("/?round=noon-2")
-}
-
 test "saved text that makes no sense doesn't stop the page" {
   tab = open_sample()
   tab.store(:session, "round", `{"code":"noon-2","moves":[{"ask":5}]}`)
