@@ -35,9 +35,12 @@ only been tried in Chromium.
 - **Look back.** Afterward each answer is explained, and you can open any child’s own notebook at
   any moment of the round.
 
-The address names the round, so a friend who opens it gets the same one. A tab keeps each round
-that it has opened, with its marks and its helper’s switch, so a reload, Back or the round’s link takes
-up where you left off. Closing the tab forgets them. Your best stars are kept in the browser.
+The address names the round, so a friend who opens it gets the same one. The link button copies the
+whole address, with its scheme and site.
+
+A tab keeps each round that it has opened, with its marks and its helper’s switch, so a reload, Back
+or the round’s link takes up where you left off. Closing the tab forgets them. Your best stars are kept
+in the browser.
 
 If the address has a round that can’t be opened, the page doesn’t guess what was meant. It deals a new
 one, and says so until you dismiss the notice, start another round or reload.

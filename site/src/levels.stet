@@ -1,4 +1,5 @@
 // Choosing a level, dealing another round, and sharing this one.
+import browser
 import icons { Icon }
 import widgets/dialog
 import widgets/toasts
@@ -53,7 +54,7 @@ pub view ShareButton() {
 }
 
 fn share() {
-  if await Clipboard.write(Window.address()) {
+  if await Clipboard.write(window.location.href) {
     toasts.show("Link copied. It deals this same round.", kind: :success)
   } else {
     toasts.show("This browser wouldn’t copy it. The page’s address is the link.", kind: :warning)
