@@ -57,3 +57,12 @@ test "a one-way arrow starts at the place that sees, and ends at the place that'
   expect is_beside(tab, from, x, y)
   expect is_beside(tab, to, x + length * angle.cos(), y + length * angle.sin())
 }
+
+test "a mouse click, Enter and Space choose a place as the topic" {
+  tab = open_round("/?round=noon-14")
+  tab.click("Hint")
+  oak = css("[data-place=oak]")
+  key = each(none, some("enter"), some("space"))
+  if key is some(name) { tab.press_in(oak, name) } else { tab.click(oak) }
+  expect tab.texts(css(".screen .line")) == ["Ada, do you know who is up the oak?"]
+}
