@@ -15,6 +15,9 @@ only been tried in Chromium.
 
 ## How to play
 
+- **Look at the map.** Point at a place, tab to it or tap it to light up its view and read its caption.
+  A tap, by a finger or a pen, does nothing else: your question, the Whisper switch and your stars stay
+  as they were. A mouse click, Enter or Space also chooses the place as your question’s topic.
 - **Ask.** Pick a child on the radio, and ask if they know where another child is, who is in some
   place, or where everyone is. Knowing that a place is empty counts as knowing who is in it.
 - **Whisper.** Turn on the radio’s Whisper switch, and your next question gets the yes or no that it
@@ -211,6 +214,7 @@ These are **only tested**:
   or call refunded. [keeping.tests](site/src/keeping.tests) tries each kind of work against each way
   of leaving it. Going Back to a page that the browser had frozen is imitated there, and was tried by
   hand in Chromium;
+- that looking at the map never changes your question or costs a star. A pen was only tried by hand;
 - that looking back leaves the whispers out of the children’s notebooks;
 - that the keyboard can bring up each tip, and a tap the reason for each of the helper’s crosses;
 - everything that’s drawn or worded, including the arrows, the notebook’s squares and the transcript.

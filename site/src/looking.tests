@@ -28,26 +28,39 @@ fn play_of(tab: BrowserTab) -> (List<Text>, List<Text>, Text?) {
   (tab.texts(css(".screen, .earned")), tab.texts(css(".chosen")), tab.stored(:session, "rounds"))
 }
 
-test "no run of looks changes the question or the stars, and each tap lights its view" (
-  stage: Stage,
-  looks: [(Look, u8); 8],
-) {
+fn look_at(tab: BrowserTab, look: Look, name: Str) {
+  place = css("[data-place={name}]")
+  match look {
+    :tap => {
+      tab.tap(place)
+      expect tab.texts(css("figcaption")) == [tab.name_of(place)]
+    }
+    :hover => tab.hover(place)
+    :focus => tab.focus(place)
+  }
+}
+
+// Each kind of look follows each kind, at the same place and at another.
+test "no look changes the question or the stars, and each tap lights its view" {
   set_time_limit(120s)
   tab = open_sample()
-  reach(tab, stage)
+  reach(tab, each(Stage.all))
   before = play_of(tab)
-  places = tab.texts(css(".place .name"))
-  for (look, choice) in looks {
-    place = css("[data-place={places[choice % places.size].lower_ascii()}]")
-    match look {
-      :tap => {
-        tab.tap(place)
-        expect tab.texts(css("figcaption")) == [tab.name_of(place)]
+  for first in Look.all {
+    for second in Look.all {
+      for (look, name) in [(first, "oak"), (second, "oak"), (first, "shed"), (second, "kennel")] {
+        look_at(tab, look, name)
+        expect play_of(tab) == before
       }
-      :hover => tab.hover(place)
-      :focus => tab.focus(place)
     }
-
-    expect play_of(tab) == before
   }
+}
+
+test "a mouse and the keyboard still choose a place after a tap" {
+  tab = open_sample()
+  look_at(tab, :tap, "oak")
+  tab.press("enter")
+  expect tab.texts(css(".chosen .name")) == ["Oak"]
+  tab.click(css("[data-place=shed]"))
+  expect tab.texts(css(".chosen .name")) == ["Shed"]
 }

@@ -12,8 +12,11 @@ import ./rules/question { Topic }
 import ./rules/yard { Child, Place }
 import ./words
 
-// The place whose view is lit up, because the pointer or the focus is on it.
+// The place whose view is lit up, because the pointer or the focus is on it, or it was tapped.
 var pointed: Place? = none
+
+// Whether the last press on the map was a finger's or a pen's. Not every browser's click says so.
+var is_tap = false
 
 live lit = lit_place()
 
@@ -33,7 +36,12 @@ live outcome: Outcome = if game.is_won {
 
 pub view YardMap() {
   <figure class="map level-{game.level.name}" class.won={@outcome == :caught}>
-    <svg viewBox="0 0 {layout.width} {layout.height}" role="group" aria-label="Map of the yard">
+    <svg
+      viewBox="0 0 {layout.width} {layout.height}"
+      role="group"
+      aria-label="Map of the yard"
+      on.pointerdown={@is_tap = event.touch or event.pen}
+    >
       <Scenery/>
       for line in layout.lines(game.yard) key (line.from, line.to) { <SightLine line={line}/> }
       for place in game.yard.places { <HidingPlace place={place}/> }
@@ -74,6 +82,12 @@ view SightLine(line: Line) {
   </g>
 }
 
+// A tap may be the player's only way to look, so it chooses nothing. It has to light the view
+// again, since the finger leaves the place before the click comes.
+fn click_on(place: Place) {
+  if @is_tap { @pointed = place } else { draft.choose_topic(:who_is_at(place)) }
+}
+
 view HidingPlace(place: Place) {
   live point = layout.position(game.yard, place)
 
@@ -90,7 +104,7 @@ view HidingPlace(place: Place) {
     on.pointerleave={@pointed = none}
     on.focus={@pointed = place}
     on.blur={@pointed = none}
-    on.click={draft.choose_topic(:who_is_at(place))}
+    on.click={click_on(place)}
     on.keydown.enter={draft.choose_topic(:who_is_at(place))}
     on.keydown.space.prevent={draft.choose_topic(:who_is_at(place))}
   >
