@@ -3,7 +3,7 @@
 import assert from "node:assert/strict";
 import { test } from "node:test";
 import { withTab } from "./lib/chromium.mjs";
-import { areasInked, boxesOf } from "./lib/ink.mjs";
+import { addStyle, areasChanged, areasInked, boxesOf } from "./lib/ink.mjs";
 
 function testInThemes(title, steps) {
   for (const theme of ["dark", "light"]) {
@@ -63,4 +63,46 @@ testInThemes("each open square has its dot, in the notebook and in Ada's", async
   assert.deepEqual(await dotsSeen(tab), Array(9).fill(14));
   await winSample(tab);
   assert.deepEqual(await dotsSeen(tab), Array(9).fill(14));
+});
+
+// Every innermost element that draws something, with a picture counting as one. An empty cell or
+// square doesn't, and a disabled key and another child's tab are meant to be faint.
+const parts = `:is(main, .masthead) :is(svg, :not(:has(*))):not(
+  svg *, .sr-only, details:not([open]) ol *, :is(td, .square):empty,
+  .radio :disabled, .radio :disabled *, [aria-selected=false] *
+)`;
+
+// Each state that's shown by a style, and the value of its attribute that takes it away.
+const states = [
+  ["[aria-pressed=true]", "aria-pressed", "false"],
+  ["[aria-selected=true]", "aria-selected", "false"],
+  ["[aria-current]", "aria-current", null],
+  ["[data-status=placed]", "data-status", "certain"],
+  [".earned", "class", null],
+];
+
+async function whatIsLost(tab) {
+  const faint = (boxes, areas, least) => boxes.filter((_, at) => areas[at] < least).map(box => box.name);
+  const boxes = await boxesOf(tab, parts);
+  const lost = faint(boxes, await areasInked(tab, boxes, parts), 5);
+
+  // A key that has only sunk by a few pixels doesn't look pressed.
+  await addStyle(tab, ".key { translate: none !important; }");
+  for (const [selector, attribute, value] of states) {
+    const marked = await boxesOf(tab, selector);
+    const areas = await areasChanged(tab, marked, selector, attribute, value);
+    lost.push(...faint(marked, areas, 50).map(name => `${selector} of ${name}`));
+  }
+  return lost;
+}
+
+testInThemes("every part and every state stands out, in play and afterward", async tab => {
+  await tab.ask("Ada", "where Dev is");
+  for (const key of ["Whisper", "Call Ben", "Ask where Ada is"]) await tab.click(key);
+  for (const label of ["Ada behind the hedge: possible", "Cross out", "Cleo in the barrel: possible"]) {
+    await tab.click(label);
+  }
+  const inPlay = await whatIsLost(tab);
+  await winSample(tab);
+  assert.deepEqual({ inPlay, afterward: await whatIsLost(tab) }, { inPlay: [], afterward: [] });
 });

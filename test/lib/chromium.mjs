@@ -8,7 +8,7 @@ import { extname, join } from "node:path";
 import { setTimeout as sleep } from "node:timers/promises";
 
 const types = { ".html": "text/html", ".js": "text/javascript", ".css": "text/css", ".svg": "image/svg+xml" };
-const screen = { width: 1280, height: 900, deviceScaleFactor: 2, mobile: false };
+const screen = { width: 1280, height: 1000, deviceScaleFactor: 2, mobile: false };
 
 async function serve(folder) {
   const server = createServer(async (request, response) => {

@@ -41,12 +41,13 @@ export async function areasInked(tab, boxes, selector) {
   return areasChanged(tab, boxes, selector, "data-unseen", "");
 }
 
-export function addStyle(tab, rule) {
-  return tab.run(rule => {
+export async function addStyle(tab, rule) {
+  await tab.run(rule => {
     const sheet = new CSSStyleSheet();
     sheet.replaceSync(rule);
     document.adoptedStyleSheets.push(sheet);
   }, rule);
+  await tab.settle();
 }
 
 // This runs in the page, which can decode a PNG.
