@@ -9,7 +9,7 @@ It’s a web page of HTML and SVG, written in Stet. Stet’s pages are experimen
 only been tried in Chromium.
 
     stet run --watch    # serves it at http://127.0.0.1:8080, and needs Node 22.15 or later
-    stet test           # runs the tests
+    stet test           # runs the tests, and with --scripts those in test/ too
     stet prove          # proves the claims
     stet release        # writes the site to site/dist
 
@@ -44,6 +44,9 @@ whole address, with its scheme and site.
 A tab keeps each round that it has opened, with its marks and its helper’s switch, so a reload, Back
 or the round’s link takes up where you left off. Closing the tab forgets them. Your best stars are kept
 in the browser.
+
+In a high-contrast theme, a star that you haven’t earned is hollow, and the dots keep their sizes. A
+pressed key, the current level and Sound while it’s on have the theme’s highlight.
 
 If the address has a round that can’t be opened, the page doesn’t guess what was meant. It deals a new
 one, and says so until you dismiss the notice, start another round or reload.
@@ -217,6 +220,8 @@ These are **only tested**:
 - that looking at the map never changes your question or costs a star. A pen was only tried by hand;
 - that looking back leaves the whispers out of the children’s notebooks;
 - that the keyboard can bring up each tip, and a tap the reason for each of the helper’s crosses;
+- that the stars, Sound, the dots and the rest can be seen in a high-contrast theme.
+  [high_contrast.mjs](test/high_contrast.mjs) measures pictures of Chromium’s dark and light ones;
 - everything that’s drawn or worded, including the arrows, the notebook’s squares and the transcript.
 
 Nothing checks how the sounds sound.

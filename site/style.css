@@ -124,6 +124,16 @@ body { background: #151d33 radial-gradient(120% 80% at 50% 0, #26335a, #151d33) 
   .transcript { order: 1; }
 }
 
+/* The look exempts a chosen control from a high-contrast theme, so as to paint it in the theme's
+   highlight. Any color of ours would show there instead. */
+@media (forced-colors: active) {
+  [aria-pressed="true"], [aria-current] {
+    outline-color: CanvasText !important;
+    background: Highlight !important;
+    color: HighlightText !important;
+  }
+}
+
 @media (prefers-reduced-motion: reduce) {
   *, ::before, ::after { animation: none !important; transition: none !important; }
 }

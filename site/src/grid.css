@@ -30,6 +30,12 @@
 
 .dot { aspect-ratio: 1; border-radius: 50%; background: var(--child); transition: width 0.5s; }
 
+/* A high-contrast theme paints over any background that isn't one of its own colors. */
+@media (forced-colors: active) {
+  .dot { background: ButtonText; }
+  .square[data-status="placed"] :global(.portrait) { outline-color: ButtonText; }
+}
+
 .tip {
   display: block;
   max-width: 18rem;

@@ -22,6 +22,13 @@
 .best { color: var(--yellow); font-size: 0.75rem; letter-spacing: 0.08em; }
 .best i { color: #fff4; font-style: normal; }
 
+/* A high-contrast theme has one color for every star, so those that aren't earned are hollow. */
+@media (forced-colors: active) {
+  .best { forced-color-adjust: none; color: ButtonText; font-size: 1rem; line-height: 1; -webkit-text-stroke: 1px; }
+  [aria-current] .best { color: HighlightText; }
+  .best i { color: inherit; -webkit-text-fill-color: transparent; }
+}
+
 @media (width < 720px) {
   .levels button { padding-inline: 0; font-size: 0.8rem; }
 }
