@@ -32,10 +32,11 @@ function connect(chromium) {
     for (const message of messages.map(it => JSON.parse(it))) waiting.get(message.id)?.(message);
   });
 
+  const closed = once(chromium, "close").then(() => ({ error: { message: "Chromium has closed" } }));
   return async (method, params = {}, sessionId) => {
     const id = ++lastId;
     chromium.stdio[3].write(JSON.stringify({ id, method, params, sessionId }) + "\0");
-    const { result, error } = await new Promise(resolve => waiting.set(id, resolve));
+    const { result, error } = await Promise.race([new Promise(resolve => waiting.set(id, resolve)), closed]);
     waiting.delete(id);
     if (error) throw new Error(`${method}: ${error.message}`);
     return result;
@@ -61,9 +62,10 @@ export async function withTab(steps) {
     await tab.send("Emulation.setDeviceMetricsOverride", screen);
     await steps(tab);
   } finally {
-    send("Browser.close");
-    await closed;
     server.close();
+
+    // It may close before it answers.
+    await Promise.allSettled([send("Browser.close"), closed]);
     await rm(profile, { recursive: true, maxRetries: 5 });
   }
 }
@@ -80,13 +82,15 @@ class Tab {
     return result.value;
   }
 
-  // Waits until the page has been drawn, and its animations are over.
+  // Waits until the page has been drawn, and each animation that has an end is over.
   settle() {
     return this.run(async () => {
       const frame = () => new Promise(requestAnimationFrame);
       do await frame(); while (!document.querySelector(".map"));
       await frame();
-      for (const animation of document.getAnimations()) animation.finish();
+      for (const animation of document.getAnimations()) {
+        if (animation.effect.getTiming().iterations < Infinity) animation.finish();
+      }
       await frame();
     });
   }
@@ -94,6 +98,13 @@ class Tab {
   async visit(address) {
     await this.send("Page.navigate", { url: this.site + address });
     await this.arriveAt(this.site + address);
+  }
+
+  async back() {
+    const { entries, currentIndex } = await this.send("Page.getNavigationHistory");
+    const { id, url } = entries[currentIndex - 1];
+    await this.send("Page.navigateToHistoryEntry", { entryId: id });
+    await this.arriveAt(url);
   }
 
   // While one page gives way to the next, there's none to run code in.
@@ -124,5 +135,9 @@ class Tab {
 
   async ask(child, topic) {
     for (const label of [`Call ${child}`, `Ask ${topic}`, "Ask"]) await this.click(label);
+  }
+
+  texts(selector) {
+    return this.run(selector => [...document.querySelectorAll(selector)].map(it => it.textContent), selector);
   }
 }
