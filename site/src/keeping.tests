@@ -123,13 +123,51 @@ test "a round that was saved before there were whispers resumes with them all" {
 // Back can wake a page that the browser had frozen, after a later page in the same tab has played
 // on in its round. A test's tab is never frozen, so this hands it the later save. The second write
 // makes the page read that again, as waking does.
+fn wake(woken: BrowserTab, later: BrowserTab) {
+  woken.store(:session, "rounds", later.stored(:session, "rounds"), is_heard: false)
+  woken.store(:local, "rounds", "changed")
+}
+
 test "a page that Back wakes takes up the later play, and refunds no whisper" {
   (woken, later) = (open_sample(), open_sample())
   woken.click("Whisper")
   later.click("Helper")
   whisper(later, "Ben", "where Ada is")
   press_square(later, "cleo-oak")
-  woken.store(:session, "rounds", later.stored(:session, "rounds"), is_heard: false)
-  woken.store(:local, "rounds", "changed")
+  wake(woken, later)
   expect woken.screen() == later.screen() and woken.is_disabled("Whisper")
+}
+
+// Two pages of the sample, with the same full notebook. The first has a question left open.
+fn with_open_question(button: Str) -> (BrowserTab, BrowserTab) {
+  (woken, later) = (open_sample(), open_sample())
+  place(woken, ["ada-oak", "cleo-tent", "elsie-shed"])
+  place(later, ["ada-oak", "cleo-tent", "elsie-shed"])
+  woken.click(button)
+  expect woken.is_visible(css("dialog"))
+  (woken, later)
+}
+
+test "whatever was asked, and however the round moved on, a woken page is just like the later one" {
+  set_time_limit(120s)
+  (woken, later) = with_open_question(each("Call them out!", "New round", "Dusk, 0 stars"))
+  change = each([none] + Work.all.map(work => some(work)))
+  if change is some(work) { do_work(later, work) } else { later.click("Helper") }
+  wake(woken, later)
+  expect woken.screen() == later.screen()
+  expect woken.stored(:session, "rounds") == later.stored(:session, "rounds")
+
+  // The question that went doesn't hold up the next.
+  woken.click("New round")
+  expect woken.is_visible("Give up this round?") == (change != Work.call)
+}
+
+test "a question stays open if only another round has moved on, and calls what the notebook shows" {
+  (woken, later) = with_open_question("Call them out!")
+  later.visit("/?round=noon-3")
+  ask(later, "Ben", "where Ada is")
+  wake(woken, later)
+  woken.click("Take the chance")
+  expect woken.texts(css(".mistakes li"))
+    == ["Ada was in the tent, not the oak.", "Cleo was up the oak, not the tent."]
 }
