@@ -43,7 +43,8 @@ whole address, with its scheme and site.
 
 A tab keeps each round that it has opened, with its marks and its helper’s switch, so a reload, Back
 or the round’s link takes up where you left off. Closing the tab forgets them. Your best stars are kept
-in the browser.
+in the browser. If Back finds that the round has moved on, a “Call them out now?” or “Give up this
+round?” that you left open is gone, with nothing called or given up.
 
 In a high-contrast theme, a star that you haven’t earned is hollow, and the dots keep their sizes. A
 pressed key, the current level and Sound while it’s on have the theme’s highlight.
@@ -204,8 +205,8 @@ These are **only tested**:
 - that each level’s places, glimpses, steps and whispers are the numbers in the table above;
 - that the radio has a key for each question that the dealer or Hint may choose;
 - when the Whisper switch goes off, and that a question is whispered just when it’s on;
-- that “Call them out!” calls the places that the notebook shows. [REVIEWS.md](REVIEWS.md) has a rare
-  case, after Back, in which it doesn’t;
+- that “Call them out!” calls the places that the notebook shows at that moment, and that a question
+  which was left open goes when its round moves on;
 - noticing that the helper or a hint was used. [helper.tests](site/src/helper.tests) plays beside someone
   with no helper, and any difference between their screens has to cost the third star;
 - that the notebook shows the advice, unless there’s a warning that the placements don’t fit;
@@ -215,8 +216,8 @@ These are **only tested**:
 - which turn a tip or the advice blames, the sizes of the dots, and the explanations;
 - that your best stars are kept, and that a round comes back as you left it, with no step, whisper, peek
   or call refunded. [keeping.tests](site/src/keeping.tests) tries each kind of work against each way
-  of leaving it. Going Back to a page that the browser had frozen is imitated there, and was tried by
-  hand in Chromium;
+  of leaving it. Going Back to a page that the browser had frozen is imitated there, and done in
+  Chromium by [frozen_pages.mjs](test/frozen_pages.mjs);
 - that looking at the map never changes your question or costs a star. A pen was only tried by hand;
 - that looking back leaves the whispers out of the children’s notebooks;
 - that the keyboard can bring up each tip, and a tap the reason for each of the helper’s crosses;

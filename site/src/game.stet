@@ -1,6 +1,7 @@
 // The round that's being played. Each tab has its own, and keeps those that it has left.
 import router
 import storage
+import widgets/dialog
 import ./draft
 import ./profile
 import ./rules/advice
@@ -10,7 +11,6 @@ import ./rules/marks { Marks, Square }
 import ./rules/question { Question }
 import ./rules/round { Round }
 import ./rules/saved { Saved }
-import ./rules/way { Way }
 import ./rules/yard { Child, Place }
 
 // Each round is kept by its name, so that following a link to another one loses nothing.
@@ -44,6 +44,9 @@ pub live open = @known.open()
 
 pub live sheet = advice.sheet_for(@known, @pencilled, @has_helper)
 
+// All that the player has made of this round.
+live progress = Saved.of(@current, @pencilled, @has_helper, @was_helped)
+
 // Whether a new round would take the place of some unfinished work.
 pub live is_under_way =
   not @known.is_over() and (not @known.turns.is_empty() or @pencilled != Marks())
@@ -75,9 +78,23 @@ pub fn take_hint() -> Question? {
 
 pub fn peek(place: Place) { @current.peek(place) }
 
-pub fn call(guess: Way) {
-  @current.call(guess)
+// The call is whatever the notebook shows at this moment.
+pub fn call() {
+  @current.call(@sheet.guess() else panic("the notebook has to have a place for everyone"))
   profile.record(@level, @stars.size)
+}
+
+// Asks the player about the round as it stands. If that moves on first, as it can at Back, the
+// question goes and counts as declined.
+pub fn confirm(title: Str, detail: Str = "", accept: Str, decline: Str) -> Bool {
+  asked_about = @progress
+  await race(
+    () => await dialog.confirm(title, detail: detail, accept: accept, decline: decline),
+    () => {
+      await until @progress != asked_about
+      false
+    },
+  )
 }
 
 pub fn toggle_placed(square: Square) { @pencilled.toggle_placed(square) }
@@ -101,9 +118,9 @@ task note_help {
 }
 
 task save {
-  restart on @current, @pencilled, @has_helper, @was_helped
+  restart on @progress
 
-  saved = Saved.of(@current, @pencilled, @has_helper, @was_helped)
+  saved = @progress
   @rounds.change(it => it[saved.code] = copy saved)
   @latest.set(saved)
 }
@@ -113,7 +130,7 @@ task save {
 fn catch_up() {
   named = @current.code()
   saved = @rounds.value.get(named.text()) else return
-  if saved == Saved.of(@current, @pencilled, @has_helper, @was_helped) { return }
+  if saved == @progress { return }
 
   @current = saved.replay(deal.deal(named.level, named.seed) else panic("it was dealt before"))
   @pencilled = saved.marks()

@@ -1,7 +1,6 @@
 // Choosing a level, dealing another round, and sharing this one.
 import browser
 import icons { Icon }
-import widgets/dialog
 import widgets/toasts
 import ./draft
 import ./game
@@ -31,7 +30,7 @@ pub action new_round(level: Level) {
   skip if running
 
   if game.is_under_way {
-    if not await dialog.confirm("Give up this round?", accept: "Give up", decline: "Keep playing") {
+    if not await game.confirm("Give up this round?", accept: "Give up", decline: "Keep playing") {
       return
     }
   }

@@ -1,6 +1,5 @@
 // The notebook, which has a square for each child in each place.
 import icons { Icon }
-import widgets/dialog
 import ./draft
 import ./game
 import ./grid { Grid }
@@ -73,10 +72,9 @@ pub view Notebook() {
 
 // There's only one call, so a guess has to be confirmed while there's still time to ask.
 fn call_out() {
-  guess = game.sheet.guess() else return
   if game.open.size > 1 and game.known.can_ask() {
     detail = "There are still {words.ways(game.open.size)} that they could be hiding, and you get only one call."
-    if not await dialog.confirm(
+    if not await game.confirm(
       "Call them out now?",
       detail: detail,
       accept: "Take the chance",
@@ -86,7 +84,7 @@ fn call_out() {
     }
   }
 
-  game.call(guess)
+  game.call()
   if game.is_won { sound.cheer() } else { sound.clang() }
   draft.clear()
   Window.focus("result")
