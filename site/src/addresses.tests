@@ -81,3 +81,21 @@ test "the link that's copied is the whole address, and deals a friend the round 
   tab.click("Give up")
   expect tab.address() != "/?round=noon-7" and copy_link(tab) == site + tab.address()
 }
+
+test "Back past a link with a # leaves the address naming the round that's on the screen" {
+  tab = open_round("/?round=noon-7")
+  tab.visit("/?round=noon-7#x")
+  tab.click("Night, 0 stars")
+  ask(tab, "Ada", "where Ben is")
+  (night, played) = (tab.address(), tab.screen())
+  tab.back()
+  expect tab.address() == night and tab.screen() == played and copy_link(tab) == site + night
+  tab.reload()
+  expect tab.screen() == played
+  tab.forward()
+  expect tab.screen() == played and copy_link(tab) == site + night
+
+  tab.visit("/?round=noon-7")
+  tab.visit(night)
+  expect tab.count(css(".turn")) == 1 and tab.is_visible("Pip is 12 steps from the can")
+}
