@@ -1,6 +1,9 @@
 // An address opens the round that it names, or else the player is told that it didn't.
+import random
 import test_tabs { BrowserTab, css, open_tab, wait }
 import ./playing { ask, open_round, open_sample }
+import ./rules/code
+import ./rules/deal { deal }
 
 with test_tabs
 
@@ -98,4 +101,60 @@ test "Back past a link with a # leaves the address naming the round that's on th
   tab.visit("/?round=noon-7")
   tab.visit(night)
   expect tab.count(css(".turn")) == 1 and tab.is_visible("Pip is 12 steps from the can")
+}
+
+type Hop = fragment | link | button | back | forward | reload
+
+fn round_in(address: Str) -> Text { address.cut('#').0.strip_prefix("/?round=") else "" }
+
+fn shows_yard_of(tab: BrowserTab, name: Str) -> Bool {
+  named = code.parse(name) else return false
+  yard = (deal(named.level, named.seed) else return false).yard
+  tab.texts(css(".place .name")) == yard.places.map(it => "{it.label}")
+    and tab.count(css(".sight path")) == yard.sights.size
+}
+
+// One question is asked in each round as it's first seen, so that there's work to lose.
+test "through any history, the address and the link name the round on the screen, with its work" {
+  set_time_limit(120s)
+  var dice = random.new(each(0..8))
+  tab = open_sample()
+  ask(tab, "Ada", "where Ben is")
+  var seen = Set.of([round_in(tab.address())]), behind = 0, ahead = 0
+  for count in 3..28 {
+    match Hop.all[dice.below(Hop.all.size)] {
+      :fragment => {
+        tab.visit("/?round={round_in(tab.address())}#{count}")
+        (behind, ahead) = (behind + 1, 0)
+      }
+      :link => {
+        tab.visit("/?round=noon-{count}")
+        (behind, ahead) = (behind + 1, 0)
+      }
+      :button => {
+        tab.click("New round")
+        tab.click("Give up")
+      }
+      :back => if behind > 0 {
+        tab.back()
+        (behind, ahead) = (behind - 1, ahead + 1)
+      }
+      :forward => if ahead > 0 {
+        tab.forward()
+        (behind, ahead) = (behind + 1, ahead - 1)
+      }
+      :reload => tab.reload()
+    }
+
+    name = round_in(tab.address())
+    if not seen.has(name) { ask(tab, "Ada", "where Ben is") }
+    seen.add(name)
+    expect shows_yard_of(tab, name) and tab.count(css(".turn")) == 1
+    expect copy_link(tab) == site + tab.address()
+  }
+
+  for name in seen {
+    tab.visit("/?round={name}")
+    expect tab.count(css(".turn")) == 1
+  }
 }

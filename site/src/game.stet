@@ -140,6 +140,8 @@ fn catch_up() {
 }
 
 // The address always names the round, so that it can be sent to a friend.
+tested claim router.query("round") == @name
+
 task name_the_address {
   restart on @name
 
