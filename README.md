@@ -38,8 +38,9 @@ only been tried in Chromium.
 - **Look back.** Afterward each answer is explained, and you can open any child’s own notebook at
   any moment of the round.
 
-The address names the round, so a friend who opens it gets the same one. The link button copies the
-whole address, with its scheme and site.
+The address always names the round on the screen, so a friend who opens it gets the same one. The link
+button copies the whole address, with its scheme and site. If Back or Forward only crosses a link with
+a `#`, the round on the screen stays, and the address names it.
 
 A tab keeps each round that it has opened, with its marks and its helper’s switch, so a reload, Back
 or the round’s link takes up where you left off. Closing the tab forgets them. Your best stars are kept
@@ -201,6 +202,8 @@ These are **only tested**:
 - that a link goes on dealing the same round. One whole deal is pinned for each level, and played on
   the page, and twenty more are pinned by a fingerprint. The dealer and the hint share
   `best_question`, so [links.tests](site/src/rules/links.tests) fails if a change there alters those deals;
+- that the address and the copied link name the round on the screen. The address is checked after each
+  event of every page test;
 - that a link which doesn’t open its round gets the notice, and that no other does;
 - that each level’s places, glimpses, steps and whispers are the numbers in the table above;
 - that the radio has a key for each question that the dealer or Hint may choose;

@@ -142,8 +142,10 @@ fn catch_up() {
 // The address always names the round, so that it can be sent to a friend.
 tested claim router.query("round") == @name
 
+// After a link with a #, Back and Forward can change the address without loading a page. The round
+// on the screen then stays, and the address is put right.
 task name_the_address {
-  restart on @name
+  restart on @name, router.query("round")
 
   router.replace("?round={@name}")
 }
