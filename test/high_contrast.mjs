@@ -46,6 +46,7 @@ testInThemes("only the stars that were earned are solid", async tab => {
   await winSample(tab);
   assert.equal(await starsSeen(tab), "★★☆ ☆☆☆ ☆☆☆ ☆☆☆ ☆☆☆");
   await tab.click("On to Teatime");
+  assert.deepEqual(await tab.texts("[aria-current]"), ["Teatime★★★"]);
   assert.equal(await starsSeen(tab), "★★☆ ☆☆☆ ☆☆☆ ☆☆☆ ☆☆☆");
 });
 
