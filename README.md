@@ -118,6 +118,12 @@ questions took, which isn’t always the fewest possible.
 - Hint never suggests a whisper, though you can turn the switch on after it. The advice doesn’t say
   when to spend one.
 
+### Limits
+
+- Back doesn’t return to a round that you left by a button, such as New round or “On to Teatime”. The
+  tab still has that round, and its link opens it.
+- With very large text, the page may scroll sideways.
+
 ## The rules that it keeps
 
 These are **proved**, for every yard and every run of moves. A *way* is one way that all five children
@@ -239,6 +245,8 @@ Nothing checks how the sounds sound.
 | app.stet, and the other views beside it | The radio, the map, the notebook and the rest |
 | picture/ | The SVG drawings, and where they go |
 | words.stet | The sentences that are built from the rules’ values |
+
+The scripts in test/ drive the built site in Chromium, for what a page test can’t do.
 
 The page uses Stet’s look, icons, dialogs, menus, tabs, toasts and tooltips. Tooltips don’t answer to
 a tap, so a tapped cross has its reason in a floating panel. The notice of a damaged link is the

@@ -1,5 +1,7 @@
 # Reviews
 
+The four bugs below have since been fixed, and so has the tap on the map. The owner kept the rest as it is.
+
 ## 2027-01-09, at ce9673d
 
 A second look, at what the review below left out. Three more bugs, worst first, and none is in the rules.
