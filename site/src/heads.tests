@@ -1,5 +1,5 @@
 import test_tabs { css, role }
-import ./playing { ask, open_sample, rows, settle }
+import ./playing { advice, ask, look, open_sample, place, rows, settle }
 
 with test_tabs
 
@@ -44,4 +44,27 @@ test "the result lists the questions that the dealer found" {
     "Ada, do you know where Ben is? Yes.",
     "Ada, do you know where Cleo is? No.",
   ]
+}
+
+test "a peek is a moment of its own, at which a child learns nothing" {
+  tab = open_sample()
+  tab.click("Helper")
+  look(tab, "up the oak")
+  settle(tab)
+  expect advice(tab) == "That settles it! Work out where everyone is, and place them."
+  place(tab, ["ada-tent", "elsie-shed"])
+  tab.click("Call them out!")
+  expect tab.texts(css(".earned"))
+    == ["Earned: Found all five", "Earned: Certain with no helper or hints"]
+
+  tab.click(role(:tab, "Ben"))
+  for moment, summary in [
+    "At the start, Ben had 6 ways in mind.",
+    "After your peek, Ben had 6 ways in mind.",
+    "After answer 2, Ben had 6 ways in mind.",
+    "After answer 3, Ben had 2 ways in mind.",
+  ] {
+    tab.type("Moment", "{moment}")
+    expect tab.texts(css(".summary")) == [summary]
+  }
 }

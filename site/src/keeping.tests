@@ -171,3 +171,21 @@ test "a question stays open if only another round has moved on, and calls what t
   expect woken.texts(css(".mistakes li"))
     == ["Ada was in the tent, not the oak.", "Cleo was up the oak, not the tent."]
 }
+
+test "each round keeps its helper's switch, and a link to a new one takes the last choice" {
+  tab = open_sample()
+  tab.click("Helper")
+  tab.visit("/?round=noon-7")
+  expect not tab.is_checked("Helper")
+  tab.click("Helper")
+  tab.visit("/?round=noon-2")
+  expect not tab.is_checked("Helper")
+
+  // New round leaves the switch as it is on the screen, though the last choice was to turn it on.
+  tab.click("New round")
+  expect tab.address() != "/?round=noon-2" and not tab.is_checked("Helper")
+  for name in ["noon-14", "noon-7"] {
+    tab.visit("/?round={name}")
+    expect tab.is_checked("Helper")
+  }
+}

@@ -175,3 +175,21 @@ test "an older save opens, and a helper that comes on with it costs the third st
 
   expect tab.count(css(".earned")) == if has_called { 3 } else { 2 }
 }
+
+test "a win at Night leads to no other level, and an address with no round comes back to it" {
+  set_time_limit(120s)
+  tab = open_round("/?round=night-48211")
+  expect tab.texts(css(".count")) == ["720 ways left"]
+  for ways in [360, 192, 96, 48, 24, 12, 6, 3, 1] {
+    tab.click("Hint")
+    tab.click("Ask")
+    expect tab.texts(css(".count")) == ["{ways.with_noun("way", "ways")} left"]
+  }
+
+  tab.click("Call them out!")
+  expect tab.is_visible(role(:button, "Night, 2 stars"))
+  expect tab.texts(css(".result button")) == ["Another round"]
+  ended = tab.screen()
+  tab.visit("/")
+  expect tab.address() == "/?round=night-48211" and tab.screen() == ended
+}

@@ -1,4 +1,4 @@
-import test_tabs { css }
+import test_tabs { css, role }
 import ./playing { ask, look, open_round, open_sample, place, settle }
 
 with test_tabs
@@ -129,4 +129,29 @@ test "with no steps left, a guess needs no confirming" {
   place(tab, ["ada-tent", "cleo-oak", "elsie-shed"])
   tab.click("Call them out!")
   expect tab.is_visible("That was a lucky guess, with 4 ways still open.")
+}
+
+test "Escape declines a call or a new round, and a round that's lost leads to no other level" {
+  tab = open_sample()
+  place(tab, ["ada-shed", "cleo-oak", "elsie-tent"])
+  placed = tab.screen()
+  for (button, question) in [
+    (
+      "Call them out!",
+      "There are still 6 ways that they could be hiding, and you get only one call.",
+    ),
+    ("New round", "Give up this round?"),
+  ] {
+    tab.click(button)
+    expect tab.is_visible(question)
+    tab.press("escape")
+    expect tab.screen() == placed and tab.count(css(".supposed")) == 3
+  }
+
+  tab.click("Call them out!")
+  tab.click("Take the chance")
+  expect tab.is_visible("Clang! Pip kicked the can.")
+  expect tab.texts(css(".result button")) == ["Another round"]
+  expect tab.is_visible("Inside their heads") and tab.count(css("[type=range]")) == 0
+  expect tab.is_visible(role(:button, "Noon, 0 stars"))
 }
