@@ -189,3 +189,21 @@ test "each round keeps its helper's switch, and a link to a new one takes the la
     expect tab.is_checked("Helper")
   }
 }
+
+test "a woken page drops its half-made question just if its round has changed, even by a mark" {
+  has_changed = each(false, true)
+  (woken, later) = (open_sample(), open_sample())
+  woken.click("Call Ben")
+  if has_changed { press_square(later, "cleo-oak") }
+  wake(woken, later)
+  expect woken.is_visible("Ben, do you know …?") == not has_changed
+}
+
+test "a woken page that finds its round's save gone plays on" {
+  (woken, later) = (open_sample(), open_sample())
+  ask(woken, "Ben", "where Ada is")
+  played = woken.screen()
+  later.store(:session, "rounds", `{}`, is_heard: false)
+  wake(woken, later)
+  expect woken.screen() == played
+}

@@ -131,3 +131,19 @@ test "a question can be asked with the keyboard alone" {
   expect tab.texts(css(".turn .question")) == ["1. Ben, do you know who is in the tent?"]
   expect tab.is_focused(css("#children"))
 }
+
+test "a half-made question stays through marks and the helper's switch, and goes at a peek or the call" {
+  tab = open_sample()
+  tab.click("Ask who is up the oak")
+  place(tab, ["ada-tent", "elsie-shed"])
+  tab.click("Helper")
+  expect tab.is_visible("…, do you know who is up the oak?")
+  look(tab, "up the oak")
+  expect tab.count(css(".key[aria-pressed=true]")) == 0
+
+  tab.click("Ask who is in the tent")
+  expect tab.texts(css(".chosen .name")) == ["Tent"]
+  tab.click("Call them out!")
+  tab.click("Take the chance")
+  expect tab.is_visible("Found them all!") and tab.count(css(".chosen")) == 0
+}
