@@ -10,7 +10,7 @@ import ./rules/deal { Deal, Level }
 import ./rules/marks { Marks, Square }
 import ./rules/question { Question }
 import ./rules/round { Round }
-import ./rules/saved { Saved }
+import ./rules/saved { Play, Saved }
 import ./rules/yard { Child, Place }
 
 // Each round is kept by its name, so that following a link to another one loses nothing.
@@ -20,36 +20,32 @@ live rounds =
 live latest = storage.slot("round", Saved {}, area: :session)
 
 // The views get `known`, and never the round itself.
-var current = first_round()
-var pencilled = saved_for(@current.code()).marks()
-pub var has_helper = saved_for(@current.code()).has_helper else profile.wants_helper
-
-// Whether the helper or a hint has done any of the player's reasoning.
-var was_helped = saved_for(@current.code()).was_helped
+var play = first_play()
 
 // Whether the player is being told that this round isn't the one that their link asked for.
 pub var has_link_notice =
-  router.query("round") is some(asked) and code.parse(asked) != @current.code()
+  router.query("round") is some(asked) and code.parse(asked) != @play.round.code()
 
-pub live known = @current.known
+pub live known = @play.round.known
 pub live yard = @known.talk.yard
 pub live level = @known.level
-live name = @current.code().text()
-pub live revealed = @current.revealed()
-pub live is_won = @current.is_won()
-pub live stars = @current.stars(@was_helped)
+live name = @play.round.code().text()
+pub live has_helper = @play.has_helper
+pub live revealed = @play.round.revealed()
+pub live is_won = @play.round.is_won()
+pub live stars = @play.round.stars(@play.was_helped)
 
 // The ways that the player could still believe in.
 pub live open = @known.open()
 
-pub live sheet = advice.sheet_for(@known, @pencilled, @has_helper)
+pub live sheet = advice.sheet_for(@known, @play.marks, @has_helper)
 
-// All that the player has made of this round.
-live progress = Saved.of(@current, @pencilled, @has_helper, @was_helped)
+// The play as it's saved.
+live progress = Saved.of(@play)
 
 // Whether a new round would take the place of some unfinished work.
 pub live is_under_way =
-  not @known.is_over() and (not @known.turns.is_empty() or @pencilled != Marks())
+  not @known.is_over() and (not @known.turns.is_empty() or @play.marks != Marks())
 
 // Where the map shows a child. It has the truth only once the round is over.
 pub fn shown_place(child: Child) -> Place? {
@@ -57,30 +53,29 @@ pub fn shown_place(child: Child) -> Place? {
 }
 
 pub fn start(level: Level) {
-  @current = Round(random_deal(level))
-  @pencilled = Marks()
-  @was_helped = false
+  round = Round(random_deal(level))
+  @play = Play { round, marks: Marks(), has_helper: @has_helper, was_helped: false }
   @has_link_notice = false
 }
 
 pub fn dismiss_link_notice() { @has_link_notice = false }
 
-pub fn ask(question: Question) { @current.ask(question) }
+pub fn ask(question: Question) { @play.round.ask(question) }
 
-pub fn whisper(question: Question) { @current.whisper(question) }
+pub fn whisper(question: Question) { @play.round.whisper(question) }
 
 pub live hint = advice.hint(@known)
 
 pub fn take_hint() -> Question? {
-  if @hint is not none { @was_helped = true }
+  if @hint is not none { @play.was_helped = true }
   @hint
 }
 
-pub fn peek(place: Place) { @current.peek(place) }
+pub fn peek(place: Place) { @play.round.peek(place) }
 
 // The call is whatever the notebook shows at this moment.
 pub fn call() {
-  @current.call(@sheet.guess() else panic("the notebook has to have a place for everyone"))
+  @play.round.call(@sheet.guess() else panic("the notebook has to have a place for everyone"))
   profile.record(@level, @stars.size)
 }
 
@@ -97,12 +92,12 @@ pub fn confirm(title: Str, detail: Str = "", accept: Str, decline: Str) -> Bool 
   )
 }
 
-pub fn toggle_placed(square: Square) { @pencilled.toggle_placed(square) }
+pub fn toggle_placed(square: Square) { @play.marks.toggle_placed(square) }
 
-pub fn toggle_crossed(square: Square) { @pencilled.toggle_crossed(square) }
+pub fn toggle_crossed(square: Square) { @play.marks.toggle_crossed(square) }
 
 pub fn set_helper(is_on: Bool) {
-  @has_helper = is_on
+  @play.has_helper = is_on
   profile.set_wants_helper(is_on)
 }
 
@@ -114,7 +109,7 @@ live is_helper_working =
 task note_help {
   run while @is_helper_working
 
-  @was_helped = true
+  @play.was_helped = true
 }
 
 task save {
@@ -128,14 +123,12 @@ task save {
 // Back can wake this page as it was left, though a later page in the tab has played on in its
 // round. Going on from here would refund the steps and whispers that were spent there.
 fn catch_up() {
-  named = @current.code()
+  named = @play.round.code()
   saved = @rounds.value.get(named.text()) else return
   if saved == @progress { return }
 
-  @current = saved.replay(deal.deal(named.level, named.seed) else panic("it was dealt before"))
-  @pencilled = saved.marks()
-  @has_helper = saved.has_helper else profile.wants_helper
-  @was_helped = saved.was_helped
+  dealt = deal.deal(named.level, named.seed) else panic("it was dealt before")
+  @play = saved.restore(dealt, profile.wants_helper)
   draft.clear()
 }
 
@@ -150,13 +143,13 @@ task name_the_address {
   router.replace("?round={@name}")
 }
 
-fn first_round() -> Round {
+fn first_play() -> Play {
   dealt = match code.parse(router.query("round") else @latest.value.code) {
     some(named) => deal.deal(named.level, named.seed) else random_deal(named.level)
     none => random_deal(profile.first_unbeaten())
   }
 
-  saved_for(code.of(dealt)).replay(dealt)
+  saved_for(code.of(dealt)).restore(dealt, profile.wants_helper)
 }
 
 // A tab that was opened by an earlier release has only its latest round.

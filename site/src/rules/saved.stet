@@ -10,6 +10,10 @@ import ./yard { Place }
 
 pub type Move = ask(Question) | peek(Place) | whisper(Question)
 
+// All that the player has made of a round. `was_helped` is whether the helper or a hint has done
+// any of their reasoning.
+pub data Play { round: Round, marks: Marks, has_helper: Bool, was_helped: Bool }
+
 pub data Saved {
   code: Text = "",
   moves: List<Move> = [],
@@ -22,25 +26,35 @@ pub data Saved {
 
 pub Saved is Json
 
-pub fn Saved.of(round: Round, marks: Marks, has_helper: Bool, was_helped: Bool) -> Saved {
-  moves = round.known.turns.map(turn => match turn.event {
+pub fn Saved.of(play: Play) -> Saved {
+  moves = play.round.known.turns.map(turn => match turn.event {
     :heard(exchange) => Move.ask(exchange.question)
     :whispered(exchange) => Move.whisper(exchange.question)
     :peeked(place, _) => Move.peek(place)
   })
 
   Saved {
-    code: round.code().text(),
+    code: play.round.code().text(),
     moves,
-    called: round.known.called,
-    placed: marks.placed,
-    crossed: marks.crossed,
-    has_helper,
-    was_helped,
+    called: play.round.known.called,
+    placed: play.marks.placed,
+    crossed: play.marks.crossed,
+    has_helper: play.has_helper,
+    was_helped: play.was_helped,
   }
 }
 
-pub fn Saved.replay(self, deal: Deal) -> Round {
+// `wants_helper` sets the switch if the save doesn't, as a blank one or an early release's doesn't.
+pub fn Saved.restore(self, deal: Deal, wants_helper: Bool) -> Play {
+  Play {
+    round: @replay(deal),
+    marks: @marks(),
+    has_helper: @has_helper else wants_helper,
+    was_helped: @was_helped,
+  }
+}
+
+fn Saved.replay(self, deal: Deal) -> Round {
   var round = Round(deal)
   for move in @moves {
     match move {
@@ -54,7 +68,7 @@ pub fn Saved.replay(self, deal: Deal) -> Round {
   round
 }
 
-pub fn Saved.marks(self) -> Marks {
+fn Saved.marks(self) -> Marks {
   var marks = Marks()
   for square in @placed { marks.toggle_placed(square) }
   for square in @crossed { marks.toggle_crossed(square) }

@@ -2,11 +2,11 @@ import ./samples { sample_deal, where_is }
 
 test "any round comes back as it was saved" (saved: Saved, has_helper: Bool) {
   deal = sample_deal()
-  (round, marks) = (saved.replay(deal), saved.marks())
-  again = json.decode<Saved>(json.encode(Saved.of(round, marks, has_helper, saved.was_helped)))
+  play = Play { ..saved.restore(deal, has_helper), has_helper }
+  again = json.decode<Saved>(json.encode(Saved.of(play)))
   expect again.code == "noon-2" and again.was_helped == saved.was_helped
   expect again.has_helper == has_helper
-  expect again.replay(deal) == round and again.marks() == marks
+  expect again.restore(deal, not has_helper) == play
 }
 
 test "a saved whisper that the round has no room for is dropped, and not said aloud" {
