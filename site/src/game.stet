@@ -1,23 +1,19 @@
 // The round that's being played. Each tab has its own, and keeps those that it has left.
 import router
-import storage
 import widgets/dialog
 import ./draft
 import ./profile
 import ./rules/advice
-import ./rules/code { Code }
+import ./rules/code
 import ./rules/deal { Deal, Level }
 import ./rules/marks { Marks, Square }
 import ./rules/question { Question }
 import ./rules/round { Round }
 import ./rules/saved { Play, Saved }
 import ./rules/yard { Child, Place }
+import ./saves { tab_saves }
 
-// Each round is kept by its name, so that following a link to another one loses nothing.
-live rounds =
-  storage.slot("rounds", Map<Text, Saved>(), area: :session, on.outside_change: catch_up())
-
-live latest = storage.slot("round", Saved {}, area: :session)
+live saves = tab_saves(on.outside_change: catch_up())
 
 // The views get `known`, and never the round itself.
 var play = first_play()
@@ -115,16 +111,14 @@ task note_help {
 task save {
   restart on @progress
 
-  saved = @progress
-  @rounds.change(it => it[saved.code] = copy saved)
-  @latest.set(saved)
+  @saves.keep(@progress)
 }
 
 // Back can wake this page as it was left, though a later page in the tab has played on in its
 // round. Going on from here would refund the steps and whispers that were spent there.
 fn catch_up() {
   named = @play.round.code()
-  saved = @rounds.value.get(named.text()) else return
+  saved = @saves.find(named.text()) else return
   if saved == @progress { return }
 
   dealt = deal.deal(named.level, named.seed) else panic("it was dealt before")
@@ -144,18 +138,12 @@ task name_the_address {
 }
 
 fn first_play() -> Play {
-  dealt = match code.parse(router.query("round") else @latest.value.code) {
+  dealt = match code.parse(router.query("round") else @saves.latest_name) {
     some(named) => deal.deal(named.level, named.seed) else random_deal(named.level)
     none => random_deal(profile.first_unbeaten())
   }
 
-  saved_for(code.of(dealt)).restore(dealt, profile.wants_helper)
-}
-
-// A tab that was opened by an earlier release has only its latest round.
-fn saved_for(named: Code) -> Saved {
-  if @rounds.value.get(named.text()) is some(saved) { return saved }
-  if @latest.value.code == named.text() { @latest.value } else { Saved {} }
+  @saves.starting_point(code.of(dealt).text()).restore(dealt, profile.wants_helper)
 }
 
 fn random_deal(level: Level) -> Deal {

@@ -1,6 +1,8 @@
+import json
 import test_tabs { css, open_tab, role }
 import ./playing { ask, look, open_round, open_sample, place, press_square, rows, settle }
 import ./rules/deal { deal }
+import ./rules/saved { Saved }
 import ./rules/yard { Child }
 import ./words
 
@@ -148,7 +150,8 @@ test "help is remembered over a reload, and forgotten in the next round" {
   tab.click("Call them out!")
   expect tab.count(css(".earned")) == 2
   tab.click("Another round")
-  expect (tab.stored(:session, "round") else "").contains(`"was_helped":false`)
+  saves = json.decode<Map<Text, Saved>>(tab.stored(:session, "rounds") else "")
+  expect saves.values().map(saved => saved.was_helped) == [true, false]
 }
 
 // An earlier release kept only the latest round, and didn't keep the helper's switch with it.
@@ -160,8 +163,8 @@ test "an older save opens, and a helper that comes on with it costs the third st
   place(tab, ["ada-tent", "cleo-oak", "elsie-shed"])
   if has_called { tab.click("Call them out!") }
 
-  saved = tab.stored(:session, "round") else panic("nothing was saved")
-  tab.store(:session, "round", saved.replace(`"has_helper":false,`, ""))
+  saves = json.decode<Map<Text, Saved>>(tab.stored(:session, "rounds") else "")
+  tab.store(:session, "round", json.encode(Saved { ..saves["noon-2"], has_helper: none }))
   tab.store(:session, "rounds", none)
   open_sample().click("Helper")
   tab.reload()
