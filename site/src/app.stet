@@ -7,7 +7,8 @@ import ./game
 import ./grid
 import ./heads { Heads }
 import ./help { HelpButton }
-import ./levels { LevelPicker, LinkNotice, ShareButton }
+import ./levels { LevelPicker }
+import ./link { LinkButton, LinkNotice }
 import ./map { YardMap }
 import ./notebook { Notebook }
 import ./radio { Radio }
@@ -27,7 +28,7 @@ view Page() {
         <button class="ghost" aria-label="New round" on.click={levels.new_round(game.level)}>
           <Icon name={icons.shuffle}/><span>"New round"</span>
         </button>
-        <ShareButton/>
+        <LinkButton/>
         <SoundButton/>
         <HelpButton/>
       </div>

@@ -1,6 +1,6 @@
 // The round that's being played. Each tab has its own, and keeps those that it has left.
-import router
 import widgets/dialog
+import ./address
 import ./draft
 import ./profile
 import ./rules/advice
@@ -18,14 +18,10 @@ live saves = tab_saves(on.outside_change: catch_up())
 // The views get `known`, and never the round itself.
 var play = first_play()
 
-// Whether the player is being told that this round isn't the one that their link asked for.
-pub var has_link_notice =
-  router.query("round") is some(asked) and code.parse(asked) != @play.round.code()
-
 pub live known = @play.round.known
 pub live yard = @known.talk.yard
 pub live level = @known.level
-live name = @play.round.code().text()
+pub live name = @play.round.code().text()
 pub live has_helper = @play.has_helper
 pub live revealed = @play.round.revealed()
 pub live is_won = @play.round.is_won()
@@ -51,10 +47,7 @@ pub fn shown_place(child: Child) -> Place? {
 pub fn start(level: Level) {
   round = Round(random_deal(level))
   @play = Play { round, marks: Marks(), has_helper: @has_helper, was_helped: false }
-  @has_link_notice = false
 }
-
-pub fn dismiss_link_notice() { @has_link_notice = false }
 
 pub fn ask(question: Question) { @play.round.ask(question) }
 
@@ -126,19 +119,8 @@ fn catch_up() {
   draft.clear()
 }
 
-// The address always names the round, so that it can be sent to a friend.
-tested claim router.query("round") == @name
-
-// After a link with a #, Back and Forward can change the address without loading a page. The round
-// on the screen then stays, and the address is put right.
-task name_the_address {
-  restart on @name, router.query("round")
-
-  router.replace("?round={@name}")
-}
-
 fn first_play() -> Play {
-  dealt = match code.parse(router.query("round") else @saves.latest_name) {
+  dealt = match code.parse(address.round_name else @saves.latest_name) {
     some(named) => deal.deal(named.level, named.seed) else random_deal(named.level)
     none => random_deal(profile.first_unbeaten())
   }
