@@ -7,7 +7,7 @@ limits site
   // A round's name deals its hiding places, so no view may deal one for itself.
   only site/src/game may use site/src/rules/deal.deal
 
-  // A question has to go if its round moves on, which only game.stet can tell.
-  only site/src/game may use widgets/dialog.confirm
+  // A question has to go if its round moves on, which confirm.stet sees to.
+  only site/src/confirm may use widgets/dialog.confirm
 
 ui site/

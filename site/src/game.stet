@@ -1,5 +1,4 @@
 // The round that's being played. Each tab has its own, and keeps those that it has left.
-import widgets/dialog
 import ./address
 import ./draft
 import ./profile
@@ -32,8 +31,8 @@ pub live open = @known.open()
 
 pub live sheet = advice.sheet_for(@known, @play.marks, @has_helper)
 
-// The play as it's saved.
-live progress = Saved.of(@play)
+// The play as it's saved. It has the player's own moves and marks, and none of the answers.
+pub live progress = Saved.of(@play)
 
 // Whether a new round would take the place of some unfinished work.
 pub live is_under_way =
@@ -66,19 +65,6 @@ pub fn peek(place: Place) { @play.round.peek(place) }
 pub fn call() {
   @play.round.call(@sheet.guess() else panic("the notebook has to have a place for everyone"))
   profile.record(@level, @stars.size)
-}
-
-// Asks the player about the round as it stands. If that moves on first, as it can at Back, the
-// question goes and counts as declined.
-pub fn confirm(title: Str, detail: Str = "", accept: Str, decline: Str) -> Bool {
-  asked_about = @progress
-  await race(
-    () => await dialog.confirm(title, detail: detail, accept: accept, decline: decline),
-    () => {
-      await until @progress != asked_about
-      false
-    },
-  )
 }
 
 pub fn toggle_placed(square: Square) { @play.marks.toggle_placed(square) }

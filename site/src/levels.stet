@@ -1,4 +1,5 @@
 // Choosing a level, and starting another round.
+import ./confirm { confirm }
 import ./draft
 import ./game
 import ./link
@@ -28,7 +29,7 @@ pub action new_round(level: Level) {
   skip if running
 
   if game.is_under_way {
-    if not await game.confirm("Give up this round?", accept: "Give up", decline: "Keep playing") {
+    if not await confirm("Give up this round?", accept: "Give up", decline: "Keep playing") {
       return
     }
   }

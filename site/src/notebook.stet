@@ -1,5 +1,6 @@
 // The notebook, which has a square for each child in each place.
 import icons { Icon }
+import ./confirm { confirm }
 import ./draft
 import ./game
 import ./grid { Grid }
@@ -74,7 +75,7 @@ pub view Notebook() {
 fn call_out() {
   if game.open.size > 1 and game.known.can_ask() {
     detail = "There are still {words.ways(game.open.size)} that they could be hiding, and you get only one call."
-    if not await game.confirm(
+    if not await confirm(
       "Call them out now?",
       detail: detail,
       accept: "Take the chance",
