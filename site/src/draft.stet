@@ -37,15 +37,14 @@ pub fn fill_from_hint() {
   @is_whisper = false
 }
 
+// game.stet calls this whenever the round moves on.
 pub fn clear() {
   @asked = none
   @topic = none
   @is_whisper = false
 }
 
-// The draft is cleared, so that a double click can't spend two steps.
 pub fn send() {
   question = @ready else return
   if @is_whisper { game.whisper(question) } else { game.ask(question) }
-  clear()
 }

@@ -43,28 +43,36 @@ pub fn shown_place(child: Child) -> Place? {
   if @revealed is some(dealt) { dealt.truth.place_of(child) } else { @sheet.place_of(child) }
 }
 
-pub fn start(level: Level) {
-  round = Round(random_deal(level))
-  @play = Play { round, marks: Marks(), has_helper: @has_helper, was_helped: false }
+// Each turn, call, new round and waking goes through here. A half-made question was meant for the
+// round as it stood, so it goes, and a double click can't spend two steps.
+fn move_on(change: fn(edit Play)) {
+  change(edit @play)
+  draft.clear()
 }
 
-pub fn ask(question: Question) { @play.round.ask(question) }
+pub fn start(level: Level) {
+  round = Round(random_deal(level))
+  move_on(it => it = Play { round, marks: Marks(), has_helper: it.has_helper, was_helped: false })
+}
 
-pub fn whisper(question: Question) { @play.round.whisper(question) }
+pub fn ask(question: Question) { move_on(it => it.round.ask(question)) }
+
+pub fn whisper(question: Question) { move_on(it => it.round.whisper(question)) }
+
+pub fn peek(place: Place) { move_on(it => it.round.peek(place)) }
+
+// The call is whatever the notebook shows at this moment.
+pub fn call() {
+  guess = @sheet.guess() else panic("the notebook has to have a place for everyone")
+  move_on(it => it.round.call(guess))
+  profile.record(@level, @stars.size)
+}
 
 pub live hint = advice.hint(@known)
 
 pub fn take_hint() -> Question? {
   if @hint is not none { @play.was_helped = true }
   @hint
-}
-
-pub fn peek(place: Place) { @play.round.peek(place) }
-
-// The call is whatever the notebook shows at this moment.
-pub fn call() {
-  @play.round.call(@sheet.guess() else panic("the notebook has to have a place for everyone"))
-  profile.record(@level, @stars.size)
 }
 
 pub fn toggle_placed(square: Square) { @play.marks.toggle_placed(square) }
@@ -101,8 +109,8 @@ fn catch_up() {
   if saved == @progress { return }
 
   dealt = deal.deal(named.level, named.seed) else panic("it was dealt before")
-  @play = saved.restore(dealt, profile.wants_helper)
-  draft.clear()
+  restored = saved.restore(dealt, profile.wants_helper)
+  move_on(it => it = restored)
 }
 
 fn first_play() -> Play {

@@ -1,6 +1,5 @@
 // Choosing a level, and starting another round.
 import ./confirm { confirm }
-import ./draft
 import ./game
 import ./link
 import ./profile
@@ -36,7 +35,6 @@ pub action new_round(level: Level) {
 
   game.start(level)
   link.hide_notice()
-  draft.clear()
   Window.focus("table")
   Window.scroll_to("top")
 }

@@ -1,7 +1,6 @@
 // The notebook, which has a square for each child in each place.
 import icons { Icon }
 import ./confirm { confirm }
-import ./draft
 import ./game
 import ./grid { Grid }
 import ./rules/advice
@@ -87,7 +86,6 @@ fn call_out() {
 
   game.call()
   if game.is_won { sound.cheer() } else { sound.clang() }
-  draft.clear()
   Window.focus("result")
 
   // On a phone, this brings the map back into sight for the ending.

@@ -123,7 +123,6 @@ fn send() {
 
 fn peek(place: Place) {
   game.peek(place)
-  draft.clear()
   Window.focus("children")
 }
 
