@@ -1,7 +1,7 @@
 import json
 import test_tabs { css, open_tab, role }
 import ./playing { ask, look, open_round, open_sample, place, press_square, rows, settle }
-import ./rules/deal { deal }
+import ./rules/samples { deal_of }
 import ./rules/saved { Saved }
 import ./rules/yard { Child }
 import ./words
@@ -23,7 +23,7 @@ test "each level has its own yard, glimpses and steps" {
 test "a link at each level opens its round, which the dealer's questions win from the radio" {
   set_time_limit(120s)
   level = each(Level.noon, :teatime, :sunset, :dusk, :night)
-  dealt = deal(level, 48_211) else panic("nothing was dealt")
+  dealt = deal_of(level, 48_211)
   tab = open_round("/?round={level.name}-48211")
   expect tab.texts(css(".place .name")) == dealt.yard.places.map(it => "{it.label}")
   expect tab.count(css(".sight path")) == dealt.yard.sights.size

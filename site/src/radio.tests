@@ -1,7 +1,7 @@
 import test_tabs { css }
 import ./playing { ask, look, open_round, open_sample, place, rows }
-import ./rules/deal { deal }
 import ./rules/question { topics_for }
+import ./rules/samples { deal_of }
 import ./rules/yard { Child }
 import ./words
 
@@ -26,7 +26,7 @@ test "nobody can be asked where they are themselves" {
 // The dealer's questions are proved to be among `topics_for`, and the view lists its keys by
 // itself.
 test "the radio has a key for just the topics that the dealer may use" {
-  dealt = deal(:teatime, 1) else panic("nothing was dealt")
+  dealt = deal_of(:teatime, 1)
   tab = open_round("/?round=teatime-1")
   for child in Child.all {
     tab.click("Call {child.label}")

@@ -1,7 +1,8 @@
 // The rules are proved to keep the secret. These test that the page draws nothing else.
 import test_tabs { BrowserTab, css }
 import ./playing { ask, open_round, place, press_square, whisper }
-import ./rules/deal { Level, deal }
+import ./rules/deal { Level }
+import ./rules/samples { deal_of }
 import ./rules/yard { Child }
 import ./words
 
@@ -35,7 +36,7 @@ fn attribute_if_any(tab: BrowserTab, selector: Str, name: Str) -> Text {
 test "without the helper, no answer changes a square, a tip or a face on the map" {
   set_time_limit(120s)
   level = each(Level.noon, :dusk)
-  dealt = deal(level, 48_211) else panic("nothing was dealt")
+  dealt = deal_of(level, 48_211)
   tab = open_round("/?round={level.name}-48211")
   tab.click("Helper")
   press_square(tab, "dev-laundry")

@@ -1,8 +1,8 @@
-import ./deal { Level, deal }
+import ./deal { Level }
 import ./marks { Marks }
 import ./question { topics_for }
 import ./round { Round }
-import ./samples { sample_round, where_is }
+import ./samples { deal_of, round_of, sample_round, where_is }
 import ./yard { Child }
 
 fn advice_for(round: Round, placed: [Square], has_helper: Bool = true) -> Advice {
@@ -34,15 +34,14 @@ test "only the helper says which answer the placements don't fit" {
 }
 
 test "the hints settle a round in par" {
-  var round =
-    Round(deal(each(Level.noon, :teatime, :dusk, :night), 5) else panic("nothing was dealt"))
+  var round = round_of(each(Level.noon, :teatime, :dusk, :night), 5)
   while hint(round.known) is some(question) { round.ask(question) }
   expect round.known.open().size == 1 and round.known.turns.size == round.known.par
 }
 
 // With two ways left, each child can either tell them apart in both or in neither.
 test "a seeker is stuck if everyone has the same two ways in mind" {
-  var round = Round(deal(:night, 0) else panic("nothing was dealt"))
+  var round = round_of(:night, 0)
   for asked in Child.all {
     for topic in topics_for(asked, round.known.talk.yard) {
       question = Question { asked, topic }
@@ -55,7 +54,7 @@ test "a seeker is stuck if everyone has the same two ways in mind" {
 }
 
 test "a way out becomes a dead end when there's no time left to hear what the children learn" {
-  var round = Round(deal(:noon, 75) else panic("nothing was dealt"))
+  var round = round_of(:noon, 75)
   for _ in 0..3 {
     round.ask(where_is(:elsie, :dev))
     expect advice_for(round, []) == :way_out and hint(round.known) is not none
@@ -83,7 +82,7 @@ test "a square was ruled out by the turn that took its last way" {
 // Ben and Dev know in the second of these twins, and not in the first.
 test "a child who knows gets a bulb only once the player could tell" {
   (seed, really_knows) = each((44_756, false), (132_243, true))
-  dealt = deal(:noon, seed) else panic("nothing was dealt")
+  dealt = deal_of(:noon, seed)
   var round = Round(dealt)
   round.ask(where_is(:elsie, :ada))
   everyone = Question { asked: :ben, topic: :everyone }
@@ -94,7 +93,7 @@ test "a child who knows gets a bulb only once the player could tell" {
 }
 
 test "a whisper can show that a child already knew" {
-  var round = Round(deal(:noon, 132_243) else panic("nothing was dealt"))
+  var round = round_of(:noon, 132_243)
   round.ask(where_is(:elsie, :ada))
   round.whisper(Question { asked: :dev, topic: :everyone })
   expect bulbs(round.known, true).has(:dev)
@@ -102,7 +101,7 @@ test "a whisper can show that a child already knew" {
 
 // The helper costs no star until a question is put together, so it mustn't show a bulb before then.
 test "nobody has a bulb before the first question, even after a peek" {
-  start = Round(deal(each(Level.all), each(0..4)) else panic("nothing was dealt"))
+  start = round_of(each(Level.all), each(0..4))
   expect bulbs(start.known, true).is_empty()
   for place in start.known.talk.yard.places {
     var round = copy start

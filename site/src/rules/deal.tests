@@ -1,8 +1,10 @@
+import ./samples { deal_of }
+
 test "every level deals a round that its solution settles" {
   set_time_limit(120s)
   seed: Seed = each(0, 1, 2, 3, 4, 5, 6, 7, 48_211, 999_999)
   for level in Level.all {
-    dealt = deal(level, seed) else panic("nothing was dealt")
+    dealt = deal_of(level, seed)
     expect dealt.yard.places.size == level.places and Set.of(dealt.glimpsed).size == level.glimpses
 
     var talk = Talk(dealt.yard)

@@ -2,8 +2,9 @@
 // made old links, and saved rounds, deal something else. Undo that, and don't update the test.
 import codec
 import sha256
-import ./deal { Deal, Level, Seed, deal }
+import ./deal { Deal, Level, Seed }
 import ./question { Exchange }
+import ./samples { deal_of }
 import ./yard { Child }
 
 fn spell_exchange(exchange: Exchange) -> Text {
@@ -18,7 +19,7 @@ fn spell_exchange(exchange: Exchange) -> Text {
 
 // All of a deal: its places, sights, hiders, glimpses and questions, with a line for each.
 fn spell(level: Level, seed: Seed) -> List<Text> {
-  dealt = deal(level, seed) else panic("nothing was dealt")
+  dealt = deal_of(level, seed)
   [
     dealt.yard.places.map(place => "{place.name}").join(" "),
     dealt.yard.sights.map(sight => "{sight.from.name}>{sight.to.name}").join(" "),

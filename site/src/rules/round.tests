@@ -1,4 +1,4 @@
-import ./samples { model_knows, sample_round, where_is }
+import ./samples { model_knows, round_of, sample_round, where_is }
 import ./way { all_ways }
 
 const truth = Way { ada: :tent, ben: :kennel, cleo: :oak, dev: :laundry, elsie: :shed }
@@ -195,7 +195,7 @@ test "any run of moves agrees with a slow model" (steps: List<Step>) {
 }
 
 test "so do three whispers, each at a different point in the talk" {
-  round = Round(deal.deal(:night, 1) else panic("nothing was dealt"))
+  round = round_of(:night, 1)
   expect_to_match_model(round, [
     :whisper(where_is(:dev, :ada)),
     :ask(where_is(:cleo, :ben)),

@@ -1,6 +1,6 @@
-// What the tests of the rules share: a small yard that can be worked through by hand, a round, and
-// a slow model of what a child knows.
-import ./deal { Deal, deal }
+// What the tests of the rules share: a small yard that can be worked through by hand, dealt rounds,
+// and a slow model of what a child knows.
+import ./deal { Deal, Level, Seed, deal }
 import ./question { Question }
 import ./round { Round }
 import ./way { Way }
@@ -36,6 +36,12 @@ pub fn who_is_at(asked: Child, place: Place) -> Question {
   Question { asked, topic: :who_is_at(place) }
 }
 
+pub fn deal_of(level: Level, seed: Seed) -> Deal {
+  deal(level, seed) else panic("nothing was dealt")
+}
+
+pub fn round_of(level: Level, seed: Seed) -> Round { Round(deal_of(level, seed)) }
+
 // The first level's round for seed 2, in which the seeker has seen Ben and Dev hide.
 //
 //     Ada    tent     sees the shed
@@ -43,7 +49,7 @@ pub fn who_is_at(asked: Child, place: Place) -> Question {
 //     Cleo   oak      sees the shed and the tent
 //     Dev    laundry  sees the oak and the tent
 //     Elsie  shed     sees the oak and the tent
-pub fn sample_deal() -> Deal { deal(:noon, 2) else panic("nothing was dealt") }
+pub fn sample_deal() -> Deal { deal_of(:noon, 2) }
 
 pub fn sample_round() -> Round { Round(sample_deal()) }
 

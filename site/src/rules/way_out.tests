@@ -1,7 +1,7 @@
 import ./advice { hint }
-import ./deal { Level, deal }
+import ./deal { Level, Seed }
 import ./round { Round }
-import ./samples { where_is, who_is_at }
+import ./samples { round_of, where_is, who_is_at }
 
 // This model asks every pair of questions in every open way, and counts the yeses. It gives each
 // first question with the fewest ways that some second one would be sure to leave.
@@ -20,8 +20,8 @@ fn model_ways_out(talk: Talk, open: [Way]) -> List<(Question, Int)> {
   })
 }
 
-fn played(level: Level, seed: Int, questions: [Question]) -> Round {
-  var round = Round(deal(level, seed) else panic("nothing was dealt"))
+fn played(level: Level, seed: Seed, questions: [Question]) -> Round {
+  var round = round_of(level, seed)
   for question in questions { round.ask(question) }
   round
 }
