@@ -1,6 +1,6 @@
 // An address opens the round that it names, or else the player is told that it didn't.
 import random
-import test_tabs { BrowserTab, css, open_tab, wait }
+import test_tabs { BrowserTab, css, wait }
 import ./playing { ask, open_round, open_sample }
 import ./rules/code
 import ./rules/deal { deal }

@@ -1,5 +1,5 @@
 import test_tabs { BrowserTab, css, open_tab, role, wait }
-import ./playing { ask, look, open_round, open_sample, settle }
+import ./playing { ask, open_round, open_sample, peek, settle }
 
 with test_tabs
 
@@ -88,7 +88,7 @@ test "every tip that the pointer can bring up, the keyboard can too" {
   set_time_limit(120s)
   tab = open_sample()
   ask(tab, "Ben", "where Ada is")
-  look(tab, "in the shed")
+  peek(tab, "in the shed")
   if each(false, true) {
     ask(tab, "Ada", "where Cleo is")
     tab.click("Call them out!")

@@ -1,6 +1,6 @@
 // The light bulbs on the Call keys of the children who know where everyone is.
 import test_tabs { BrowserTab, css, role, wait }
-import ./playing { ask, has_left, look, open_round, take_hint, whisper }
+import ./playing { ask, has_left, open_round, peek, take_hint, turns, whisper }
 import ./rules/yard { Child }
 
 with test_tabs
@@ -29,7 +29,7 @@ test "bulbs light as the children catch up, last over a reload, and go with a ne
   expect has_left(tab, "3 ways", "4 steps") and lit(tab) == [:elsie]
   ask(tab, "Ben", "where Elsie is")
   expect has_left(tab, "2 ways", "3 steps") and lit(tab) == [:dev, :elsie]
-  expect tab.texts(css(".turn .answer")) == ["I don’t know either.", "I don’t know."]
+  expect turns(tab, "answer") == ["I don’t know.", "I don’t know either."]
   tab.reload()
   expect lit(tab) == [:dev, :elsie]
   tab.click("Night, 0 stars")
@@ -42,7 +42,7 @@ test "a whisper teaches nobody enough for a bulb, where the same answer aloud do
   whisper(tab, "Ada", "where Ben is")
   expect has_left(tab, "3 ways", "4 steps") and lit(tab) == []
   ask(tab, "Ada", "where Ben is")
-  expect tab.texts(css(".turn .narrowed")) == ["nothing new", "6 → 3 ways"]
+  expect turns(tab, "narrowed") == ["6 → 3 ways", "nothing new"]
   expect lit(tab) == [:elsie]
 }
 
@@ -54,7 +54,7 @@ test "Hint may choose a child with a bulb, who can be asked aloud or in a whispe
   tab.click("Ask")
   expect has_left(tab, "2 ways", "3 steps") and lit(tab) == [:ada, :cleo]
   whisper(tab, "Cleo", "where everyone is")
-  expect tab.texts(css(".turn .answer")) == ["Yes, I know!", "Yes, I know!", "Yes, I know!"]
+  expect turns(tab, "answer") == ["Yes, I know!", "Yes, I know!", "Yes, I know!"]
 }
 
 test "the bulbs come and go with the helper" {
@@ -74,7 +74,7 @@ test "saying yes isn't enough for a bulb" {
   expect has_left(tab, "12 ways", "7 steps") and lit(tab) == []
   ask(tab, "Cleo", "where Dev is")
   expect has_left(tab, "6 ways", "6 steps") and lit(tab) == []
-  expect tab.texts(css(".turn .answer")) == ["Yes, I know!", "Yes, I know!"]
+  expect turns(tab, "answer") == ["Yes, I know!", "Yes, I know!"]
 }
 
 // Ben and Dev know from the first answer on, but in some of the five ways left they wouldn't.
@@ -82,7 +82,7 @@ test "a peek can show that a child already knew" {
   tab = open_round("/?round=noon-132243")
   ask(tab, "Elsie", "where Ada is")
   expect lit(tab) == []
-  look(tab, "in the barrel")
+  peek(tab, "in the barrel")
   expect lit(tab) == [:ben, :dev]
 }
 

@@ -1,5 +1,5 @@
 import test_tabs { css, role }
-import ./playing { advice, ask, look, open_sample, place, rows, settle }
+import ./playing { advice, ask, open_sample, peek, place, rows, settle }
 
 with test_tabs
 
@@ -49,7 +49,7 @@ test "the result lists the questions that the dealer found" {
 test "a peek is a moment of its own, at which a child learns nothing" {
   tab = open_sample()
   tab.click("Helper")
-  look(tab, "up the oak")
+  peek(tab, "up the oak")
   settle(tab)
   expect advice(tab) == "That settles it! Work out where everyone is, and place them."
   place(tab, ["ada-tent", "elsie-shed"])

@@ -1,6 +1,6 @@
 // The claim on the stars has to be told whether the player had help. This tests what it's told.
 import test_tabs { BrowserTab, css }
-import ./playing { ask, look, open_round, place, press_square }
+import ./playing { ask, open_round, peek, place, press_square }
 import ./rules/yard { Child }
 
 with test_tabs
@@ -27,7 +27,7 @@ fn take_step(tab: BrowserTab, step: Step) {
       ask(tab, child, topic)
     }
     :mark => press_square(tab, "ada-shed")
-    :peek => look(tab, "up the oak")
+    :peek => peek(tab, "up the oak")
     :reload => tab.reload()
   }
 }

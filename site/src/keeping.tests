@@ -1,7 +1,7 @@
 // Nothing that a player makes of a round is lost, unless they agree to give it up.
 import test_tabs { BrowserTab, css }
 import ./playing {
-  ask, has_left, look, open_round, open_sample, place, press_square, settle, whisper,
+  ask, has_left, open_round, open_sample, peek, place, press_square, reply, turns, whisper,
 }
 
 with test_tabs
@@ -12,7 +12,7 @@ fn do_work(tab: BrowserTab, work: Work) {
   match work {
     :question => ask(tab, "Ben", "where Ada is")
     :whisper => whisper(tab, "Ben", "where Ada is")
-    :peek => look(tab, "up the oak")
+    :peek => peek(tab, "up the oak")
     :placement => press_square(tab, "cleo-oak")
     :cross => {
       tab.click("Cross out")
@@ -89,7 +89,7 @@ test "a reload turns the switch off, and refunds no whisper" {
   tab = open_round("/?round=night-1")
   whisper(tab, "Dev", "where Ada is")
   whisper(tab, "Elsie", "where Ben is")
-  look(tab, "in the kennel")
+  peek(tab, "in the kennel")
   tab.click("Whisper")
   tab.reload()
   expect not tab.is_checked("Whisper") and tab.is_visible("1 whisper left")
@@ -114,10 +114,10 @@ test "a round that was saved before there were whispers resumes with them all" {
   tab.store(:session, "round", saved, is_heard: false)
   tab.store(:session, "rounds", `{"noon-2":` + saved + `}`, is_heard: false)
   tab.reload()
-  expect tab.texts(css(".turn .question")) == ["1. Ben, do you know where Ada is?"]
+  expect turns(tab, "question") == ["1. Ben, do you know where Ada is?"]
   expect has_left(tab, "4 ways", "4 steps") and tab.is_visible("1 whisper left")
   whisper(tab, "Ada", "where Ben is")
-  expect tab.texts(css(".screen .reply")) == ["Yes, I know!"]
+  expect reply(tab) == "Yes, I know!"
 }
 
 // Back can wake a page that the browser had frozen, after a later page in the same tab has played

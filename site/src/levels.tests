@@ -1,6 +1,9 @@
 import json
 import test_tabs { css, open_tab, role }
-import ./playing { ask, look, open_round, open_sample, place, press_square, rows, settle }
+import ./playing {
+  ask, on_map, open_round, open_sample, peek, place, place_correctly, press_square, reply, rows,
+  settle, ways_left,
+}
 import ./rules/samples { deal_of }
 import ./rules/saved { Saved }
 import ./rules/yard { Child }
@@ -13,7 +16,7 @@ test "each level has its own yard, glimpses and steps" {
     each(("Teatime", 6, 24, 8), ("Sunset", 7, 60, 10), ("Dusk", 6, 120, 11), ("Night", 6, 720, 13))
   tab = open_sample()
   tab.click("{level}, 0 stars")
-  expect tab.count(css(".place")) == places and tab.texts(css(".count")) == ["{ways} ways left"]
+  expect tab.count(css(".place")) == places and ways_left(tab) == "{ways} ways left"
   expect tab.is_visible("Pip is {steps} steps from the can")
   expect tab.address().starts_with("/?round={level.lower_ascii()}-")
 }
@@ -28,21 +31,19 @@ test "a link at each level opens its round, which the dealer's questions win fro
   expect tab.texts(css(".place .name")) == dealt.yard.places.map(it => "{it.label}")
   expect tab.count(css(".sight path")) == dealt.yard.sights.size
   expect tab.count(css(".hider")) == level.glimpses
-  for spot in dealt.glimpsed {
-    expect tab.count(css("[data-place={spot.name}] .hider")) == 1
-  }
+  for spot in dealt.glimpsed { expect tab.count(on_map(spot.name, part: ".hider")) == 1 }
 
   for exchange in dealt.solution {
     ask(tab, exchange.question.asked.label, words.about(exchange.question.topic))
-    expect (tab.texts(css(".screen .reply")) == ["Yes, I know!"]) == exchange.knew
+    expect (reply(tab) == "Yes, I know!") == exchange.knew
   }
 
-  expect tab.texts(css(".count")) == ["1 way left"]
+  expect ways_left(tab) == "1 way left"
   tab.click("Call them out!")
   expect tab.is_visible("It took {dealt.solution.size} questions. Par is {dealt.solution.size}.")
   for child in Child.all {
     spot = dealt.truth.place_of(child)
-    expect tab.count(css("[data-place={spot.name}] .hider .child-{child.name}")) == 1
+    expect tab.count(on_map(spot.name, part: ".hider .child-{child.name}")) == 1
   }
 }
 
@@ -63,7 +64,7 @@ test "a round in progress is only given up on purpose, and leaves nothing behind
 test "a reload keeps the round, the marks and the ending" {
   tab = open_sample()
   ask(tab, "Ben", "where Ada is")
-  look(tab, "up the oak")
+  peek(tab, "up the oak")
   press_square(tab, "ada-shed")
   (said, marked) = (tab.texts(css(".turn p")), rows(tab))
   tab.reload()
@@ -112,7 +113,7 @@ test "two tabs play their own rounds, and share their best stars" {
   first.click("Helper")
   settle(first)
   settle(second)
-  place(first, ["ada-tent", "cleo-oak", "elsie-shed"])
+  place_correctly(first)
   first.click("Call them out!")
   second.click("Call them out!")
   expect first.count(css(".earned")) == 3 and second.count(css(".earned")) == 2
@@ -136,7 +137,7 @@ test "saved text that makes no sense doesn't stop the page" {
   tab.store(:session, "rounds", `{"noon-2":{"moves":[{"ask":5}]}}`)
   tab.store(:local, "profile", `{"best":{"noon":99,"dusk":-1}}`)
   tab.reload()
-  expect tab.texts(css(".count")) == ["6 ways left"] and tab.count(css(".levels button")) == 5
+  expect ways_left(tab) == "6 ways left" and tab.count(css(".levels button")) == 5
 }
 
 test "help is remembered over a reload, and forgotten in the next round" {
@@ -146,7 +147,7 @@ test "help is remembered over a reload, and forgotten in the next round" {
   tab.reload()
   expect not tab.is_checked("Helper")
   settle(tab)
-  place(tab, ["ada-tent", "cleo-oak", "elsie-shed"])
+  place_correctly(tab)
   tab.click("Call them out!")
   expect tab.count(css(".earned")) == 2
   tab.click("Another round")
@@ -160,7 +161,7 @@ test "an older save opens, and a helper that comes on with it costs the third st
   tab = open_sample()
   tab.click("Helper")
   settle(tab)
-  place(tab, ["ada-tent", "cleo-oak", "elsie-shed"])
+  place_correctly(tab)
   if has_called { tab.click("Call them out!") }
 
   saves = json.decode<Map<Text, Saved>>(tab.stored(:session, "rounds") else "")
@@ -182,11 +183,11 @@ test "an older save opens, and a helper that comes on with it costs the third st
 test "a win at Night leads to no other level, and an address with no round comes back to it" {
   set_time_limit(120s)
   tab = open_round("/?round=night-48211")
-  expect tab.texts(css(".count")) == ["720 ways left"]
+  expect ways_left(tab) == "720 ways left"
   for ways in [360, 192, 96, 48, 24, 12, 6, 3, 1] {
     tab.click("Hint")
     tab.click("Ask")
-    expect tab.texts(css(".count")) == ["{ways.with_noun("way", "ways")} left"]
+    expect ways_left(tab) == "{ways.with_noun("way", "ways")} left"
   }
 
   tab.click("Call them out!")

@@ -1,6 +1,6 @@
 // Looking at the map shows a place's view, and changes nothing else.
 import test_tabs { BrowserTab, css }
-import ./playing { open_sample, settle }
+import ./playing { on_map, open_sample, settle }
 
 with test_tabs
 
@@ -29,7 +29,7 @@ fn play_of(tab: BrowserTab) -> (List<Text>, List<Text>, Text?) {
 }
 
 fn look_at(tab: BrowserTab, look: Look, name: Str) {
-  place = css("[data-place={name}]")
+  place = on_map(name)
   match look {
     :tap => {
       tab.tap(place)
@@ -61,6 +61,6 @@ test "a mouse and the keyboard still choose a place after a tap" {
   look_at(tab, :tap, "oak")
   tab.press("enter")
   expect tab.texts(css(".chosen .name")) == ["Oak"]
-  tab.click(css("[data-place=shed]"))
+  tab.click(on_map("shed"))
   expect tab.texts(css(".chosen .name")) == ["Shed"]
 }

@@ -1,6 +1,8 @@
 // What the page says and offers once the player can foresee every answer.
 import test_tabs { css }
-import ./playing { advice, ask, has_left, look, open_round, place, take_hint }
+import ./playing {
+  advice, ask, has_left, open_round, peek, place, reply, take_hint, turns, ways_left,
+}
 
 with test_tabs
 
@@ -22,7 +24,7 @@ test "Hint leads out of a lull that two questions can end, and costs the third s
 
   expect ways_out.has(take_hint(tab))
   tab.click("Ask")
-  expect tab.texts(css(".screen .reply")) == ["Yes, I know!"] and has_left(tab, "2 ways", "3 steps")
+  expect reply(tab) == "Yes, I know!" and has_left(tab, "2 ways", "3 steps")
   expect take_hint(tab).starts_with("Ben, ")
   tab.click("Ask")
   expect has_left(tab, "1 way", "2 steps")
@@ -66,7 +68,7 @@ test "a lull that takes three questions to end is neither a way out nor a dead e
   ask(tab, "Cleo", "who is in the shed")
   ask(tab, "Ada", "where Cleo is")
   expect has_left(tab, "1 way", "3 steps")
-  expect tab.texts(css(".turn .answer")).reversed()
+  expect turns(tab, "answer")
     == ["Yes, I know!", "Yes, I know!", "I don’t know.", "I don’t know either.", "Yes, I know!"]
 }
 
@@ -74,7 +76,7 @@ test "once the peek is spent, the advice in a lull doesn't offer it" {
   tab = open_round("/?round=teatime-110")
   ask(tab, "Cleo", "who is in the barrel")
   ask(tab, "Elsie", "who is in the tent")
-  look(tab, "in the tent")
+  peek(tab, "in the tent")
   expect has_left(tab, "2 ways", "4 steps") and tab.is_disabled("Hint")
   expect advice(tab) == "{no_way_out} You may have to guess."
 }
@@ -82,12 +84,12 @@ test "once the peek is spent, the advice in a lull doesn't offer it" {
 test "a way out is still offered after the peek" {
   tab = open_round("/?round=noon-75")
   ask(tab, "Elsie", "where Dev is")
-  look(tab, "in the tent")
+  peek(tab, "in the tent")
   expect has_left(tab, "2 ways", "2 steps") and advice(tab) == way_out
   for _ in 0..2 {
     tab.click("Hint")
     tab.click("Ask")
   }
 
-  expect tab.texts(css(".count")) == ["1 way left"]
+  expect ways_left(tab) == "1 way left"
 }

@@ -1,6 +1,6 @@
 import math { tau }
 import test_tabs { BrowserTab, css }
-import ./playing { open_round, open_sample }
+import ./playing { on_map, open_round, open_sample }
 
 with test_tabs
 
@@ -19,7 +19,7 @@ test "the map draws each view, with an arrow for each direction" {
 
 test "pointing at a place lights up what it sees, and not what sees it" {
   tab = open_sample()
-  tab.hover(css("[data-place=oak]"))
+  tab.hover(on_map("oak"))
   expect tab.texts(css("figcaption")) == ["The oak sees the shed and the tent."]
   expect tab.texts(css(".seen .name")) == ["Shed", "Tent", "Oak"]
   expect tab.count(css(".sight.lit")) == 2
@@ -28,8 +28,8 @@ test "pointing at a place lights up what it sees, and not what sees it" {
 test "only the children who were glimpsed are on the map" {
   tab = open_sample()
   expect tab.count(css(".hider")) == 2
-  expect tab.count(css("[data-place=kennel] .hider .child-ben")) == 1
-  expect tab.count(css("[data-place=laundry] .hider .child-dev")) == 1
+  expect tab.count(on_map("kennel", part: ".hider .child-ben")) == 1
+  expect tab.count(on_map("laundry", part: ".hider .child-dev")) == 1
 }
 
 test "an address that names no round deals one at the first level" {
@@ -38,13 +38,13 @@ test "an address that names no round deals one at the first level" {
 }
 
 // The numbers in an element's transform, such as "translate(3 4) rotate(90)".
-fn transform_of(tab: BrowserTab, selector: Str) -> List<F64> {
-  text = tab.attribute(css(selector), "transform") else panic("it has no transform")
+fn transform_of(tab: BrowserTab, target: Str) -> List<F64> {
+  text = tab.attribute(target, "transform") else panic("it has no transform")
   text.replace("(", " ").replace(")", " ").words().list().filter_map(word => word.to_float())
 }
 
 fn is_beside(tab: BrowserTab, place: Str, x: F64, y: F64) -> Bool {
-  middle = transform_of(tab, "[data-place={place}]")
+  middle = transform_of(tab, on_map(place))
   (x - middle[0]).hypot(y - middle[1]) < 73.0
 }
 
@@ -52,8 +52,8 @@ test "a one-way arrow starts at the place that sees, and ends at the place that'
   (from, to) = each(("oak", "tent"), ("kennel", "oak"), ("laundry", "tent"), ("laundry", "oak"))
   tab = open_sample()
   line = ".sight[data-from={from}][data-to={to}]"
-  [x, y, degrees] = transform_of(tab, line) else panic("the transform has another form")
-  (length, angle) = (transform_of(tab, "{line} path")[0], degrees * tau / 360.0)
+  [x, y, degrees] = transform_of(tab, css(line)) else panic("the transform has another form")
+  (length, angle) = (transform_of(tab, css("{line} path"))[0], degrees * tau / 360.0)
   expect is_beside(tab, from, x, y)
   expect is_beside(tab, to, x + length * angle.cos(), y + length * angle.sin())
 }
@@ -61,7 +61,7 @@ test "a one-way arrow starts at the place that sees, and ends at the place that'
 test "a mouse click, Enter and Space choose a place as the topic" {
   tab = open_round("/?round=noon-14")
   tab.click("Hint")
-  oak = css("[data-place=oak]")
+  oak = on_map("oak")
   key = each(none, some("enter"), some("space"))
   if key is some(name) { tab.press_in(oak, name) } else { tab.click(oak) }
   expect tab.texts(css(".screen .line")) == ["Ada, do you know who is up the oak?"]

@@ -1,6 +1,6 @@
 // The one peek, which takes two steps.
 import test_tabs { css, role }
-import ./playing { advice, ask, has_left, open_sample, whisper }
+import ./playing { advice, ask, has_left, open_sample, ways_left, whisper }
 
 with test_tabs
 
@@ -15,7 +15,7 @@ test "a peek can take the last two steps, and settle the round" {
   for is_reloaded in [false, true] {
     if is_reloaded { tab.reload() }
     expect tab.texts(css(".screen p")) == ["You run and look.", "Elsie is in the shed."]
-    expect tab.is_visible("Pip is at the can!") and tab.texts(css(".count")) == ["1 way left"]
+    expect tab.is_visible("Pip is at the can!") and ways_left(tab) == "1 way left"
     expect advice(tab) == "That settles it!"
   }
 

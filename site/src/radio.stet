@@ -121,7 +121,7 @@ fn send() {
   Window.focus("children")
 }
 
-fn peek(place: Place) {
+fn send_peek(place: Place) {
   game.peek(place)
   Window.focus("children")
 }
@@ -133,7 +133,7 @@ view PeekMenu() {
     view label() { <Icon name={icons.eye}/> "Peek" }
     <p class="price">"Once a round, for {peek_steps} steps"</p>
     for place in @places {
-      <menus.MenuItem on.click={peek(place)}>"Look {words.at(place)}"</menus.MenuItem>
+      <menus.MenuItem on.click={send_peek(place)}>"Look {words.at(place)}"</menus.MenuItem>
     }
   </menus.Menu>
 }

@@ -1,5 +1,7 @@
 import test_tabs { css }
-import ./playing { ask, look, open_round, open_sample, place, rows }
+import ./playing {
+  ask, on_map, open_round, open_sample, peek, place, place_correctly, rows, turns, ways_left,
+}
 import ./rules/question { topics_for }
 import ./rules/samples { deal_of }
 import ./rules/yard { Child }
@@ -39,7 +41,7 @@ test "the radio has a key for just the topics that the dealer may use" {
 test "a place on the map can be clicked to ask about it" {
   tab = open_sample()
   tab.click("Call Ben")
-  tab.click(css("[data-place=oak]"))
+  tab.click(on_map("oak"))
   tab.click("Ask")
   expect tab.texts(css(".screen p")) == ["Ben, do you know who is up the oak?", "Yes, I know!"]
 }
@@ -75,16 +77,16 @@ test "a double click asks once" {
 
 test "a peek shows who is there, and there's only one" {
   tab = open_sample()
-  look(tab, "up the oak")
+  peek(tab, "up the oak")
   expect tab.texts(css(".turn p")) == ["1. You peeked.", "Cleo is up the oak.", "6 → 2 ways"]
-  expect tab.count(css("[data-place=oak] .hider .child-cleo")) == 1
+  expect tab.count(on_map("oak", part: ".hider .child-cleo")) == 1
   expect tab.is_disabled("Peek")
 }
 
 test "the radio goes dead when the steps run out" {
   tab = open_sample()
   for _ in 0..5 { ask(tab, "Ben", "where Ada is") }
-  tab.click(css("[data-place=oak]"))
+  tab.click(on_map("oak"))
   expect tab.is_disabled("Call Ada") and tab.is_disabled("Ask") and tab.is_disabled("Peek")
   expect tab.count(css(".chosen")) == 0
 }
@@ -109,15 +111,15 @@ test "hints fill in questions that settle the round, and cost the third star" {
     tab.click("Ask")
   }
 
-  expect tab.is_disabled("Hint") and tab.texts(css(".count")) == ["1 way left"]
-  place(tab, ["ada-tent", "cleo-oak", "elsie-shed"])
+  expect tab.is_disabled("Hint") and ways_left(tab) == "1 way left"
+  place_correctly(tab)
   tab.click("Call them out!")
   expect tab.count(css(".earned")) == 2
 }
 
 test "a peek at an empty place crosses out its row" {
   tab = open_round("/?round=teatime-1")
-  look(tab, "behind the laundry")
+  peek(tab, "behind the laundry")
   expect tab.texts(css(".turn p"))
     == ["1. You peeked.", "Nobody is behind the laundry.", "24 → 6 ways"]
   expect rows(tab)[2] == "xxxxx"
@@ -126,9 +128,9 @@ test "a peek at an empty place crosses out its row" {
 test "a question can be asked with the keyboard alone" {
   tab = open_sample()
   tab.press_in("Call Ben", "enter")
-  tab.press_in(css("[data-place=tent]"), "space")
+  tab.press_in(on_map("tent"), "space")
   tab.press_in("Ask", "enter")
-  expect tab.texts(css(".turn .question")) == ["1. Ben, do you know who is in the tent?"]
+  expect turns(tab, "question") == ["1. Ben, do you know who is in the tent?"]
   expect tab.is_focused(css("#children"))
 }
 
@@ -138,7 +140,7 @@ test "a half-made question stays through marks and the helper's switch, and goes
   place(tab, ["ada-tent", "elsie-shed"])
   tab.click("Helper")
   expect tab.is_visible("…, do you know who is up the oak?")
-  look(tab, "up the oak")
+  peek(tab, "up the oak")
   expect tab.count(css(".key[aria-pressed=true]")) == 0
 
   tab.click("Ask who is in the tent")

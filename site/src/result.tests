@@ -1,5 +1,8 @@
 import test_tabs { css, role }
-import ./playing { ask, look, open_round, open_sample, place, settle }
+import ./playing {
+  advice, ask, on_map, open_round, open_sample, peek, place, place_correctly, settle, turns,
+  ways_left,
+}
 
 with test_tabs
 
@@ -31,7 +34,7 @@ test "the third star needs the helper to have been off for every answer" {
     for _ in 0..2 { tab.click("Helper") }
   }
 
-  place(tab, ["ada-tent", "cleo-oak", "elsie-shed"])
+  place_correctly(tab)
   tab.click("Call them out!")
   expect tab.count(css(".earned")) == if glances { 2 } else { 3 }
 }
@@ -44,14 +47,14 @@ test "picking the first question by the helper's warnings costs the third star" 
   tab.click("Ask where Ada is")
   tab.click("Helper")
   settle(tab)
-  place(tab, ["ada-tent", "cleo-oak", "elsie-shed"])
+  place_correctly(tab)
   tab.click("Call them out!")
   expect tab.count(css(".earned")) == 2
 }
 
 test "a guess has to be confirmed, and a lucky one earns one star" {
   tab = open_sample()
-  place(tab, ["ada-tent", "cleo-oak", "elsie-shed"])
+  place_correctly(tab)
   tab.click("Call them out!")
   tab.click("Keep asking")
   expect tab.count(css(".result")) == 0
@@ -69,8 +72,7 @@ test "a wrong call kicks the can, and shows where everyone was" {
   expect tab.is_visible("Clang! Pip kicked the can.") and tab.count(css(".path.kicked")) == 1
   expect tab.texts(css(".mistakes li"))
     == ["Ada was in the tent, not the shed.", "Elsie was in the shed, not the tent."]
-  expect tab.count(css("[data-place=tent] .hider .child-ada")) == 1
-    and tab.count(css(".hider")) == 5
+  expect tab.count(on_map("tent", part: ".hider .child-ada")) == 1 and tab.count(css(".hider")) == 5
 }
 
 test "Pip takes a step for a question, and two for a peek" {
@@ -78,7 +80,7 @@ test "Pip takes a step for a question, and two for a peek" {
   expect tab.count(css(".stone:not(.trodden)")) == 5
     and tab.is_visible("Pip is 5 steps from the can")
   ask(tab, "Ben", "where Ada is")
-  look(tab, "up the oak")
+  peek(tab, "up the oak")
 
   // He's on the third of five stones, which are 126 apart and start at 50.
   expect (tab.attribute(css(".pip"), "style") else "").contains("428px")
@@ -99,11 +101,11 @@ test "a player who has run out of useful questions is told so, and can still pee
 
   ask(tab, "Ben", "where Cleo is")
   for child in ["Ben", "Dev"] { ask(tab, "Cleo", "where {child} is") }
-  expect tab.texts(css(".count")) == ["2 ways left"] and tab.is_disabled("Hint")
-  expect tab.has_text(css(".advice"), "It’s time to peek, or to guess.")
+  expect ways_left(tab) == "2 ways left" and tab.is_disabled("Hint")
+  expect advice(tab).contains("It’s time to peek, or to guess.")
 
   for _ in 0..2 { ask(tab, "Ben", "where Cleo is") }
-  expect tab.has_text(css(".advice"), "You’ll have to guess.") and tab.is_disabled("Peek")
+  expect advice(tab).contains("You’ll have to guess.") and tab.is_disabled("Peek")
 }
 
 // The player saw Ben and Elsie hide, and so knows that Ada will say yes. Ben doesn't know that, and
@@ -111,22 +113,21 @@ test "a player who has run out of useful questions is told so, and can still pee
 test "a player isn't told to give up while an answer could teach the children something" {
   tab = open_round("/?round=noon-75")
   ask(tab, "Elsie", "where Dev is")
-  advice = tab.texts(css(".advice"))
+  in_lull = advice(tab)
   ask(tab, "Ada", "where Cleo is")
   ask(tab, "Ben", "where Dev is")
-  expect tab.texts(css(".narrowed")) == ["2 → 1 way", "nothing new", "6 → 2 ways"]
+  expect turns(tab, "narrowed") == ["6 → 2 ways", "nothing new", "2 → 1 way"]
   tab.click("Call them out!")
   expect tab.is_visible("It took 3 questions. Par is 3.")
-  expect advice == [
-    "You can foresee every answer, but the right one would teach the children something, and then they could tell you more.",
-  ]
+  expect in_lull
+    == "You can foresee every answer, but the right one would teach the children something, and then they could tell you more."
 }
 
 test "with no steps left, a guess needs no confirming" {
   tab = open_sample()
   for _ in 0..5 { ask(tab, "Ben", "where Ada is") }
-  expect tab.has_text(css(".advice"), "There’s no time for more questions.")
-  place(tab, ["ada-tent", "cleo-oak", "elsie-shed"])
+  expect advice(tab).contains("There’s no time for more questions.")
+  place_correctly(tab)
   tab.click("Call them out!")
   expect tab.is_visible("That was a lucky guess, with 4 ways still open.")
 }

@@ -1,6 +1,6 @@
 // The rules are proved to keep the secret. These test that the page draws nothing else.
 import test_tabs { BrowserTab, css }
-import ./playing { ask, open_round, place, press_square, whisper }
+import ./playing { ask, cell, on_grid, on_map, open_round, place, press_square, ways_left, whisper }
 import ./rules/deal { Level }
 import ./rules/samples { deal_of }
 import ./rules/yard { Child }
@@ -14,22 +14,21 @@ fn squares_and_faces(tab: BrowserTab) -> List<Text> {
   for label in tab.texts(css(".place .name")) {
     place = label.lower_ascii()
     for child in Child.all {
-      square = "[data-square={child.name}-{place}]"
-      found.push(tab.name_of(css(square)))
-      found.push(attribute_if_any(tab, "{square} .dot", "style"))
-      found.push(attribute_if_any(tab, "td:has({square})", "data-tip"))
-      found.push(
-        attribute_if_any(tab, "[data-place={place}] .hider:has(.child-{child.name})", "class")
-      )
+      square = "{child.name}-{place}"
+      face = on_map(place, part: ".hider:has(.child-{child.name})")
+      found.push(tab.name_of(on_grid(square)))
+      found.push(attribute_if_any(tab, on_grid(square, part: ".dot"), "style"))
+      found.push(attribute_if_any(tab, cell(square), "data-tip"))
+      found.push(attribute_if_any(tab, face, "class"))
     }
   }
 
   found
 }
 
-fn attribute_if_any(tab: BrowserTab, selector: Str, name: Str) -> Text {
-  if tab.count(css(selector)) == 0 { return "" }
-  tab.attribute(css(selector), name) else ""
+fn attribute_if_any(tab: BrowserTab, target: Str, name: Str) -> Text {
+  if tab.count(target) == 0 { return "" }
+  tab.attribute(target, name) else ""
 }
 
 // In both rounds Dev is behind the laundry, and Elsie isn't in the shed.
@@ -47,7 +46,7 @@ test "without the helper, no answer changes a square, a tip or a face on the map
     expect squares_and_faces(tab) == before
   }
 
-  expect tab.texts(css(".count")) == ["1 way left"] and tab.is_disabled("Call them out!")
+  expect ways_left(tab) == "1 way left" and tab.is_disabled("Call them out!")
   tab.click("Helper")
   expect squares_and_faces(tab) != before and not tab.is_disabled("Call them out!")
 }
@@ -78,7 +77,7 @@ fn open_twins(seed: Int, twin: Int, has_helper: Bool) -> (BrowserTab, BrowserTab
 test "two rounds that hide the children differently look the same until the call" {
   set_time_limit(120s)
   (one, other) = open_twins(44_756, 132_243, each(true, false))
-  in_both(one, other, tab => tab.hover(css("[data-place=kennel]")))
+  in_both(one, other, tab => tab.hover(on_map("kennel")))
   in_both(one, other, tab => tab.click("Hint"))
   in_both(one, other, tab => ask(tab, "Elsie", "where Ada is"))
   in_both(one, other, tab => ask(tab, "Cleo", "where Dev is"))
@@ -114,7 +113,7 @@ test "so do they after a peek, and once the steps have run out" {
   }
 
   in_both(one, other, tab => place(tab, ["ben-tent", "dev-oak"]))
-  expect one.is_visible("Pip is at the can!") and one.texts(css(".count")) == ["2 ways left"]
+  expect one.is_visible("Pip is at the can!") and ways_left(one) == "2 ways left"
   one.click("Call them out!")
   other.click("Call them out!")
   expect one.is_visible("Found them all!") and other.is_visible("Clang! Pip kicked the can.")

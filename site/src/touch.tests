@@ -1,21 +1,11 @@
 // The page on a phone, which has no pointer to rest on a square and no keyboard.
-import test_tabs { BrowserTab, css, open_blank_tab, wait }
-import ./playing { ask, look, place, rows, settle }
+import test_tabs { css, wait }
+import ./playing {
+  ask, cell, is_on_screen, on_map, open_on_phone, peek, place_correctly, rows, settle, turns,
+}
 import ./rules/yard { Child }
 
 with test_tabs
-
-fn open_on_phone(address: Str, width: Int = 390) -> BrowserTab {
-  tab = open_blank_tab()
-  tab.add_touch_screen()
-  tab.resize(width, 800)
-  tab.visit(address)
-  tab.tap("Ready or not!")
-  tab.tap("Sound")
-  tab
-}
-
-fn cell(square: Str) -> Text { css("td:has([data-square={square}])") }
 
 const oak_reason = "With Ada up the oak, Ben would have said yes to question 1."
 
@@ -39,19 +29,12 @@ test "without the helper, the same tap places the child and gives no reason" {
   expect rows(tab)[3] == "Px.x." and not tab.is_visible(oak_reason)
 }
 
-fn is_on_screen(tab: BrowserTab, sentence: Str, width: Int) -> Bool {
-  target = css("body *", text: sentence)
-  not tab.overflows_horizontally(target) and tab.bounding_boxes(target).all(box => {
-    0.0 <= box.x <= F64(width) - box.width and 0.0 <= box.y <= 800.0 - box.height
-  })
-}
-
 // The hints settle this round, so there are crosses all round the notebook's edge.
 test "a tap shows, whole and on screen, each reason that the pointer can bring up" {
   set_time_limit(240s)
   width = each(320, 390)
   tab = open_on_phone("/?round=dusk-48211", width: width)
-  look(tab, "in the shed")
+  peek(tab, "in the shed")
   while tab.is_enabled("Hint") {
     tab.tap("Hint")
     tab.tap("Ask")
@@ -105,7 +88,7 @@ test "a finger that scrolls the page isn't a tap" {
 test "a question can be whispered by touch, and a tap gives the reason for its cross" {
   tab = open_on_phone("/?round=noon-2", width: 320)
   for key in ["Whisper", "Call Ben", "Ask where Ada is", "Ask"] { tab.tap(key) }
-  expect tab.texts(css(".turn .question")) == ["1. Ben, do you know where Ada is? whispered"]
+  expect turns(tab, "question") == ["1. Ben, do you know where Ada is? whispered"]
   tab.tap(cell("ada-oak"))
   expect tab.is_visible(oak_reason)
 }
@@ -150,8 +133,6 @@ test "How to play says what earns each star, and so that Hint costs one" {
   )
 }
 
-fn on_map(place: Str) -> Text { css("[data-place={place}]") }
-
 test "each tap on a place lights its view, and leaves the question alone" {
   tab = open_on_phone("/?round=noon-14")
   tab.tap("Hint")
@@ -171,7 +152,7 @@ test "looking round the map with the helper on costs no star" {
   expect tab.texts(css(".screen .line")) == ["Ben, do you know …?"]
   tab.tap("Helper")
   settle(tab)
-  place(tab, ["ada-tent", "cleo-oak", "elsie-shed"])
+  place_correctly(tab)
   tab.tap("Call them out!")
   expect tab.count(css(".earned")) == 3
 }

@@ -1,17 +1,13 @@
 // Whispering a question, so that only the player hears the answer.
 import test_tabs { BrowserTab, css }
 import ./playing {
-  advice, ask, has_left, look, open_round, open_sample, place, rows, settle, take_hint, whisper,
+  advice, ask, cell, has_left, open_round, open_sample, peek, place, place_correctly, reply, rows,
+  settle, take_hint, turns, whisper,
 }
 
 with test_tabs
 
-fn reply(tab: BrowserTab) -> Text { tab.texts(css(".screen .reply")).join("") }
-
 fn whispers_left(tab: BrowserTab) -> Text { tab.texts(css("#whispers-left")).join("") }
-
-// One part of each turn, with the oldest first.
-fn turns(tab: BrowserTab, part: Str) -> List<Text> { tab.texts(css(".turn .{part}")).reversed() }
 
 test "How to play says what a whisper is, and why it's worth spending" {
   tab = open_sample()
@@ -41,7 +37,7 @@ test "a whisper narrows the player's ways, and the next child hasn't heard it" {
   expect reply(tab) == "I don’t know." and has_left(tab, "4 ways", "4 steps")
   expect whispers_left(tab) == "0 whispers left"
   expect not tab.is_checked("Whisper") and tab.is_disabled("Whisper")
-  expect tab.attribute(css("td:has([data-square=ada-oak])"), "data-tip")
+  expect tab.attribute(cell("ada-oak"), "data-tip")
     == "With Ada up the oak, Ben would have said yes to question 1."
   expect advice(tab)
     == "The children hear all but your whispers, so they may know more than they can see. Par is 3."
@@ -222,7 +218,7 @@ test "the switch goes off after a whisper or a peek, and with a new round" {
   whisper(tab, "Ben", "where Ada is")
   expect not tab.is_checked("Whisper")
   tab.click("Whisper")
-  look(tab, "in the shed")
+  peek(tab, "in the shed")
   expect not tab.is_checked("Whisper") and whispers_left(tab) == "1 whisper left"
   tab.click("Whisper")
   tab.click("New round")
@@ -254,7 +250,7 @@ test "a helper that works through only a whisper still costs the third star" {
   whisper(tab, "Ben", "where Ada is")
   for _ in 0..2 { tab.click("Helper") }
   settle(tab)
-  place(tab, ["ada-tent", "cleo-oak", "elsie-shed"])
+  place_correctly(tab)
   tab.click("Call them out!")
   expect tab.texts(css(".stars li:not(.earned)")) == ["Missed: Certain with no helper or hints"]
 }
