@@ -1,8 +1,6 @@
 // Nothing that a player makes of a round is lost, unless they agree to give it up.
 import test_tabs { BrowserTab, css }
-import ./playing {
-  ask, has_left, open_round, open_sample, peek, place, press_square, reply, turns, whisper,
-}
+import ./playing { ask, has_left, open_round, open_sample, peek, place, press_square, reply, turns, whisper }
 
 with test_tabs
 

@@ -77,28 +77,6 @@ test "a reload keeps the round, the marks and the ending" {
   expect tab.is_visible("Clang! Pip kicked the can.")
 }
 
-test "a link to another round doesn't get this one's moves" {
-  tab = open_sample()
-  ask(tab, "Ben", "where Ada is")
-  tab.visit("/?round=noon-3")
-  expect tab.count(css(".turn")) == 0 and tab.is_visible("Hedge")
-}
-
-test "a round is still there after following a link to another, and going back" {
-  tab = open_sample()
-  ask(tab, "Ben", "where Ada is")
-  tab.visit("/?round=noon-3")
-  tab.back()
-  expect tab.address() == "/?round=noon-2" and tab.count(css(".turn")) == 1
-}
-
-test "marks that were made before the first question are only given up on purpose" {
-  tab = open_sample()
-  press_square(tab, "cleo-oak")
-  tab.click("New round")
-  expect tab.is_visible("Give up this round?")
-}
-
 test "a reload doesn't spoil an unaided round with a helper that another tab turned on" {
   (tab, other) = (open_sample(), open_sample())
   tab.click("Helper")

@@ -1,7 +1,5 @@
 import test_tabs { css }
-import ./playing {
-  ask, on_map, open_round, open_sample, peek, place, place_correctly, rows, turns, ways_left,
-}
+import ./playing { ask, on_map, open_round, open_sample, peek, place, place_correctly, rows, turns, ways_left }
 import ./rules/question { topics_for }
 import ./rules/samples { deal_of }
 import ./rules/yard { Child }

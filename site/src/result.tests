@@ -1,8 +1,5 @@
 import test_tabs { css, role }
-import ./playing {
-  advice, ask, on_map, open_round, open_sample, peek, place, place_correctly, settle, turns,
-  ways_left,
-}
+import ./playing { advice, ask, on_map, open_round, open_sample, peek, place, place_correctly, settle, turns, ways_left }
 
 with test_tabs
 

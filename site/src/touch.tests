@@ -1,8 +1,6 @@
 // The page on a phone, which has no pointer to rest on a square and no keyboard.
 import test_tabs { css, wait }
-import ./playing {
-  ask, cell, is_on_screen, on_map, open_on_phone, peek, place_correctly, rows, settle, turns,
-}
+import ./playing { ask, cell, is_on_screen, on_map, open_on_phone, peek, place_correctly, rows, settle, turns }
 import ./rules/yard { Child }
 
 with test_tabs
