@@ -1,6 +1,11 @@
 // Nothing that a player makes of a round is lost, unless they agree to give it up.
-import test_tabs { BrowserTab, css }
-import ./playing { ask, has_left, open_round, open_sample, peek, place, press_square, reply, turns, whisper }
+import json
+import test_tabs { BrowserTab, css, open_tab, role }
+import ./playing {
+  ask, has_left, open_round, open_sample, peek, place, place_correctly, press_square, reply, rows,
+  settle, turns, ways_left, whisper,
+}
+import ./rules/saved { Saved }
 
 with test_tabs
 
@@ -24,6 +29,8 @@ fn do_work(tab: BrowserTab, work: Work) {
     }
   }
 }
+
+// Coming back to a round
 
 // The ways of leaving a round and coming back to it, with some play elsewhere in between.
 type Outing = reload | other_round | broken_link | bare_address | other_tab
@@ -64,24 +71,6 @@ test "a round looks just as it was left, wherever the player has been" {
   }
 }
 
-test "no button replaces an unfinished round without asking, unless nothing has been done in it" {
-  set_time_limit(120s)
-  work = each(Work.question, :whisper, :peek, :placement, :cross)
-  tab = open_sample()
-  tab.click("New round")
-  expect tab.address() != "/?round=noon-2"
-
-  tab.visit("/?round=noon-2")
-  do_work(tab, work)
-  left = tab.screen()
-  for button in ["New round", "Noon, 0 stars", "Dusk, 0 stars"] {
-    tab.click(button)
-    expect tab.is_visible("Give up this round?")
-    tab.click("Keep playing")
-    expect tab.screen() == left
-  }
-}
-
 test "a reload turns the switch off, and refunds no whisper" {
   set_time_limit(120s)
   tab = open_round("/?round=night-1")
@@ -106,6 +95,115 @@ test "a reload turns the switch off, and refunds no whisper" {
   expect tab.is_visible("3 whispers left")
 }
 
+test "a reload keeps the round, the marks and the ending" {
+  tab = open_sample()
+  ask(tab, "Ben", "where Ada is")
+  peek(tab, "up the oak")
+  press_square(tab, "ada-shed")
+  (said, marked) = (tab.texts(css(".turn p")), rows(tab))
+  tab.reload()
+  expect tab.texts(css(".turn p")) == said and rows(tab) == marked
+
+  place(tab, ["elsie-tent"])
+  tab.click("Call them out!")
+  tab.click("Take the chance")
+  tab.reload()
+  expect tab.is_visible("Clang! Pip kicked the can.")
+}
+
+test "help is remembered over a reload, and forgotten in the next round" {
+  tab = open_sample()
+  tab.click("Helper")
+  tab.click("Hint")
+  tab.reload()
+  expect not tab.is_checked("Helper")
+  settle(tab)
+  place_correctly(tab)
+  tab.click("Call them out!")
+  expect tab.count(css(".earned")) == 2
+  tab.click("Another round")
+  saves = json.decode<Map<Text, Saved>>(tab.stored(:session, "rounds") else "")
+  expect saves.values().map(saved => saved.was_helped) == [true, false]
+}
+
+test "each round keeps its helper's switch, and a link to a new one takes the last choice" {
+  tab = open_sample()
+  tab.click("Helper")
+  tab.visit("/?round=noon-7")
+  expect not tab.is_checked("Helper")
+  tab.click("Helper")
+  tab.visit("/?round=noon-2")
+  expect not tab.is_checked("Helper")
+
+  // New round leaves the switch as it is on the screen, though the last choice was to turn it on.
+  tab.click("New round")
+  expect tab.address() != "/?round=noon-2" and not tab.is_checked("Helper")
+  for name in ["noon-14", "noon-7"] {
+    tab.visit("/?round={name}")
+    expect tab.is_checked("Helper")
+  }
+}
+
+test "a reload doesn't spoil an unaided round with a helper that another tab turned on" {
+  (tab, other) = (open_sample(), open_sample())
+  tab.click("Helper")
+  settle(tab)
+  for _ in 0..2 { other.click("Helper") }
+  tab.reload()
+  expect not tab.is_checked("Helper") and tab.count(css(".hider")) == 2
+}
+
+test "two tabs play their own rounds, and share their best stars" {
+  (first, second) = (open_sample(), open_sample())
+  first.click("Helper")
+  settle(first)
+  settle(second)
+  place_correctly(first)
+  first.click("Call them out!")
+  second.click("Call them out!")
+  expect first.count(css(".earned")) == 3 and second.count(css(".earned")) == 2
+  expect second.is_visible(role(:button, "Noon, 3 stars"))
+
+  // A new visit starts at the first level that hasn't been won.
+  expect open_tab("/").count(css(".map.level-teatime")) == 1
+}
+
+// Giving a round up
+
+test "no button replaces an unfinished round without asking, unless nothing has been done in it" {
+  set_time_limit(120s)
+  work = each(Work.question, :whisper, :peek, :placement, :cross)
+  tab = open_sample()
+  tab.click("New round")
+  expect tab.address() != "/?round=noon-2"
+
+  tab.visit("/?round=noon-2")
+  do_work(tab, work)
+  left = tab.screen()
+  for button in ["New round", "Noon, 0 stars", "Dusk, 0 stars"] {
+    tab.click(button)
+    expect tab.is_visible("Give up this round?")
+    tab.click("Keep playing")
+    expect tab.screen() == left
+  }
+}
+
+test "a round in progress is only given up on purpose, and leaves nothing behind" {
+  tab = open_sample()
+  ask(tab, "Ben", "where Ada is")
+  press_square(tab, "cleo-oak")
+  tab.click("Call Cleo")
+  tab.click("New round")
+  tab.click("Keep playing")
+  expect tab.count(css(".turn")) == 1 and tab.count(css(".supposed")) == 1
+  tab.click("New round")
+  tab.click("Give up")
+  expect tab.count(css(".turn")) == 0 and tab.count(css(".supposed")) == 0
+  expect tab.count(css(".key[aria-pressed=true]")) == 0 and tab.address() != "/?round=noon-2"
+}
+
+// Older and damaged saves
+
 test "a round that was saved before there were whispers resumes with them all" {
   saved = `{"code":"noon-2","moves":[{"ask":{"asked":"ben","topic":{"where_is":"ada"}}}],"placed":[],"crossed":[],"has_helper":true,"was_helped":true}`
   tab = open_sample()
@@ -117,6 +215,42 @@ test "a round that was saved before there were whispers resumes with them all" {
   whisper(tab, "Ada", "where Ben is")
   expect reply(tab) == "Yes, I know!"
 }
+
+// An earlier release kept only the latest round, and didn't keep the helper's switch with it.
+test "an older save opens, and a helper that comes on with it costs the third star, unless the call has been made" {
+  has_called = each(false, true)
+  tab = open_sample()
+  tab.click("Helper")
+  settle(tab)
+  place_correctly(tab)
+  if has_called { tab.click("Call them out!") }
+
+  saves = json.decode<Map<Text, Saved>>(tab.stored(:session, "rounds") else "")
+  tab.store(:session, "round", json.encode(Saved { ..saves["noon-2"], has_helper: none }))
+  tab.store(:session, "rounds", none)
+  open_sample().click("Helper")
+  tab.reload()
+  expect tab.count(css(".turn")) == 2
+  if not has_called {
+    expect tab.is_checked("Helper")
+    tab.click("Helper")
+    tab.reload()
+    tab.click("Call them out!")
+  }
+
+  expect tab.count(css(".earned")) == if has_called { 3 } else { 2 }
+}
+
+test "saved text that makes no sense doesn't stop the page" {
+  tab = open_sample()
+  tab.store(:session, "round", `{"code":"noon-2","moves":[{"ask":5}]}`)
+  tab.store(:session, "rounds", `{"noon-2":{"moves":[{"ask":5}]}}`)
+  tab.store(:local, "profile", `{"best":{"noon":99,"dusk":-1}}`)
+  tab.reload()
+  expect ways_left(tab) == "6 ways left" and tab.count(css(".levels button")) == 5
+}
+
+// Waking a frozen page
 
 // Back can wake a page that the browser had frozen, after a later page in the same tab has played
 // on in its round. A test's tab is never frozen, so this hands it the later save. The second write
@@ -168,24 +302,6 @@ test "a question stays open if only another round has moved on, and calls what t
   woken.click("Take the chance")
   expect woken.texts(css(".mistakes li"))
     == ["Ada was in the tent, not the oak.", "Cleo was up the oak, not the tent."]
-}
-
-test "each round keeps its helper's switch, and a link to a new one takes the last choice" {
-  tab = open_sample()
-  tab.click("Helper")
-  tab.visit("/?round=noon-7")
-  expect not tab.is_checked("Helper")
-  tab.click("Helper")
-  tab.visit("/?round=noon-2")
-  expect not tab.is_checked("Helper")
-
-  // New round leaves the switch as it is on the screen, though the last choice was to turn it on.
-  tab.click("New round")
-  expect tab.address() != "/?round=noon-2" and not tab.is_checked("Helper")
-  for name in ["noon-14", "noon-7"] {
-    tab.visit("/?round={name}")
-    expect tab.is_checked("Helper")
-  }
 }
 
 test "a woken page drops its half-made question just if its round has changed, even by a mark" {
