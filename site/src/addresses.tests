@@ -158,3 +158,8 @@ test "through any history, the address and the link name the round on the screen
     expect tab.count(css(".turn")) == 1
   }
 }
+
+test "an address that names no round deals one at the first level" {
+  tab = open_round(each("/", "/?round=nonsense"))
+  expect tab.count(css(".level-noon .place")) == 5
+}

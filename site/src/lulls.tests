@@ -1,6 +1,8 @@
 // What the page says and offers once the player can foresee every answer.
 import test_tabs { css }
-import ./playing { advice, ask, has_left, open_round, peek, place, reply, take_hint, turns, ways_left }
+import ./playing {
+  advice, ask, has_left, open_round, peek, place, reply, take_hint, turns, ways_left,
+}
 
 with test_tabs
 

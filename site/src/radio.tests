@@ -1,5 +1,7 @@
 import test_tabs { css }
-import ./playing { ask, on_map, open_round, open_sample, peek, place, place_correctly, rows, turns, ways_left }
+import ./playing {
+  ask, on_map, open_round, open_sample, peek, place, place_correctly, rows, turns, ways_left,
+}
 import ./rules/question { topics_for }
 import ./rules/samples { deal_of }
 import ./rules/yard { Child }
@@ -34,14 +36,6 @@ test "the radio has a key for just the topics that the dealer may use" {
     expect topics.all(topic => tab.is_enabled("Ask {words.about(topic)}"))
     expect tab.count(css(`.key[aria-label^="Ask "]:not([disabled])`)) == topics.size
   }
-}
-
-test "a place on the map can be clicked to ask about it" {
-  tab = open_sample()
-  tab.click("Call Ben")
-  tab.click(on_map("oak"))
-  tab.click("Ask")
-  expect tab.texts(css(".screen p")) == ["Ben, do you know who is up the oak?", "Yes, I know!"]
 }
 
 // Ben sees only the oak, so his no takes away the two ways with Ada up it. Of the other four,

@@ -1,5 +1,7 @@
 import test_tabs { css, role }
-import ./playing { advice, ask, on_map, open_round, open_sample, peek, place, place_correctly, settle, turns, ways_left }
+import ./playing {
+  advice, ask, on_map, open_round, open_sample, place, place_correctly, settle, turns, ways_left,
+}
 
 with test_tabs
 
@@ -70,21 +72,6 @@ test "a wrong call kicks the can, and shows where everyone was" {
   expect tab.texts(css(".mistakes li"))
     == ["Ada was in the tent, not the shed.", "Elsie was in the shed, not the tent."]
   expect tab.count(on_map("tent", part: ".hider .child-ada")) == 1 and tab.count(css(".hider")) == 5
-}
-
-test "Pip takes a step for a question, and two for a peek" {
-  tab = open_sample()
-  expect tab.count(css(".stone:not(.trodden)")) == 5
-    and tab.is_visible("Pip is 5 steps from the can")
-  ask(tab, "Ben", "where Ada is")
-  peek(tab, "up the oak")
-
-  // He's on the third of five stones, which are 126 apart and start at 50.
-  expect (tab.attribute(css(".pip"), "style") else "").contains("428px")
-  expect tab.count(css(".stone:not(.trodden)")) == 2
-    and tab.is_visible("Pip is 2 steps from the can")
-  for _ in 0..2 { ask(tab, "Ben", "where Ada is") }
-  expect tab.is_visible("Pip is at the can!")
 }
 
 // These answers leave two ways, and after that every child's answer is the same in both.

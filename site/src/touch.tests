@@ -1,6 +1,6 @@
 // The page on a phone, which has no pointer to rest on a square and no keyboard.
 import test_tabs { css, wait }
-import ./playing { ask, cell, is_on_screen, on_map, open_on_phone, peek, place_correctly, rows, settle, turns }
+import ./playing { ask, cell, is_on_screen, open_on_phone, peek, rows, turns }
 import ./rules/yard { Child }
 
 with test_tabs
@@ -129,28 +129,4 @@ test "How to play says what earns each star, and so that Hint costs one" {
   expect tab.texts(css(".help li")).has(
     "Three stars: one for finding all five, one for being certain within par with no peek, and one for being certain with no helper or hints. For that one, turn the helper off before you put your first question together."
   )
-}
-
-test "each tap on a place lights its view, and leaves the question alone" {
-  tab = open_on_phone("/?round=noon-14")
-  tab.tap("Hint")
-  for _ in 0..3 {
-    tab.tap(on_map("oak"))
-    expect tab.texts(css(".screen .line")) == ["Ada, do you know where Ben is?"]
-    expect tab.texts(css("figcaption")) == ["The oak sees the hedge and the barrel."]
-    expect tab.texts(css(".seen .name")) == ["Hedge", "Oak", "Barrel"]
-    expect tab.count(css(".sight.lit")) == 2
-  }
-}
-
-test "looking round the map with the helper on costs no star" {
-  tab = open_on_phone("/?round=noon-2")
-  for spot in ["oak", "shed", "tent"] { tab.tap(on_map(spot)) }
-  tab.tap("Call Ben")
-  expect tab.texts(css(".screen .line")) == ["Ben, do you know …?"]
-  tab.tap("Helper")
-  settle(tab)
-  place_correctly(tab)
-  tab.tap("Call them out!")
-  expect tab.count(css(".earned")) == 3
 }

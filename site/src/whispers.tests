@@ -1,6 +1,9 @@
 // Whispering a question, so that only the player hears the answer.
 import test_tabs { BrowserTab, css }
-import ./playing { advice, ask, cell, has_left, open_round, open_sample, peek, place, place_correctly, reply, rows, settle, take_hint, turns, whisper }
+import ./playing {
+  advice, ask, cell, has_left, open_round, open_sample, peek, place, place_correctly, reply, rows,
+  settle, take_hint, turns, whisper,
+}
 
 with test_tabs
 
