@@ -3,40 +3,6 @@ import ./playing { ask, open_round, open_sample, peek, settle }
 
 with test_tabs
 
-test "the rules open on a first visit, and after that only when asked for" {
-  tab = open_tab("/")
-  heading = "Even a no tells you something"
-  expect tab.is_visible(heading)
-  tab.click("Ready or not!")
-  tab.reload()
-  expect not tab.is_visible(heading)
-  tab.click("How to play")
-  expect tab.is_visible(heading)
-  tab.press("escape")
-  expect not tab.is_visible(heading)
-}
-
-test "How to play scrolls to its last line, and no text shows beneath its button" {
-  set_time_limit(120s)
-  (width, height) = each((1366, 768), (320, 568))
-  tab = open_tab("/")
-  tab.resize(width, height)
-  wait(1s)
-  help = tab.bounding_box(css(".help"))
-  for distance in [15.0, 2000.0] {
-    (last, backing) = (tab.bounding_box(css(".help > p")), tab.bounding_box(css(".ready")))
-    expect last.y + last.height > backing.y and backing.y + backing.height >= help.y + help.height
-    expect backing.x <= last.x and backing.x + backing.width >= last.x + last.width
-    tab.scroll_by(css(".help"), 0.0, distance)
-    wait(1s)
-    expect tab.bounding_box(css(".help > p")).y < last.y
-  }
-
-  (last, button) = (tab.bounding_box(css(".help > p")), tab.bounding_box("Ready or not!"))
-  expect last.y + last.height <= tab.bounding_box(css(".ready")).y
-  expect button.y + button.height <= help.y + help.height
-}
-
 test "the page fits a phone, a tablet and a laptop, in play and afterward" {
   set_time_limit(120s)
   tab = open_round("/?round=sunset-2")

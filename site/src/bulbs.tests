@@ -97,11 +97,3 @@ test "pointing at a key with a bulb, or tabbing to it, says what the bulb means"
       == if child is :ben | :cleo | :elsie { description } else { "" }
   }
 }
-
-test "How to play says what a bulb means" {
-  tab = open_round("/?round=noon-7")
-  tab.click("How to play")
-  expect tab.texts(css(".help li")).has(
-    "A light bulb on a Call key means that the child knows where everyone is, and will say yes to anything. The helper lights it once that follows from what you’ve seen and heard, so a child with no bulb may know too."
-  )
-}

@@ -1,4 +1,4 @@
-// What the page says and offers once the player can foresee every answer.
+// Lulls and dead ends: what the page says and offers once the player can foresee every answer.
 import test_tabs { css }
 import ./playing {
   advice, ask, has_left, open_round, peek, place, reply, take_hint, turns, ways_left,
@@ -92,4 +92,36 @@ test "a way out is still offered after the peek" {
   }
 
   expect ways_left(tab) == "1 way left"
+}
+
+// The player saw Ben and Elsie hide, and so knows that Ada will say yes. Ben doesn't know that, and
+// once he's heard it, his own answer tells the last two ways apart.
+test "a player isn't told to give up while an answer could teach the children something" {
+  tab = open_round("/?round=noon-75")
+  ask(tab, "Elsie", "where Dev is")
+  in_lull = advice(tab)
+  ask(tab, "Ada", "where Cleo is")
+  ask(tab, "Ben", "where Dev is")
+  expect turns(tab, "narrowed") == ["6 → 2 ways", "nothing new", "2 → 1 way"]
+  tab.click("Call them out!")
+  expect tab.is_visible("It took 3 questions. Par is 3.")
+  expect in_lull == way_out
+}
+
+// These answers leave two ways, and after that every child's answer is the same in both.
+test "a player who has run out of useful questions is told so, and can still peek" {
+  tab = open_round("/?round=night-0")
+  expect tab.is_visible("It’s too dark. You didn’t see anyone hide.")
+  for child in ["Ben", "Cleo", "Dev", "Elsie"] { ask(tab, "Ada", "where {child} is") }
+  for spot in ["in the shed", "behind the hedge", "in the tent"] {
+    ask(tab, "Ada", "who is {spot}")
+  }
+
+  ask(tab, "Ben", "where Cleo is")
+  for child in ["Ben", "Dev"] { ask(tab, "Cleo", "where {child} is") }
+  expect ways_left(tab) == "2 ways left" and tab.is_disabled("Hint")
+  expect advice(tab).contains("It’s time to peek, or to guess.")
+
+  for _ in 0..2 { ask(tab, "Ben", "where Cleo is") }
+  expect advice(tab).contains("You’ll have to guess.") and tab.is_disabled("Peek")
 }

@@ -1,7 +1,5 @@
 import test_tabs { css, role }
-import ./playing {
-  advice, ask, on_map, open_round, open_sample, place, place_correctly, settle, turns, ways_left,
-}
+import ./playing { advice, ask, on_map, open_sample, place, place_correctly, settle }
 
 with test_tabs
 
@@ -72,39 +70,6 @@ test "a wrong call kicks the can, and shows where everyone was" {
   expect tab.texts(css(".mistakes li"))
     == ["Ada was in the tent, not the shed.", "Elsie was in the shed, not the tent."]
   expect tab.count(on_map("tent", part: ".hider .child-ada")) == 1 and tab.count(css(".hider")) == 5
-}
-
-// These answers leave two ways, and after that every child's answer is the same in both.
-test "a player who has run out of useful questions is told so, and can still peek" {
-  tab = open_round("/?round=night-0")
-  expect tab.is_visible("It’s too dark. You didn’t see anyone hide.")
-  for child in ["Ben", "Cleo", "Dev", "Elsie"] { ask(tab, "Ada", "where {child} is") }
-  for spot in ["in the shed", "behind the hedge", "in the tent"] {
-    ask(tab, "Ada", "who is {spot}")
-  }
-
-  ask(tab, "Ben", "where Cleo is")
-  for child in ["Ben", "Dev"] { ask(tab, "Cleo", "where {child} is") }
-  expect ways_left(tab) == "2 ways left" and tab.is_disabled("Hint")
-  expect advice(tab).contains("It’s time to peek, or to guess.")
-
-  for _ in 0..2 { ask(tab, "Ben", "where Cleo is") }
-  expect advice(tab).contains("You’ll have to guess.") and tab.is_disabled("Peek")
-}
-
-// The player saw Ben and Elsie hide, and so knows that Ada will say yes. Ben doesn't know that, and
-// once he's heard it, his own answer tells the last two ways apart.
-test "a player isn't told to give up while an answer could teach the children something" {
-  tab = open_round("/?round=noon-75")
-  ask(tab, "Elsie", "where Dev is")
-  in_lull = advice(tab)
-  ask(tab, "Ada", "where Cleo is")
-  ask(tab, "Ben", "where Dev is")
-  expect turns(tab, "narrowed") == ["6 → 2 ways", "nothing new", "2 → 1 way"]
-  tab.click("Call them out!")
-  expect tab.is_visible("It took 3 questions. Par is 3.")
-  expect in_lull
-    == "You can foresee every answer, but the right one would teach the children something, and then they could tell you more."
 }
 
 test "with no steps left, a guess needs no confirming" {

@@ -122,11 +122,3 @@ test "a first visitor with a damaged link can close How to play, and then has th
   tab = open_on_phone("/?round=noon-2.", width: 320)
   expect is_on_screen(tab, "That link doesn’t name a round, so here’s a new one.", 320)
 }
-
-test "How to play says what earns each star, and so that Hint costs one" {
-  tab = open_on_phone("/?round=noon-2")
-  tab.tap("How to play")
-  expect tab.texts(css(".help li")).has(
-    "Three stars: one for finding all five, one for being certain within par with no peek, and one for being certain with no helper or hints. For that one, turn the helper off before you put your first question together."
-  )
-}

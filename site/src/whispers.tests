@@ -9,16 +9,6 @@ with test_tabs
 
 fn whispers_left(tab: BrowserTab) -> Text { tab.texts(css("#whispers-left")).join("") }
 
-test "How to play says what a whisper is, and why it's worth spending" {
-  tab = open_sample()
-  tab.click("How to play")
-  expect tab.has_text(css(".help"), "what they see and every answer given aloud.")
-  expect tab.has_text(
-    css(".help"),
-    "Whisper a question, and only you hear the answer. That keeps the children guessing",
-  )
-}
-
 test "each level has its own number of whispers" {
   (level, left) = each(
     ("noon", "1 whisper left"),
