@@ -1,3 +1,4 @@
+// Looking back on a round that's over.
 import test_tabs { css, role }
 import ./playing { advice, ask, open_sample, peek, place, rows, settle }
 
@@ -32,18 +33,6 @@ test "a child's notebook can be read at any moment of the round" {
   tab.type("Moment", "1")
   expect tab.texts(css(".summary")) == ["After answer 1, Dev had 1 way in mind."]
   expect rows(tab) == ["xxxx!", "xxx!x", "!xxxx", "xx!xx", "x!xxx"]
-}
-
-test "the result lists the questions that the dealer found" {
-  tab = open_sample()
-  settle(tab)
-  tab.click("Call them out!")
-  tab.click(css("summary"))
-  expect tab.texts(css(".solution li")) == [
-    "Ben, do you know where Ada is? No.",
-    "Ada, do you know where Ben is? Yes.",
-    "Ada, do you know where Cleo is? No.",
-  ]
 }
 
 test "a peek is a moment of its own, at which a child learns nothing" {

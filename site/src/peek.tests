@@ -1,8 +1,26 @@
 // The one peek, which takes two steps.
 import test_tabs { css, role }
-import ./playing { advice, ask, has_left, open_sample, ways_left, whisper }
+import ./playing {
+  advice, ask, has_left, on_map, open_round, open_sample, peek, rows, ways_left, whisper,
+}
 
 with test_tabs
+
+test "a peek shows who is there, and there's only one" {
+  tab = open_sample()
+  peek(tab, "up the oak")
+  expect tab.texts(css(".turn p")) == ["1. You peeked.", "Cleo is up the oak.", "6 → 2 ways"]
+  expect tab.count(on_map("oak", part: ".hider .child-cleo")) == 1
+  expect tab.is_disabled("Peek")
+}
+
+test "a peek at an empty place crosses out its row" {
+  tab = open_round("/?round=teatime-1")
+  peek(tab, "behind the laundry")
+  expect tab.texts(css(".turn p"))
+    == ["1. You peeked.", "Nobody is behind the laundry.", "24 → 6 ways"]
+  expect rows(tab)[2] == "xxxxx"
+}
 
 test "a peek can take the last two steps, and settle the round" {
   tab = open_sample()

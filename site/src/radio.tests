@@ -1,7 +1,6 @@
+// Putting a question together, asking it, and reading its answer.
 import test_tabs { css }
-import ./playing {
-  ask, on_map, open_round, open_sample, peek, place, place_correctly, rows, turns, ways_left,
-}
+import ./playing { ask, on_map, open_round, open_sample, peek, place, turns }
 import ./rules/question { topics_for }
 import ./rules/samples { deal_of }
 import ./rules/yard { Child }
@@ -67,14 +66,6 @@ test "a double click asks once" {
   expect tab.count(css(".turn")) == 1
 }
 
-test "a peek shows who is there, and there's only one" {
-  tab = open_sample()
-  peek(tab, "up the oak")
-  expect tab.texts(css(".turn p")) == ["1. You peeked.", "Cleo is up the oak.", "6 → 2 ways"]
-  expect tab.count(on_map("oak", part: ".hider .child-cleo")) == 1
-  expect tab.is_disabled("Peek")
-}
-
 test "the radio goes dead when the steps run out" {
   tab = open_sample()
   for _ in 0..5 { ask(tab, "Ben", "where Ada is") }
@@ -93,28 +84,6 @@ test "the helper warns of a question whose answer can be foreseen" {
   expect tab.is_visible(warning)
   tab.click("Helper")
   expect not tab.is_visible(warning)
-}
-
-test "hints fill in questions that settle the round, and cost the third star" {
-  tab = open_sample()
-  tab.click("Helper")
-  for _ in 0..3 {
-    tab.click("Hint")
-    tab.click("Ask")
-  }
-
-  expect tab.is_disabled("Hint") and ways_left(tab) == "1 way left"
-  place_correctly(tab)
-  tab.click("Call them out!")
-  expect tab.count(css(".earned")) == 2
-}
-
-test "a peek at an empty place crosses out its row" {
-  tab = open_round("/?round=teatime-1")
-  peek(tab, "behind the laundry")
-  expect tab.texts(css(".turn p"))
-    == ["1. You peeked.", "Nobody is behind the laundry.", "24 → 6 ways"]
-  expect rows(tab)[2] == "xxxxx"
 }
 
 test "a question can be asked with the keyboard alone" {

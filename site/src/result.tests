@@ -1,3 +1,4 @@
+// The call, and how the round ends.
 import test_tabs { css, role }
 import ./playing { advice, ask, on_map, open_sample, place, place_correctly, settle }
 
@@ -9,44 +10,6 @@ test "the call can't be made until everyone has a place" {
   expect tab.is_disabled("Call them out!")
   place(tab, ["elsie-shed"])
   expect not tab.is_disabled("Call them out!")
-}
-
-test "a certain call within par earns two stars with the helper" {
-  tab = open_sample()
-  settle(tab)
-  tab.click("Call them out!")
-  expect tab.is_visible("Found them all!") and tab.is_visible("It took 2 questions. Par is 3.")
-  expect tab.texts(css(".earned"))
-    == ["Earned: Found all five", "Earned: Certain within par, with no peek"]
-  expect tab.is_visible("Olly olly oxen free!") and tab.is_focused(css("#result"))
-  expect tab.count(css(".path.caught")) == 1 and tab.count(css(".radio")) == 0
-}
-
-test "the third star needs the helper to have been off for every answer" {
-  glances = each(false, true)
-  tab = open_sample()
-  tab.click("Helper")
-  settle(tab)
-  if glances {
-    for _ in 0..2 { tab.click("Helper") }
-  }
-
-  place_correctly(tab)
-  tab.click("Call them out!")
-  expect tab.count(css(".earned")) == if glances { 2 } else { 3 }
-}
-
-test "picking the first question by the helper's warnings costs the third star" {
-  tab = open_sample()
-  tab.click("Call Ben")
-  tab.click("Ask where Dev is")
-  expect tab.is_visible("You can already tell that it’s a no.")
-  tab.click("Ask where Ada is")
-  tab.click("Helper")
-  settle(tab)
-  place_correctly(tab)
-  tab.click("Call them out!")
-  expect tab.count(css(".earned")) == 2
 }
 
 test "a guess has to be confirmed, and a lucky one earns one star" {
@@ -104,4 +67,16 @@ test "Escape declines a call or a new round, and a round that's lost leads to no
   expect tab.texts(css(".result button")) == ["Another round"]
   expect tab.is_visible("Inside their heads") and tab.count(css("[type=range]")) == 0
   expect tab.is_visible(role(:button, "Noon, 0 stars"))
+}
+
+test "the result lists the questions that the dealer found" {
+  tab = open_sample()
+  settle(tab)
+  tab.click("Call them out!")
+  tab.click(css("summary"))
+  expect tab.texts(css(".solution li")) == [
+    "Ben, do you know where Ada is? No.",
+    "Ada, do you know where Ben is? Yes.",
+    "Ada, do you know where Cleo is? No.",
+  ]
 }

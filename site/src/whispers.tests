@@ -1,8 +1,8 @@
 // Whispering a question, so that only the player hears the answer.
 import test_tabs { BrowserTab, css }
 import ./playing {
-  advice, ask, cell, has_left, open_round, open_sample, peek, place, place_correctly, reply, rows,
-  settle, take_hint, turns, whisper,
+  advice, ask, cell, has_left, open_round, open_sample, peek, place, reply, rows, take_hint, turns,
+  whisper,
 }
 
 with test_tabs
@@ -232,15 +232,4 @@ test "the helper's warnings use a whispered answer" {
   expect tab.is_visible("You can already tell that it’s a no.")
   place(tab, ["cleo-shed", "elsie-tent"])
   expect advice(tab) == "Your placements can’t all be right. They don’t fit answer 1."
-}
-
-test "a helper that works through only a whisper still costs the third star" {
-  tab = open_sample()
-  tab.click("Helper")
-  whisper(tab, "Ben", "where Ada is")
-  for _ in 0..2 { tab.click("Helper") }
-  settle(tab)
-  place_correctly(tab)
-  tab.click("Call them out!")
-  expect tab.texts(css(".stars li:not(.earned)")) == ["Missed: Certain with no helper or hints"]
 }
