@@ -1,7 +1,7 @@
 // An address opens the round that it names, or else the player is told that it didn't.
 import random
 import test_tabs { BrowserTab, css, wait }
-import ./playing { ask, open_round, open_sample }
+import ./playing { ask, is_on_screen, open_on_phone, open_round, open_sample }
 import ./rules/code
 import ./rules/deal { deal }
 
@@ -162,4 +162,9 @@ test "through any history, the address and the link name the round on the screen
 test "an address that names no round deals one at the first level" {
   tab = open_round(each("/", "/?round=nonsense"))
   expect tab.count(css(".level-noon .place")) == 5
+}
+
+test "a first visitor with a damaged link can close How to play, and then has the notice in sight" {
+  tab = open_on_phone("/?round=noon-2.", width: 320)
+  expect is_on_screen(tab, notice, 320)
 }

@@ -1,3 +1,5 @@
+// The page as a whole: its size, its sound and its tips. Each rule's tests are in the file that's
+// named for it, and playing.tests has the steps that they share.
 import test_tabs { BrowserTab, css, open_tab, role, wait }
 import ./playing { ask, open_round, open_sample, peek, settle }
 

@@ -1,6 +1,6 @@
 // The light bulbs on the Call keys of the children who know where everyone is.
 import test_tabs { BrowserTab, css, role, wait }
-import ./playing { ask, has_left, open_round, peek, take_hint, turns, whisper }
+import ./playing { ask, has_left, open_on_phone, open_round, peek, take_hint, turns, whisper }
 import ./rules/yard { Child }
 
 with test_tabs
@@ -96,4 +96,31 @@ test "pointing at a key with a bulb, or tabbing to it, says what the bulb means"
     expect tab.texts(role(:tooltip)).join("")
       == if child is :ben | :cleo | :elsie { description } else { "" }
   }
+}
+
+test "on a narrow phone the bulbs show whole, cover nothing, and are part of their keys" {
+  tab = open_on_phone("/?round=noon-14", width: 320)
+  ask(tab, "Ada", "where Dev is")
+  tab.tap(css("[aria-label='Call Ben'] .bulb"))
+  expect tab.attribute("Call Ben", "aria-pressed") == "true"
+  expect tab.name_of(css(".key[aria-pressed=true]")) == "Call Ben"
+  expect tab.attribute("Call Ben", "aria-description") == "Knows where everyone is"
+  expect tab.count(css("[aria-label='Ask where Ben is'] .bulb")) == 0
+
+  wait(1s)
+  radio = tab.bounding_box(css(".radio"))
+  expect tab.count(css(".bulb")) == 3 and not tab.overflows_horizontally(css("html"))
+  for name in ["Ben", "Cleo", "Elsie"] {
+    key = "[aria-label='Call {name}']"
+    (bulb, face) = (tab.bounding_box(css("{key} .bulb")), tab.bounding_box(css("{key} .portrait")))
+    expect bulb.width >= 16.0 and bulb.x + bulb.width <= radio.x + radio.width
+
+    // The name is under the face.
+    expect bulb.x >= face.x + face.width and bulb.y + bulb.height <= face.y + face.height
+    expect not tab.bounding_boxes(css(".key:not({key})")).any(other => other.overlaps(bulb))
+  }
+
+  tab.tap("Helper")
+  unlit = tab.bounding_box(css(".radio"))
+  expect tab.count(css(".bulb")) == 0 and (unlit.width, unlit.height) == (radio.width, radio.height)
 }
