@@ -46,5 +46,5 @@ pub fn clear() {
 
 pub fn send() {
   question = @ready else return
-  if @is_whisper { game.whisper(question) } else { game.ask(question) }
+  game.make(if @is_whisper { :whisper(question) } else { :ask(question) })
 }

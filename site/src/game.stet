@@ -6,6 +6,7 @@ import ./rules/advice
 import ./rules/code
 import ./rules/deal { Deal, Level }
 import ./rules/marks { Marks, Square }
+import ./rules/move { Move }
 import ./rules/question { Question }
 import ./rules/round { Round }
 import ./rules/saved { Play, Saved }
@@ -55,11 +56,7 @@ pub fn start(level: Level) {
   move_on(it => it = Play { round, marks: Marks(), has_helper: it.has_helper, was_helped: false })
 }
 
-pub fn ask(question: Question) { move_on(it => it.round.ask(question)) }
-
-pub fn whisper(question: Question) { move_on(it => it.round.whisper(question)) }
-
-pub fn peek(place: Place) { move_on(it => it.round.peek(place)) }
+pub fn make(move: Move) { move_on(it => it.round.make(move)) }
 
 // The call is whatever the notebook shows at this moment.
 pub fn call() {

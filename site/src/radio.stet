@@ -122,7 +122,7 @@ fn send() {
 }
 
 fn send_peek(place: Place) {
-  game.peek(place)
+  game.make(:peek(place))
   Window.focus("children")
 }
 

@@ -97,16 +97,15 @@ pub fn whispers_change_no_other_answer(dealt: Deal, moves: [Move]) -> Bool {
   without.known.talk.said == round.known.talk.said and without.known.peeked == round.known.peeked
 }
 
-pub data Asking { question: Question, is_whispered: Bool }
-
-fn put(edit round: Round, asking: Asking) {
-  if asking.is_whispered { round.whisper(asking.question) } else { round.ask(asking.question) }
+// Whether a move is one of the radio's questions, whispered or aloud.
+spec fn is_on_the_radio(round: Round, move: Move) -> Bool {
+  move.question() is some(question) and is_offered(round.deal.yard, question)
 }
 
 // A player who is told that they're stuck loses nothing by believing it. No run of questions,
 // however long, whispered or aloud, would rule out another way.
-pub fn a_dead_end_is_final(edit round: Round, askings: [Asking]) -> Bool {
-  proved require every asking in askings { is_offered(round.deal.yard, asking.question) }
+pub fn a_dead_end_is_final(edit round: Round, moves: [Move]) -> Bool {
+  proved require every move in moves { is_on_the_radio(round, move) }
   claim result
 
   if advise(round.known) != :stuck { return true }
@@ -114,7 +113,7 @@ pub fn a_dead_end_is_final(edit round: Round, askings: [Asking]) -> Bool {
   spec yard = round.deal.yard
   spec truth = round.deal.truth
   proof open_ways_are_those_that_fit(round)
-  for asking in askings {
+  for move in moves {
     invariant round.deal.yard == yard and round.deal.truth == truth
     invariant every way in before.open() { round.known.open().has(way) }
 
@@ -125,7 +124,7 @@ pub fn a_dead_end_is_final(edit round: Round, askings: [Asking]) -> Bool {
       }
     }
 
-    spec question = asking.question
+    question = move.question() else return false
     spec said = round.known.talk.said
     prove if round.known.can_ask() {
       every way: Way {
@@ -148,7 +147,23 @@ pub fn a_dead_end_is_final(edit round: Round, askings: [Asking]) -> Bool {
       }
     }
 
-    put(edit round, asking)
+    // So the move rules out none of the player's ways, and unless it's the last, none of theirs.
+    spec answer = Exchange { question, knew: knows(yard, said, truth, question) }
+    spec could_ask = round.known.can_ask()
+    prove if could_ask {
+      every way in before.open() { knows(yard, said, way, question) == answer.knew }
+    }
+
+    prove if could_ask and before.steps_left() > 1 {
+      every way: Way {
+        fits(yard, said + [answer], way) == fits(yard, before.talk.said, way)
+      }
+    }
+
+    round.make(move)
+    prove if round.known.can_ask() and round.known.talk.said != said {
+      could_ask and before.steps_left() > 1 and round.known.talk.said == said + [answer]
+    }
   }
 
   before.open().all(way => round.known.open().has(way))
@@ -158,15 +173,15 @@ pub fn a_dead_end_is_final(edit round: Round, askings: [Asking]) -> Bool {
 // whispered or aloud.
 pub fn without_a_hint_two_questions_are_wasted(
   edit round: Round,
-  first: Question,
-  second: Question,
-  whispers_first: Bool,
-  whispers_second: Bool,
+  opening: Move,
+  next: Move,
 ) -> Bool {
-  proved require is_offered(round.deal.yard, first) and is_offered(round.deal.yard, second)
+  proved require is_on_the_radio(round, opening) and is_on_the_radio(round, next)
   claim result
 
   if hint(round.known) is not none { return true }
+  first = opening.question() else return false
+  second = next.question() else return false
   before = round.known.open()
   spec talk = round.known.talk
   spec truth = round.deal.truth
@@ -190,7 +205,7 @@ pub fn without_a_hint_two_questions_are_wasted(
     leading_out_is_telling_apart(talk, before, pair, truth)
   }
 
-  put(edit round, Asking { question: first, is_whispered: whispers_first })
+  round.make(opening)
 
   // After a whisper, the second answer is foreseen as it was. After an answer aloud, it's foreseen
   // because the pair doesn't lead out.
@@ -201,7 +216,7 @@ pub fn without_a_hint_two_questions_are_wasted(
     }
   }
 
-  put(edit round, Asking { question: second, is_whispered: whispers_second })
+  round.make(next)
   before.all(way => round.known.open().has(way))
 }
 

@@ -5,8 +5,8 @@ import ./deal { Deal }
 import ./known { Event, Known, carries_on, fits_sight, fits_whispers, said_in }
 import ./logic { fits, fits_so_far, is_open, knows }
 import ./marks { Marks, Sheet, Square }
+import ./move { Move }
 import ./question { Exchange, Question, is_offered }
-import ./saved { Move }
 import ./seeker {
   foreseeable_answers_agree, is_foreseeable, splitting_is_telling_apart, worst_left,
 }
@@ -174,6 +174,14 @@ pub fn Round.peek(edit self, place: Place) {
   claim @deal == old @deal and @known.talk == old @known.talk and @known.called == old @known.called
 
   if @known.can_peek(place) { @known.see(place, @deal.truth.child_at(place)) }
+}
+
+pub fn Round.make(edit self, move: Move) {
+  match move {
+    :ask(question) => @ask(question)
+    :whisper(question) => @whisper(question)
+    :peek(place) => @peek(place)
+  }
 }
 
 // There's only one call, right or wrong.

@@ -3,12 +3,9 @@
 import json { Json }
 import ./deal { Deal }
 import ./marks { Marks, Square }
-import ./question { Question }
+import ./move { Move }
 import ./round { Round }
 import ./way { Way }
-import ./yard { Place }
-
-pub type Move = ask(Question) | peek(Place) | whisper(Question)
 
 // All that the player has made of a round. `was_helped` is whether the helper or a hint has done
 // any of their reasoning.
@@ -56,14 +53,7 @@ pub fn Saved.restore(self, deal: Deal, wants_helper: Bool) -> Play {
 
 fn Saved.replay(self, deal: Deal) -> Round {
   var round = Round(deal)
-  for move in @moves {
-    match move {
-      :ask(question) => round.ask(question)
-      :whisper(question) => round.whisper(question)
-      :peek(place) => round.peek(place)
-    }
-  }
-
+  for move in @moves { round.make(move) }
   if @called is some(guess) { round.call(guess) }
   round
 }
