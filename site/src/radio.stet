@@ -169,9 +169,9 @@ view Screen() {
             {words.reply_on(game.known, game.known.turns.size - 1, exchange)}
           </p>
         }
-        :peeked(place, child) => {
+        :peeked(peek) => {
           <p class="small">"You run and look."</p>
-          <p class="line reply">{words.found_at(place, child)}</p>
+          <p class="line reply">{words.found_by(peek)}</p>
         }
       }
     } else {

@@ -32,10 +32,10 @@ view Entry(index: Int, turn: Turn) {
           {words.reply_on(game.known, index, exchange)}
         </p>
       }
-      :peeked(place, child) => {
+      :peeked(peek) => {
         <span class="eye"><Icon name={icons.eye}/></span>
         <p class="question">"{index + 1}. You peeked."</p>
-        <p class="answer sight">{words.found_at(place, child)}</p>
+        <p class="answer sight">{words.found_by(peek)}</p>
       }
     }
     <p class="narrowed">

@@ -2,7 +2,7 @@
 import ./rules/advice { Advice }
 import ./rules/deal { Level }
 import ./rules/hindsight { Reason }
-import ./rules/known { Known }
+import ./rules/known { Known, Peek }
 import ./rules/marks { Square }
 import ./rules/question { Exchange, Question, Topic }
 import ./rules/way { Way }
@@ -49,9 +49,7 @@ pub fn reply_on(known: Known, turn: Int, exchange: Exchange) -> Text {
   reply(exchange, if is_whispered { none } else { known.said_before(turn) })
 }
 
-pub fn found_at(place: Place, child: Child?) -> Text {
-  "{child?.label else "Nobody"} is {at(place)}."
-}
+pub fn found_by(peek: Peek) -> Text { "{peek.found?.label else "Nobody"} is {at(peek.place)}." }
 
 pub fn opening(glimpses: [Square]) -> Text {
   if glimpses.is_empty() { return "It’s too dark. You didn’t see anyone hide." }
@@ -91,7 +89,7 @@ pub fn advising(given: Advice, known: Known, has_helper: Bool) -> Text {
 }
 
 pub fn turn_name(known: Known, turn: Int) -> Text {
-  if known.turns[turn].event is :peeked(_, _) { "your peek" } else { "answer {turn + 1}" }
+  if known.turns[turn].event is :peeked(_) { "your peek" } else { "answer {turn + 1}" }
 }
 
 // Why the helper crossed a square out.

@@ -11,16 +11,17 @@ import ./yard { Child, Place, Yard }
 // Running to look in a hiding place leaves the can unguarded for longer than a question does.
 pub const peek_steps = 2
 
+// Where the player looked, and who was there.
 pub data Peek { place: Place, found: Child? }
 
 // Everyone has `heard` an answer aloud, but only the player hears one that's `whispered`.
-pub type Event = heard(Exchange) | whispered(Exchange) | peeked(Place, Child?)
+pub type Event = heard(Exchange) | whispered(Exchange) | peeked(Peek)
 
 // The question and its answer, whoever heard them.
 pub fn Event.exchange(self) -> Exchange? {
   match self {
     :heard(exchange) | :whispered(exchange) => exchange
-    :peeked(_, _) => none
+    :peeked(_) => none
   }
 }
 
@@ -31,21 +32,21 @@ pub data Turn { event: Event, open: List<Way> }
 pub spec fn said_in(turns: [Turn]) -> [Exchange] {
   turns.flat_map(turn => match turn.event {
     :heard(exchange) => [exchange]
-    :whispered(_) | :peeked(_, _) => []
+    :whispered(_) | :peeked(_) => []
   })
 }
 
 pub spec fn whispers_in(turns: [Turn]) -> [Exchange] {
   turns.flat_map(turn => match turn.event {
     :whispered(exchange) => [exchange]
-    :heard(_) | :peeked(_, _) => []
+    :heard(_) | :peeked(_) => []
   })
 }
 
 pub spec fn peeks_in(turns: [Turn]) -> [Peek] {
   turns.flat_map(turn => match turn.event {
     :heard(_) | :whispered(_) => []
-    :peeked(place, found) => [Peek { place, found }]
+    :peeked(peek) => [peek]
   })
 }
 
@@ -231,13 +232,12 @@ pub fn Known.hear_whisper(edit self, exchange: Exchange) {
   @turns.push(Turn { event: :whispered(exchange), open })
 }
 
-pub fn Known.see(edit self, place: Place, found: Child?) {
-  proved require @can_peek(place)
+pub fn Known.see(edit self, peek: Peek) {
+  proved require @can_peek(peek.place)
 
-  peek = Peek { place, found }
   open = fitting_sight(@open(), @glimpses, peek)
   @peeked = peek
-  @turns.push(Turn { event: :peeked(place, found), open })
+  @turns.push(Turn { event: :peeked(peek), open })
 }
 
 pub fn Known.call(edit self, guess: Way) {

@@ -2,7 +2,7 @@
 import ./advice { advise, bulbs, foreseen_answer, hint, sheet_for, warn_of_misfit }
 import ./code { Code }
 import ./deal { Deal }
-import ./known { Event, Known, carries_on, fits_sight, fits_whispers, said_in }
+import ./known { Event, Known, Peek, carries_on, fits_sight, fits_whispers, said_in }
 import ./logic { fits, fits_so_far, is_open, knows }
 import ./marks { Marks, Sheet, Square }
 import ./move { Move }
@@ -34,7 +34,7 @@ pub type Round { deal: Deal, pub readonly known: Known }
     match turn.event {
       :heard(exchange) | :whispered(exchange) => exchange.knew
         == knows(@deal.yard, said_in(@known.turns[..at]), @deal.truth, exchange.question)
-      :peeked(place, found) => found == @deal.truth.child_at(place)
+      :peeked(peek) => peek.found == @deal.truth.child_at(peek.place)
     }
   }
   claim every method { @deal == old @deal and carries_on(old @known, @known) }
@@ -158,7 +158,8 @@ pub fn Round.whisper(edit self, question: Question) {
 pub fn Round.peek(edit self, place: Place) {
   claim if old @known.can_peek(place) {
     @known.turns.size == old @known.turns.size + 1
-      and @known.turns.last()?.event == Event.peeked(place, @deal.truth.child_at(place))
+      and @known.turns.last()?.event
+        == Event.peeked(Peek { place, found: @deal.truth.child_at(place) })
   }
 
   claim if old @known.can_peek(place) {
@@ -173,7 +174,9 @@ pub fn Round.peek(edit self, place: Place) {
 
   claim @deal == old @deal and @known.talk == old @known.talk and @known.called == old @known.called
 
-  if @known.can_peek(place) { @known.see(place, @deal.truth.child_at(place)) }
+  if @known.can_peek(place) {
+    @known.see(Peek { place, found: @deal.truth.child_at(place) })
+  }
 }
 
 pub fn Round.make(edit self, move: Move) {

@@ -28,7 +28,7 @@ test "there's one peek, which costs two steps and tells only the seeker" {
   expect not round.known.can_peek(:kennel) and not round.known.can_peek(:hedge)
   round.peek(:oak)
   round.peek(:shed)
-  expect round.known.turns.map(turn => turn.event) == [:peeked(:oak, :cleo)]
+  expect round.known.turns.map(turn => turn.event) == [:peeked(Peek { place: :oak, found: :cleo })]
   expect round.known.steps_left() == 3
     and round.known.open().size == 2
     and round.known.talk.ways.size == 120
@@ -56,7 +56,7 @@ test "each turn is kept, with the ways that it left" {
   round.ask(where_is(:ben, :cleo))
   expect round.known.turns.map(turn => turn.event) == [
     :heard(Exchange { question: where_is(:ben, :ada), knew: false }),
-    :peeked(:oak, :cleo),
+    :peeked(Peek { place: :oak, found: :cleo }),
     :heard(Exchange { question: where_is(:ben, :cleo), knew: true }),
   ]
   expect [0, 1, 2, 3].map(turns => round.known.open_after(turns).size) == [6, 4, 2, 2]
@@ -136,7 +136,7 @@ test "any run of moves keeps to the steps, and peeks find the right child" (step
             and left >= 2
             and hiders.first_where(it => it.0 == place) is some((_, child)) {
           (left, turns, has_peeked) = (left - 2, turns + 1, true)
-          expect round.known.turns.last()?.event == Event.peeked(place, child)
+          expect round.known.turns.last()?.event == Event.peeked(Peek { place, found: child })
         }
       }
       :call(guess) => {

@@ -27,7 +27,7 @@ pub fn Saved.of(play: Play) -> Saved {
   moves = play.round.known.turns.map(turn => match turn.event {
     :heard(exchange) => Move.ask(exchange.question)
     :whispered(exchange) => Move.whisper(exchange.question)
-    :peeked(place, _) => Move.peek(place)
+    :peeked(peek) => Move.peek(peek.place)
   })
 
   Saved {
