@@ -50,6 +50,12 @@ pub spec fn peeks_in(turns: [Turn]) -> [Peek] {
   })
 }
 
+// The steps that some turns take. The claims all count this way, with the rule's own 2 for a peek
+// and not the code's `peek_steps`, so that a slip in that constant breaks them.
+spec fn steps_in(turns: [Turn]) -> Int {
+  said_in(turns).size + whispers_in(turns).size + 2 * peeks_in(turns).size
+}
+
 // A way fits the whispers if each child would have answered as they did, from what had been said
 // aloud by then. What they've learned since doesn't come into it.
 pub spec fn fits_whispers(yard: Yard, turns: [Turn], way: Way) -> Bool {
@@ -94,8 +100,7 @@ pub type Known {
   pub readonly turns: List<Turn> = [],
   pub readonly called: Way? = none,
 }
-  claim @talk.said.size + @whispered.size + (if @peeked is none { 0 } else { peek_steps })
-    <= @level.steps
+  claim steps_in(@turns) <= @level.steps
   claim @whispered.size <= @level.whispers
   // The turns, which the player reads, have every answer and the peek, and nothing else.
   claim said_in(@turns) == @talk.said
@@ -177,8 +182,7 @@ pub fn Known.whispers_left(self) -> Int {
 
 pub fn Known.steps_left(self) -> Int {
   claim result >= 0
-  claim result
-    == @level.steps - said_in(@turns).size - whispers_in(@turns).size - 2 * peeks_in(@turns).size
+  claim result == @level.steps - steps_in(@turns)
 
   @level.steps - @questions_asked() - (if @peeked is none { 0 } else { peek_steps })
 }
@@ -186,10 +190,7 @@ pub fn Known.steps_left(self) -> Int {
 pub fn Known.is_over(self) -> Bool { @called is not none }
 
 pub fn Known.can_ask(self) -> Bool {
-  claim result
-    == (@called is none
-      and @talk.said.size + @whispered.size + (if @peeked is none { 0 } else { peek_steps })
-        < @level.steps)
+  claim result == (@called is none and steps_in(@turns) < @level.steps)
 
   not @is_over() and @steps_left() >= 1
 }
@@ -204,7 +205,7 @@ pub fn Known.can_peek(self, place: Place) -> Bool {
   claim result
     == (@called is none
       and peeks_in(@turns).is_empty()
-      and said_in(@turns).size + whispers_in(@turns).size + 2 <= @level.steps
+      and steps_in(@turns) + 2 <= @level.steps
       and @talk.yard.places.has(place)
       and every square in @glimpses { square.place != place })
 
