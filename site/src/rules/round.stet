@@ -37,6 +37,7 @@ pub type Round { deal: Deal, pub readonly known: Known }
       :peeked(peek) => peek.found == @deal.truth.child_at(peek.place)
     }
   }
+  // No method changes the deal, or takes back a turn.
   claim every method { @deal == old @deal and carries_on(old @known, @known) }
 
 pub fn Round.new(deal: Deal) -> Round {
@@ -113,8 +114,7 @@ pub fn Round.ask(edit self, question: Question) {
     }
   }
 
-  claim @deal == old @deal
-    and @known.whispered == old @known.whispered
+  claim @known.whispered == old @known.whispered
     and @known.peeked == old @known.peeked
     and @known.called == old @known.called
 
@@ -146,15 +146,14 @@ pub fn Round.whisper(edit self, question: Question) {
   }
 
   claim @known.talk == old @known.talk
-  claim @deal == old @deal
-    and @known.peeked == old @known.peeked
-    and @known.called == old @known.called
+  claim @known.peeked == old @known.peeked and @known.called == old @known.called
 
   if not @known.can_whisper() { return }
   @known.hear_whisper(Exchange { question, knew: @known.talk.answer(question, @deal.truth) })
 }
 
-// A peek isn't said aloud, so it teaches the children nothing.
+// A peek isn't said aloud, so it teaches the children nothing. `can_peek` rules out a second one,
+// and one after the call.
 pub fn Round.peek(edit self, place: Place) {
   claim if old @known.can_peek(place) {
     @known.turns.size == old @known.turns.size + 1
@@ -168,11 +167,7 @@ pub fn Round.peek(edit self, place: Place) {
     identical(self, old self)
   }
 
-  claim if old @known.peeked is not none or old @known.called is not none {
-    identical(self, old self)
-  }
-
-  claim @deal == old @deal and @known.talk == old @known.talk and @known.called == old @known.called
+  claim @known.talk == old @known.talk and @known.called == old @known.called
 
   if @known.can_peek(place) {
     @known.see(Peek { place, found: @deal.truth.child_at(place) })
@@ -195,7 +190,7 @@ pub fn Round.call(edit self, guess: Way) {
     @known.called == guess and @is_won() == (guess == @deal.truth)
   }
 
-  claim @known.is_over() and @deal == old @deal and @known.turns == old @known.turns
+  claim @known.is_over() and @known.turns == old @known.turns
 
   @known.call(guess)
 }
