@@ -1,6 +1,16 @@
 // What would make the game unfair, and proofs that it never happens. Nothing calls these.
 part of round
 
+// It also has all that round.stet imports.
+import ./advice { advise, bulbs, foreseen_answer, hint, sheet_for, warn_of_misfit }
+import ./logic { fits, fits_so_far }
+import ./marks { Marks, Sheet }
+import ./question { is_offered }
+import ./seeker {
+  foreseeable_answers_agree, is_foreseeable, splitting_is_telling_apart, worst_left,
+}
+import ./way_out { Pair, leading_out_is_telling_apart, leads_out }
+
 // The notebook never crosses out a child's real place, and is never certain of a wrong one.
 pub proof fn the_notebook_never_misleads(
   round: Round,

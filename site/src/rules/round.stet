@@ -1,19 +1,15 @@
 // A round in play. It has the hiding places, and tells the player only what they've asked or seen.
-import ./advice { advise, bulbs, foreseen_answer, hint, sheet_for, warn_of_misfit }
 import ./code { Code }
 import ./deal { Deal }
 import ./known { Event, Known, Peek, carries_on, fits_sight, fits_whispers, said_in }
-import ./logic { fits, fits_so_far, is_open, knows }
-import ./marks { Marks, Sheet, Square }
+import ./logic { is_open, knows }
+import ./marks { Square }
 import ./move { Move }
-import ./question { Exchange, Question, is_offered }
-import ./seeker {
-  foreseeable_answers_agree, is_foreseeable, splitting_is_telling_apart, worst_left,
-}
+import ./question { Exchange, Question }
 import ./way { Way, one_way_left }
-import ./way_out { Pair, leading_out_is_telling_apart, leads_out }
 import ./yard { Child, Place }
 
+// These have only proofs. They're parts so that they can read a round's deal.
 part fair_play
 part secrecy
 

@@ -1,3 +1,4 @@
+import ./advice { bulbs }
 import ./samples { model_knows, round_of, sample_round, where_is }
 import ./way { all_ways }
 
