@@ -3,7 +3,7 @@ import ./known { Known }
 import ./logic { knows }
 import ./marks { Marks, Sheet, Square }
 import ./question { Question, is_offered }
-import ./seeker { is_foreseeable, worst_left }
+import ./splitting { is_foreseeable, worst_left }
 import ./way_out { Pair, best_way_out, is_best_way_out, leads_out, no_way_out_without_learning }
 import ./yard { Child }
 
@@ -64,8 +64,8 @@ pub fn advise(known: Known) -> Advice {
 
   if known.open().size == 1 { return :settled }
   if not known.can_ask() { return :last_call }
-  if seeker.best_question(known.talk, known.open()) is none {
-    can_children_learn = seeker.best_question(known.talk, known.talk.ways) is not none
+  if splitting.best_question(known.talk, known.open()) is none {
+    can_children_learn = splitting.best_question(known.talk, known.talk.ways) is not none
     proof if not can_children_learn {
       prove every pair: Pair { not leads_out(known.talk, known.open(), pair) } by {
         no_way_out_without_learning(known.talk, known.open(), pair)
@@ -115,7 +115,7 @@ pub fn hint(known: Known) -> Question? {
 
   if not known.can_ask() { return none }
   open = known.open()
-  if seeker.best_question(known.talk, open) is some(question) { return question }
+  if splitting.best_question(known.talk, open) is some(question) { return question }
   if known.steps_left() >= 2 { best_way_out(known.talk, open)?.first } else { none }
 }
 

@@ -40,7 +40,7 @@ test "the hints settle a round in par" {
 }
 
 // With two ways left, each child can either tell them apart in both or in neither.
-test "a seeker is stuck if everyone has the same two ways in mind" {
+test "a player is stuck if everyone has the same two ways in mind" {
   var round = round_of(:night, 0)
   for asked in Child.all {
     for topic in topics_for(asked, round.known.talk.yard) {

@@ -1,13 +1,13 @@
 // Dealing a round. A seed always gives the same round, so that it can be saved and shared.
 import random
-import ./logic { knows, settles }
+import ./logic { fits_talk_and_places, knows, settles }
 import ./question { Exchange, is_offered }
-import ./seeker { best_question, open_ways }
+import ./splitting { best_question }
 import ./talk { Talk }
-import ./way { Way, has_no_repeats }
+import ./way { Way, has_no_repeats, one_way_left }
 import ./yard { Child, Place, Sight, Yard }
 
-// `glimpses` is how many children the seeker sees hide, and `steps` is how far off the can is. The
+// `glimpses` is how many children the player sees hide, and `steps` is how far off the can is. The
 // `whispers` are the player's alone, since the dealer asks everything aloud.
 pub table Level | label: Str | places: Int | glimpses: Int | steps: Int | whispers: Int {
   noon          | "Noon"     | 5           | 2             | 5          | 1
@@ -82,12 +82,30 @@ fn solve(start: Talk, glimpsed: [Place], truth: Way, steps: Int) -> List<Exchang
 
   var talk = start
   while talk.said.size <= steps {
-    open = open_ways(talk, glimpsed, truth)
+    open = dealers_ways(talk, glimpsed, truth)
     if open == [truth] { return talk.said }
     talk.ask(try best_question(talk, open), truth)
   }
 
   none
+}
+
+// The ways that the dealer can't rule out. It never whispers or peeks, so a player may have fewer,
+// which are `Known.open`. The children don't know of the glimpses, so `talk.ways` has more.
+fn dealers_ways(talk: Talk, glimpsed: [Place], truth: Way) -> List<Way> {
+  claim every way: Way {
+    result.has(way) == fits_talk_and_places(talk.yard, talk.said, glimpsed, truth, way)
+  }
+
+  claim if has_no_repeats(talk.yard.places) { has_no_repeats(result) }
+  claim if has_no_repeats(talk.yard.places) {
+    (result == [truth]) == settles(talk.yard, talk.said, glimpsed, truth)
+  }
+
+  open =
+    talk.ways.filter(way => glimpsed.all(place => way.child_at(place) == truth.child_at(place)))
+  proof if has_no_repeats(open) and open.has(truth) { one_way_left(open, truth) }
+  open
 }
 
 // A good round has someone admit ignorance, and someone know a thing only from listening.

@@ -1,4 +1,4 @@
-import ./samples { deal_of }
+import ./samples { deal_of, in_order, small_yard }
 
 test "every level deals a round that its solution settles" {
   set_time_limit(120s)
@@ -9,7 +9,7 @@ test "every level deals a round that its solution settles" {
 
     var talk = Talk(dealt.yard)
     for exchange in dealt.solution {
-      expect open_ways(talk, dealt.glimpsed, dealt.truth).size > 1
+      expect dealers_ways(talk, dealt.glimpsed, dealt.truth).size > 1
       talk.ask(exchange.question, dealt.truth)
     }
 
@@ -23,11 +23,18 @@ test "every level deals a round that its solution settles" {
     expect talk.said.any(it => it.knew and not start.answer(it.question, dealt.truth))
 
     expect talk.said == dealt.solution
-    expect open_ways(talk, dealt.glimpsed, dealt.truth) == [dealt.truth]
+    expect dealers_ways(talk, dealt.glimpsed, dealt.truth) == [dealt.truth]
   }
 }
 
 test "a seed always deals the same round, and another seed a different one" {
   expect deal(:teatime, 7) == deal(:teatime, 7)
   expect deal(:teatime, 7)?.yard != deal(:teatime, 8)?.yard
+}
+
+test "a glimpse narrows the dealer's ways" {
+  talk = Talk(small_yard())
+  expect dealers_ways(talk, [], in_order()).size == 120
+  expect dealers_ways(talk, [:shed, :oak], in_order()).size == 6
+  expect dealers_ways(talk, [:shed, :oak, :tent, :hedge], in_order()) == [in_order()]
 }

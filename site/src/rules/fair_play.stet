@@ -6,7 +6,7 @@ import ./advice { advise, bulbs, foreseen_answer, hint, sheet_for, warn_of_misfi
 import ./logic { fits, fits_so_far }
 import ./marks { Marks, Sheet }
 import ./question { is_offered }
-import ./seeker {
+import ./splitting {
   foreseeable_answers_agree, is_foreseeable, splitting_is_telling_apart, worst_left,
 }
 import ./way_out { Pair, leading_out_is_telling_apart, leads_out }

@@ -25,7 +25,7 @@ pub fn Event.exchange(self) -> Exchange? {
   }
 }
 
-// What happened on a turn, and the ways that were still open to the seeker after it.
+// What happened on a turn, and the ways that were still open to the player after it.
 pub data Turn { event: Event, open: List<Way> }
 
 // The answers given aloud among some turns, in order.
@@ -122,7 +122,7 @@ pub fn Known.new(level: Level, yard: Yard, glimpses: [Square], par: Int) -> Know
   Known { level, par, glimpses, talk, first_open: fitting_sight(talk.ways, glimpses, none) }
 }
 
-// A way fits the seeker's eyes if it has each child who was glimpsed, and what the peek found.
+// A way fits the player's eyes if it has each child who was glimpsed, and what the peek found.
 pub spec fn fits_sight(glimpses: [Square], peeked: Peek?, way: Way) -> Bool {
   (every square in glimpses { way.place_of(square.child) == square.place })
     and if peeked is some(peek) { way.child_at(peek.place) == peek.found }
@@ -141,13 +141,14 @@ fn fitting_sight(ways: [Way], glimpses: [Square], peeked: Peek?) -> List<Way> {
   })
 }
 
+// The ways that the player can't rule out, from all that they've seen and heard.
 pub fn Known.open(self) -> List<Way> {
   claim are_left_by(result, @talk.yard, @glimpses, @turns)
 
   @open_after(@turns.size)
 }
 
-// The ways that would be open to a seeker who had looked, but hadn't listened.
+// The ways that would be open to a player who had looked, but hadn't listened.
 pub fn Known.open_by_eye(self) -> List<Way> {
   claim every way: Way {
     result.has(way) == (is_in_yard(way, @talk.yard) and fits_sight(@glimpses, @peeked, way))

@@ -35,15 +35,24 @@ pub spec fn knows(yard: Yard, said: [Exchange], way: Way, question: Question) ->
   }
 }
 
-// The seeker can't rule a way out if it fits what's been said, and has the right child, or nobody,
-// in each place that the seeker has looked into.
-pub spec fn is_open(yard: Yard, said: [Exchange], looked: [Place], truth: Way, way: Way) -> Bool {
+// Whether a way fits what's been said aloud, and has the right child, or nobody, in each place
+// that's been looked into. That's all that the dealer goes by. A player also has their whispers.
+pub spec fn fits_talk_and_places(
+  yard: Yard,
+  said: [Exchange],
+  looked: [Place],
+  truth: Way,
+  way: Way,
+) -> Bool {
   fits(yard, said, way) and every place in looked { way.child_at(place) == truth.child_at(place) }
 }
 
-// Some talk settles a round if it leaves the seeker with the truth and nothing else.
+// Some talk settles a round if it leaves only the truth, for someone who has looked in those
+// places.
 pub spec fn settles(yard: Yard, said: [Exchange], looked: [Place], truth: Way) -> Bool {
-  every way: Way { is_open(yard, said, looked, truth, way) == (way == truth) }
+  every way: Way {
+    fits_talk_and_places(yard, said, looked, truth, way) == (way == truth)
+  }
 }
 
 // An outlook holds all that a child can see, and nothing else.

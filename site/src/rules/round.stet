@@ -2,7 +2,7 @@
 import ./code { Code }
 import ./deal { Deal }
 import ./known { Event, Known, Peek, carries_on, fits_sight, fits_whispers, said_in }
-import ./logic { is_open, knows }
+import ./logic { fits_talk_and_places, knows }
 import ./marks { Square }
 import ./move { Move }
 import ./question { Exchange, Question }
@@ -48,19 +48,20 @@ fn glimpses_in(deal: Deal) -> List<Square> {
   hiders.filter(square => deal.glimpsed.has(square.place))
 }
 
-// The places that the seeker has seen into.
+// The places that the player has seen into.
 spec fn Round.looked(self) -> [Place] {
   if @known.peeked is some(peek) { @deal.glimpsed + [peek.place] } else { @deal.glimpsed }
 }
 
 pub proof fn open_ways_are_those_that_fit(round: Round) {
+  spec yard = round.deal.yard
   claim every way: Way {
     round.known.open().has(way)
-      == (is_open(round.deal.yard, round.known.talk.said, round.looked(), round.deal.truth, way)
-        and fits_whispers(round.deal.yard, round.known.turns, way))
+      == (fits_talk_and_places(yard, round.known.talk.said, round.looked(), round.deal.truth, way)
+        and fits_whispers(yard, round.known.turns, way))
   }
 
-  // The seeker is never led to rule out the truth, so a last remaining way is the right one.
+  // The player is never led to rule out the truth, so a last remaining way is the right one.
   claim round.known.open().has(round.deal.truth)
 
   prove every way: Way {

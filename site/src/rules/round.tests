@@ -24,7 +24,7 @@ test "no question is answered once the steps have run out, but the call can stil
   expect round.is_won()
 }
 
-test "there's one peek, which costs two steps and tells only the seeker" {
+test "there's one peek, which costs two steps and tells only the player" {
   var round = sample_round()
   expect not round.known.can_peek(:kennel) and not round.known.can_peek(:hedge)
   round.peek(:oak)
@@ -90,7 +90,7 @@ test "the stars are for finding everyone, for par, and for doing without help" {
   expect stars_of(peeking, false) == [:found, :unaided]
 }
 
-test "a whisper tells the seeker what the answer would aloud, and the children nothing" {
+test "a whisper tells the player what the answer would aloud, and the children nothing" {
   var round = sample_round(), aloud = sample_round()
   round.whisper(where_is(:ben, :ada))
   aloud.ask(where_is(:ben, :ada))
@@ -153,7 +153,7 @@ test "any run of moves keeps to the steps, and peeks find the right child" (step
 }
 
 // The model keeps two lists of ways: the children's, which only an answer aloud narrows, and the
-// seeker's.
+// player's.
 fn expect_to_match_model(take round: Round, steps: [Step]) {
   (yard, real) = (copy round.deal.yard, round.deal.truth)
   var shared = all_ways(yard)

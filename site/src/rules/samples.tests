@@ -42,7 +42,7 @@ pub fn deal_of(level: Level, seed: Seed) -> Deal {
 
 pub fn round_of(level: Level, seed: Seed) -> Round { Round(deal_of(level, seed)) }
 
-// The first level's round for seed 2, in which the seeker has seen Ben and Dev hide.
+// The first level's round for seed 2, in which the player has seen Ben and Dev hide.
 //
 //     Ada    tent     sees the shed
 //     Ben    kennel   sees the oak

@@ -1,8 +1,8 @@
-// Looking one question ahead. When the seeker can foresee every answer, the children may still
+// Looking one question ahead. When the player can foresee every answer, the children may still
 // learn from one, and then have something new to say.
 import ./logic { fits, knows }
 import ./question { Exchange, Question, is_offered, questions_for }
-import ./seeker { best_split, foreseeable_answers_agree, is_foreseeable, worst_left }
+import ./splitting { best_split, foreseeable_answers_agree, is_foreseeable, worst_left }
 import ./talk { Talk }
 import ./way { Way }
 

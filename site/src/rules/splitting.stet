@@ -1,26 +1,10 @@
-// The ways that a seeker has left, and the best question to ask next.
-import ./logic { answers_use_only_eyes_and_ears, is_open, knows, outlook_is_sight, settles }
+// How evenly a question splits some ways, and which splits them best. The dealer passes in the ways
+// that it has left, and the advice passes in the player's.
+import ./logic { answers_use_only_eyes_and_ears, knows, outlook_is_sight }
 import ./question { Outlook, Question, Topic, is_offered, outlook, topics_for }
 import ./talk { Talk }
-import ./way { Way, has_no_repeats, one_way_left }
-import ./yard { Child, Place, Yard }
-
-// The ways that the seeker can't rule out. The children don't know what the seeker has seen, so
-// they have more ways in mind than these.
-pub fn open_ways(talk: Talk, looked: [Place], truth: Way) -> List<Way> {
-  claim every way: Way {
-    result.has(way) == is_open(talk.yard, talk.said, looked, truth, way)
-  }
-
-  claim if has_no_repeats(talk.yard.places) { has_no_repeats(result) }
-  claim if has_no_repeats(talk.yard.places) {
-    (result == [truth]) == settles(talk.yard, talk.said, looked, truth)
-  }
-
-  open = talk.ways.filter(way => looked.all(place => way.child_at(place) == truth.child_at(place)))
-  proof if has_no_repeats(open) and open.has(truth) { one_way_left(open, truth) }
-  open
-}
+import ./way { Way }
+import ./yard { Child, Yard }
 
 // How many of the open ways a question's worse answer would leave.
 pub spec fn worst_left(talk: Talk, open: [Way], question: Question) -> Int {
@@ -55,7 +39,7 @@ pub proof fn splitting_is_telling_apart(talk: Talk, ways: [Way], question: Quest
   }
 }
 
-// A question, and how many of the seeker's ways its worse answer would leave.
+// A question, and how many of the open ways its worse answer would leave.
 pub data Split { question: Question, worst: Int }
 
 spec fn is_measured(split: Split, talk: Talk, open: [Way]) -> Bool {
@@ -63,7 +47,7 @@ spec fn is_measured(split: Split, talk: Talk, open: [Way]) -> Bool {
 }
 
 // The question that comes closest to halving the open ways. It isn't given the truth, so it's one
-// that a player could have chosen. It's none if the seeker can foresee every answer.
+// that a player could have chosen. It's none if every answer can be foreseen.
 //
 // The dealer plays by this too, so any change in its choice, even between equals, changes what old
 // links deal, and links.tests fails. To change only the hint, do that in advice.stet.

@@ -1,12 +1,5 @@
 import ./samples { in_order, small_yard, where_is }
-import ./yard { Sight, Yard }
-
-test "a glimpse narrows the seeker's ways" {
-  talk = Talk(small_yard())
-  expect open_ways(talk, [], in_order()).size == 120
-  expect open_ways(talk, [:shed, :oak], in_order()).size == 6
-  expect open_ways(talk, [:shed, :oak, :tent, :hedge], in_order()) == [in_order()]
-}
+import ./yard { Place, Sight, Yard }
 
 fn worst_case(talk: Talk, open: [Way], question: Question) -> Int {
   yeses = open.count(way => talk.answer(question, way))
@@ -16,7 +9,8 @@ fn worst_case(talk: Talk, open: [Way], question: Question) -> Int {
 test "no question splits the ways more evenly than the best one" {
   var talk = Talk(small_yard())
   talk.ask(where_is(:elsie, :cleo), in_order())
-  open = open_ways(talk, [each(Place.shed, Place.tent, Place.barrel)], in_order())
+  glimpsed = each(Place.shed, Place.tent, Place.barrel)
+  open = talk.ways.filter(way => way.child_at(glimpsed) == in_order().child_at(glimpsed))
   best = best_question(talk, open) else panic("no question was found")
   for asked in Child.all {
     for topic in topics_for(asked, talk.yard) {
