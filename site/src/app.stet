@@ -5,10 +5,10 @@ import widgets/toasts
 import widgets/tooltips
 import ./game
 import ./grid
-import ./heads { Heads }
 import ./help { HelpButton }
 import ./levels { LevelPicker }
 import ./link { LinkButton, LinkNotice }
+import ./look_back { LookBack }
 import ./map { YardMap }
 import ./notebook { Notebook }
 import ./radio { Radio }
@@ -43,7 +43,7 @@ view Page() {
       <div class="paper-column">
         if game.known.called is some(called) and game.revealed is some(dealt) {
           <Result called={called} dealt={dealt}/>
-          <Heads truth={dealt.truth}/>
+          <LookBack truth={dealt.truth}/>
         } else {
           <Notebook/>
         }

@@ -1,12 +1,12 @@
 // The map of the yard, with its hiding places and the sight lines between them.
 import ./draft
 import ./game
+import ./look_back
 import ./picture/faces { Face }
 import ./picture/layout { Line }
 import ./picture/path { GardenPath, Outcome }
 import ./picture/places { PlacePicture }
 import ./picture/scenery { Scenery }
-import ./review
 import ./rules/marks { Square }
 import ./rules/question { Topic }
 import ./rules/yard { Child, Place }
@@ -23,7 +23,7 @@ live lit = lit_place()
 // After the round, it's otherwise the view of the child whose head is open.
 fn lit_place() -> Place? {
   if @pointed is some(place) and game.yard.places.has(place) { return place }
-  if game.known.is_over() { game.shown_place(review.child) } else { none }
+  if game.known.is_over() { game.shown_place(look_back.chosen) } else { none }
 }
 
 live outcome: Outcome = if game.is_won {

@@ -1,8 +1,8 @@
 // Everything that's been said or seen so far, with the newest first.
 import icons { Icon }
 import ./game
+import ./look_back
 import ./picture/faces { Portrait }
-import ./review
 import ./rules/known { Turn }
 import ./words
 
@@ -46,7 +46,7 @@ view Entry(index: Int, turn: Turn) {
       }
     </p>
     if turn.event.exchange() is some(exchange)
-        and review.explanation(index, exchange.question) is some(why) {
+        and look_back.explanation(index, exchange.question) is some(why) {
       <p class="why">{why}</p>
     }
   </li>

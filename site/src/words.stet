@@ -1,8 +1,8 @@
 // The sentences that the page builds from the rules' values.
 import ./rules/advice { Advice }
 import ./rules/deal { Level }
-import ./rules/hindsight { Reason }
 import ./rules/known { Known, Peek }
+import ./rules/look_back { Reason }
 import ./rules/marks { Square }
 import ./rules/question { Exchange, Question, Topic }
 import ./rules/way { Way }

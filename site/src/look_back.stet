@@ -1,18 +1,33 @@
-// After the round, the player can open each child's own notebook at any moment of it.
+// Looking back on a round that's over. Each answer is explained, and the player can open each
+// child's own notebook at any moment of it.
 import widgets/tabs
 import ./game
 import ./grid { Grid }
 import ./picture/faces { Portrait }
-import ./review
+import ./rules/look_back
 import ./rules/marks { Marks, Sheet }
+import ./rules/question { Question }
+import ./rules/talk { Talk }
 import ./rules/way { Way }
 import ./rules/yard { Child }
 import ./words
 
-pub view Heads(truth: Way) {
+// The child whose head the player is looking into.
+pub var chosen = Child.ada
+
+// It's empty until the round is over, since nothing needs it before then.
+live moments: List<Talk> = if game.known.is_over() { look_back.moments(game.known) } else { [] }
+
+pub fn explanation(turn: Int, question: Question) -> Text? {
+  dealt = try game.revealed
+  so_far = try @moments.slice(0, turn + 1)
+  words.explaining(look_back.reason(so_far, question, dealt.truth), question, game.yard)
+}
+
+pub view LookBack(truth: Way) {
   var moment = 0
 
-  live ways = review.moments.get(@moment).map(talk => talk.ways_for(review.child, truth)) else []
+  live ways = @moments.get(@moment).map(talk => talk.ways_for(@chosen, truth)) else []
   live when = if @moment == 0 {
     "At the start"
   } else {
@@ -27,8 +42,8 @@ pub view Heads(truth: Way) {
       class="heads"
       aria-label="Whose head"
       items={Child.all}
-      selected={review.child}
-      on.select={review.choose(value)}
+      selected={@chosen}
+      on.select={@chosen = value}
     >
       view label(child) {
         <Portrait child={child}/> <span class="sr-only">{child.label}</span>
@@ -36,7 +51,7 @@ pub view Heads(truth: Way) {
     </tabs.Tabs>
     <tabs.Panel id="heads" class="mind">
       <p class="summary">
-        "{@when}, {review.child.label} had " <b>{words.ways(@ways.size)}</b> " in mind."
+        "{@when}, {@chosen.label} had " <b>{words.ways(@ways.size)}</b> " in mind."
       </p>
       if not game.known.turns.is_empty() {
         <input
