@@ -1,59 +1,43 @@
 # I Don’t Know Either
 
-Five children are hiding in a yard, and a map shows which hiding places can see which. You ask them
-things like “Ada, do you know where Ben is?” over toy radios. They reason perfectly and hear
-every answer that’s given aloud, so even a no teaches the others something, unless you whisper. Place
-all five before Pip, who takes a step for each question, kicks the can.
+This is a game for people who like hat riddles. Five children are hiding in a yard, and a map shows
+which hiding places can see which. You ask them things like “Ada, do you know where Ben is?” over toy
+radios. They reason perfectly, so even a no tells you something. Your job is to place all five before
+Pip, who takes a step for each question, kicks the can.
 
-It’s a web page of HTML and SVG, written in Stet. Stet’s pages are experimental, and this one has
-only been tried in Chromium.
+## Running it
+
+The game is a web page of HTML and SVG, written in Stet.
 
     stet run --watch    # serves it at http://127.0.0.1:8080, and needs Node 22.15 or later
     stet test           # runs the tests, and with --scripts those in test/ too
     stet prove          # proves the claims
     stet release        # writes the site to site/dist
 
-## How to play
+## A first round
 
-- **Look at the map.** Point at a place, tab to it or tap it to light up its view and read its caption.
-  A tap, by a finger or a pen, does nothing else: your question, the Whisper switch and your stars stay
-  as they were. A mouse click, Enter or Space also chooses the place as your question’s topic.
-- **Ask.** Pick a child on the radio, and ask if they know where another child is, who is in some
-  place, or where everyone is. Knowing that a place is empty counts as knowing who is in it.
-- **Whisper.** Turn on the radio’s Whisper switch, and your next question gets the yes or no that it
-  would get aloud, but only you hear it. No child learns from it, not even the one you asked. It takes
-  one step and counts against par like any question, and costs no star. The radio shows how many are left.
-- **Take notes.** Click the notebook’s squares to place children or cross them out. Its helper
-  crosses out whatever the answers rule out. Point at one of those crosses, tab to it or tap it to
-  read why. Turn the helper off to do that yourself, and the page then only counts the ways that are
-  left, and gives its advice.
-- **Watch for bulbs.** With the helper on, a lit bulb on a Call key means that the child knows where
-  everyone is, and will say yes to any question. It lights once that follows from what you’ve seen
-  and heard, so a child with no bulb may know too.
-- **Peek,** once a round, for two steps. **Hint** fills in the question that splits the ways most
-  evenly, or if you can foresee every answer, the first question of a way out.
-- **Call them out.** There’s one call, which you can still make after the last step. You get a star
-  for being right, one for being certain within par with no peek, and one for being certain with no
-  helper or hints. For that one, turn the helper off before you put your first question together.
-- **Look back.** Afterward each answer is explained, and you can open any child’s own notebook at
-  any moment of the round.
+Open http://127.0.0.1:8080/?round=noon-2, and press “Ready or not!”. You saw Ben hide in the kennel and
+Dev behind the laundry, so Ada, Cleo and Elsie have the shed, the tent and the oak. A *way* is one way
+that all five could be hiding, and the notebook says “6 ways left”.
 
-The address always names the round on the screen, so a friend who opens it gets the same one. The link
-button copies the whole address, with its scheme and site. If Back or Forward only crosses a link with
-a `#`, the round on the screen stays, and the address names it.
+1. On the radio, press Ben under “Call”, Ada under “and ask about”, and then Ask. Ben says “I don’t
+   know.” The kennel sees the oak, so Ada isn’t up it, and 4 ways are left.
+2. Ask Ada where Cleo is. She says “I don’t know either.” From the shed she would have seen Cleo, so
+   she is in the tent. The tent sees the shed, so Cleo isn’t there, and must be up the oak.
+3. The notebook now has Elsie in the shed, and says “That settles it!”. Press “Call them out!”. The
+   page says “Found them all!” and “It took 2 questions. Par is 3.”, and you earn two stars.
 
-A tab keeps each round that it has opened, with its marks and its helper’s switch, so a reload, Back
-or the round’s link takes up where you left off. Closing the tab forgets them. Your best stars are kept
-in the browser. If Back finds that the round has moved on, a “Call them out now?” or “Give up this
-round?” that you left open is gone, with nothing called or given up.
+## The rules
 
-In a high-contrast theme, a star that you haven’t earned is hollow, and the dots keep their sizes. A
-pressed key, the current level and Sound while it’s on have the theme’s highlight.
+### The children
 
-If the address has a round that can’t be opened, the page doesn’t guess what was meant. It deals a new
-one, and says so until you dismiss the notice, start another round or reload.
+Each hiding place holds at most one child. You can ask a child whether they know where another child
+is, who is in some place, or where everyone is. Knowing that a place is empty counts as knowing who is
+in it. A child says yes exactly when what they see and the earlier answers aloud settle the matter.
 
-| Level | Places | Children you see hide | Ways to start with | Steps | Whispers |
+### The round
+
+| Level | Places | Children you glimpse | Ways to start with | Steps | Whispers |
 |-|-|-|-|-|-|
 | Noon | 5 | 2 | 6 | 5 | 1 |
 | Teatime | 6 | 2 | 24 | 8 | 1 |
@@ -61,192 +45,180 @@ one, and says so until you dismiss the notice, start another round or reload.
 | Dusk | 6 | 1 | 120 | 11 | 2 |
 | Night | 6 | 0 | 720 | 13 | 3 |
 
-### Why a whisper is worth spending
+Each place sees at least one other, and can’t see at least two. Each question takes one step. Once a
+round you can spend two steps to **peek** in a place that you didn’t glimpse, and find who is there.
+
+Your glimpses and your peek teach the children nothing. You need that edge, because someone who knows
+only what’s been said aloud never knows more than a child does, and would usually end with a guess.
+
+A round is dealt only once the dealer has found questions that settle it in time, with no whisper or
+peek. Their answers include a no, and a yes that the child couldn’t have given at the start. **Par** is
+how many the dealer took, which isn’t always the fewest. Other questions may fail to settle the round.
+
+You get one **call**, even after the last step, and you win if it’s right. A win earns one star. You
+get another for being certain within par with no peek, and a third for being certain with no helper or
+hints. For that one, turn the helper off before you put your first question together. Afterward you can
+**look back**: each answer is explained, and you can open any child’s own notebook at any moment.
+
+### Whispers
 
 An answer aloud teaches the children as much as it teaches you, until they know everything and only
-say yes. A whisper keeps them guessing, so that their later answers can still tell you something.
-Spend it before the dead end: once you’re told that you’re stuck, a whisper won’t help either.
+say yes. A whisper keeps them guessing. Turn on the Whisper switch, and your next question gets the yes
+or no that it would get aloud, but no child learns from it, not even the one you asked.
 
-- The switch goes off after each question or peek, and with a new round or a reload. Hint turns it off
-  too, since a way out has to begin aloud. It can’t be turned on with no whispers or no steps left.
-- A whisper is numbered with the other turns, and marked “whispered”. It tells what the child knew
-  when asked, whatever they learn later, and the count of ways and the helper use it like any answer.
-- A whispered no is always “I don’t know.” An answer aloud is worded as if the whispers hadn’t happened.
-- A round that you come back to has each whisper as a whisper, and none is refunded.
-- The dealer never whispers, so every round can be settled aloud within par.
+A whisper takes a step and counts against par like any question, and costs no star. It’s numbered with
+the other turns, and marked “whispered”. It tells what the child knew when asked, whatever they learn
+later. A whispered no is always “I don’t know.”, and answers aloud are worded as if there were no whispers.
 
-### Why a child who knows may have no bulb
+The radio shows how many whispers are left, and the switch can’t be turned on without one, or without a
+step. It goes off after a question or a peek, with a new round or a reload, and when you press Hint,
+since a way out of a lull has to begin aloud.
 
-A bulb that lit as soon as the child knew would be a free answer to “Do you know where everyone is?”,
-and would give away hiding places. So a child gets one when they know in *every* way that you have
-left. In noon-132243, once Elsie is asked where Ada is, Ben and Dev know and have no bulbs, since
-noon-44756 looks just the same to you, and there they don’t know.
+### The map and the notebook
 
-- A whisper or a peek teaches the children nothing, but can light a bulb by showing you that a child
-  already knew.
-- The key is described as “Knows where everyone is”, to a screen reader and in its tip. It works as
-  before, and Hint may still choose that child.
-- A round starts with no bulbs, and a reload brings back those that it had. They change no answer,
-  step, count of ways, hint or star.
+Point at a place, tab to it or tap it to light up its view and read its caption. A mouse click, Enter
+or Space also makes it your question’s topic. A tap, by a finger or a pen, changes nothing else.
 
-### Why you get glimpses and a peek
+Click the notebook’s squares to place children or cross them out. Its **helper** crosses out whatever
+the answers rule out, whispered or aloud, and you can point at such a cross, tab to it or tap it to read
+why. It also warns you of an answer that you can foresee, and of placements that can’t all be right,
+which takes the place of the advice. With the helper off, no answer changes the squares or the map’s
+faces, and no mark changes the advice. The count of ways and the advice still show, and cost no star.
 
-The brief has neither. But a player who knows only what’s been said aloud never knows more than a child
-does, and once two ways are left, every question has the same answer in both. Most games played like
-that end in a guess. So all but the last level start with something that you saw and the children
-don’t know you saw, and the peek is a way out of a dead end. The dealer never uses the peek.
+### Bulbs
 
-An answer that you can foresee from a glimpse or a whisper may be news to the children, and change what
-they say next. So in a *lull*, when no single question would help but they could still learn something, the
-page looks one question ahead. A *way out* is a question whose answer you can foresee, after which
-some second question could rule out a way, with steps left for both. If there is one, the advice says
-so and Hint gives it. If not, Hint is off, and the advice is to peek, or that you may have to guess.
+With the helper on, a bulb on a Call key means that the child knows where everyone is, and will say yes
+to anything. The key’s tip and its description for a screen reader say “Knows where everyone is”.
 
-**The page looks no further than two questions.** A longer run seldom helps, but it can, as in
-teatime-110, so a lull with no way out isn’t called a dead end.
+A child gets a bulb just when they know in *every* way that you have left, since lighting it sooner
+would give away hiding places. About a third of the children who know have no bulb, so you can’t count
+on one to tell you when to whisper. In noon-132243, once Elsie is asked where Ada is, Ben and Dev know
+but have no bulbs, because noon-44756 looks the same to you and there they don’t.
 
-Every round can be settled, but not by every choice of questions. Par is what the dealer’s own
-questions took, which isn’t always the fewest possible.
+Nobody has a bulb before the first question. After it, a whisper or a peek can light one by showing you
+that a child already knew. Bulbs change no answer, step, count, hint or star. You can still ask a child
+who has one, and Hint may choose them.
 
-### Decisions
+### Hints, lulls and dead ends
 
-- Bulbs go by what the player can tell, since the hiding places have to stay secret.
-- The glimpses and the peek stay, though the brief has neither.
-- Rounds stay with their tab. It’s accepted that a player can learn the answer in a second tab, and
-  that par tells a lot to someone who runs the dealer.
-- The count of ways and the advice show with the helper off, and cost no star.
-- Hint never suggests a whisper, though you can turn the switch on after it. The advice doesn’t say
-  when to spend one.
+**Hint** fills in the question that splits your ways most evenly. Neither it nor the advice suggests a
+whisper, though you can turn the switch on afterward.
+
+In a *lull* you can foresee every answer, but one may still be news to the children and change what
+they say next. A *way out* is such a question, asked aloud, after which a second could rule out a way,
+with steps left for both. If there is one, the advice says so, and Hint gives the one whose second
+question splits the ways most evenly. If not, Hint is off, and the advice is to peek or that you may
+have to guess. The page looks no further than two questions. A longer run seldom helps, but it can, as
+in teatime-110, so a lull isn’t called a dead end.
+
+At a *dead end* the advice is “Every question now has an answer that you can foresee”. A peek may still
+help then, but no run of questions will, whispered or aloud, so spend your whispers sooner.
+
+### Links and keeping your work
+
+The address always names the round on the screen. If Back or Forward only crosses a link with a `#`,
+that round stays. The link button copies the whole address, and a friend who opens it gets the same
+round. An address with no round opens the tab’s latest, or else a new one at the first level that you
+haven’t won. If a link’s round can’t be opened, the page deals a new one without guessing what was
+meant, and says so until you dismiss the notice, start another round or reload.
+
+Until it’s closed, a tab keeps each round that it has opened, with its turns, marks and helper’s switch.
+A reload, Back or the round’s link takes up where you left off, and refunds nothing. If Back finds that
+the round has moved on, a “Call them out now?” or “Give up this round?” that you left open is gone, with
+nothing called or given up. Your best stars are kept in the browser. If the page can’t save, it says so
+and plays on.
+
+### High contrast
+
+In a high-contrast theme, a star that you haven’t earned is hollow, and the notebook’s dots keep their
+sizes. A pressed key, the current level and Sound while it’s on have the theme’s highlight.
 
 ### Limits
 
-- Back doesn’t return to a round that you left by a button, such as New round or “On to Teatime”. The
-  tab still has that round, and its link opens it.
-- With very large text, the page may scroll sideways.
+- Stet’s pages are experimental. This one has been tried only in Chromium, and not with a real phone,
+  screen reader or Windows theme.
+- The hiding places are kept from the screen until the call, but not from a cheat. Anyone can open the
+  round in a second tab and call there. Someone who runs the dealer on each way can also narrow them down
+  by par and by which ways it accepts, which at Noon leaves just the truth in about half of the rounds.
+- Back doesn’t return to a round that you left by a button, such as New round or “On to Teatime”, though
+  its link still opens it. On a phone, a second tap after “Call them out!” can land on such a button.
+- A jump through the history past a link with a `#` may also leave a round that only its link opens.
+- An open Peek menu stays open after Back.
+- A round that’s hard to deal, such as night-7418, takes over a second to load, and several on a slow device.
+- With very large text, the page may scroll sideways, the radio may overlap the map, and “Everyone” may
+  outgrow its key.
 
-## The rules that it keeps
+## What is proved, and what is only tested
 
-These are **proved**, for every yard and every run of moves. A *way* is one way that all five children
-could be hiding, and [logic.stet](site/src/rules/logic.stet) defines what it means for a child to know
-something. The proofs cover what the game works out. Showing that on the page, acting on your clicks and
-saving the round are only tested.
+The proofs hold for every yard and every run of moves. They cover what the code in site/src/rules works
+out, and [logic.stet](site/src/rules/logic.stet) defines what it means for a child to know something.
 
-### The children
+### Proved
 
-- **Each hiding place holds at most one child,** in the round, in your placements and on the map.
-- **Children answer only from what they see and what’s been said aloud.** Your glimpses and your peek
-  teach them nothing.
-- **They never lie, and they reason perfectly.** A child says yes exactly when what they see and the
-  earlier answers aloud settle the thing that they’re asked about. No answer ever rules out the truth.
-- **A whisper changes nothing that any child knows or says.** It gets the yes or no that it would get
-  aloud. Take the whispers out of a round, and every other yes or no is the same.
+- **The children.** No two share a place, in the round, your placements or the map. They answer just as
+  the rules say, and no answer rules out the truth. Take the whispers out of a round, and every other
+  yes or no is the same.
+- **The deal.** A round has its level’s places and glimpses, and the glimpses alone never settle it. The
+  dealer’s questions have their no and their yes, and a player who asks them is left with just the truth,
+  within par. The dealer checks this on each round that it deals, so it isn’t proved to find one.
+- **The play.** Any question is answered while there’s a step left and you haven’t called. A round keeps
+  to its steps, its whispers, its one peek and its one call. The peek finds who is really there, and the
+  win and the stars are given by the rules. The transcript has every turn, true and in order, and none
+  is changed or dropped.
+- **The secret.** Until the call, two rounds with the same level, yard, glimpses and par tell you just
+  the same, for as long as they give the same answers and peek. That includes the advice, the hint, the
+  bulbs and the notebook.
+- **The notebook.** After each turn, the ways left are exactly those that fit what you’ve seen and
+  heard, each counted once. The notebook never crosses out a real place or is certain of a wrong one.
+  While your placements are right, it never says that they or another real place don’t fit. An answer
+  that it foresees is right. The two rules for when the helper is off also hold.
+- **The bulbs.** They light just as the rules say. A bulb is never wrong, and the yes that it stands for
+  would rule out no way.
+- **Hint and the advice.** Hint gives the question that the rules describe. It’s on just when one or two
+  questions could rule out a way in time, and following it aloud does so. What the advice says of a
+  lull, a way out or a dead end is true.
 
-### The round
+A proof says nothing of code that crashes or never ends, and indexes and sums are checked at run time.
+The definitions also share four small functions with the code: where a child is, who is in a place,
+whether one place sees another, and whether two ways agree on a topic. A slip in those might not break a
+proof, so they’re tested against riddles worked by hand and a slow model.
 
-- **A round is dealt only with questions in hand that settle it.** A player who asks them has the steps
-  for them all, and is left with just the truth, within par. Their answers include a no, and a yes that
-  the child couldn’t have given at the start.
-- **It has its level’s number of places and glimpses,** and the glimpses alone never settle it.
-- **The hiding places stay secret until the call.** Two rounds with the same level, yard, glimpses and
-  par tell you just the same, for as long as they give you the same answers and the same peek. That
-  includes the advice, the hint, the bulbs and the notebook.
-- **The round keeps to its steps.** Any question is answered while there’s a step left and you haven’t
-  called. Aloud or whispered, it takes one step, and you can whisper until the level’s whispers are spent.
-- **There’s at most one peek.** It takes two steps, can be at any place that you didn’t glimpse, and
-  finds whoever is really there.
-- **There’s one call,** and the round is won exactly when it’s right.
-- **The transcript is true and complete.** It has each answer and the peek, in order, and records which
-  were whispered. No turn is ever changed or dropped.
-- **The stars** are given just as “How to play” says, with a whisper counting against par. For the third
-  star, noticing that you used the helper or a hint is only tested.
+### Only tested
 
-### The notebook, the bulbs and Hint
+Everything that the page draws, words, saves or does at a click is only tested. So are these rules.
 
-- **The ways left are exactly those that fit** the answers, the whispers, the glimpses and the peek, both
-  now and after each earlier turn. A whisper is judged by what had been said aloud when it was asked. No
-  way is counted twice.
-- **The notebook never rules out the truth.** It never crosses out a child’s real place for you, and is
-  never certain of a wrong one. While your placements are right, it never says that they don’t fit, or
-  that another child’s real place doesn’t. That it does warn when they can’t all be right is only tested.
-- **When the helper foresees an answer, it’s right.** That it speaks up whenever it could is only tested.
-- **With the helper off,** no answer changes the notebook’s squares or the map’s faces, and no mark
-  changes the advice. The count of ways, the advice and whether there’s a hint still follow the answers.
-- **A bulb is never wrong, and gives nothing away.** A child who has one would say yes to any question,
-  and that yes would rule out no way. A child gets one exactly when the helper is on and they know where
-  everyone is in every way that’s left, so a child with no bulb may know too.
-- **A hint is the question that splits the ways left most evenly.** If no single question could rule one
-  out, it’s the start of the way out whose second question splits them most evenly.
-- **Hint is on just when one or two questions could rule out a way** in the steps that are left. Follow
-  it aloud, and you do rule one out within two questions.
-- **The advice in a lull is true.** If it says that there’s a way out, Hint gives one. If it says that no
-  one or two questions can rule out a way, none can, though three might.
-- **If you’re told that you’re stuck, more questions won’t help.** After “Every question now has an
-  answer that you can foresee”, no run of them, whispered or aloud, would rule out another way. A peek
-  still may.
+- **The deal.** Tests check that the dealer finds a round, what each place can see, and the table’s
+  numbers. [links.tests](site/src/rules/links.tests) pins 21 deals at each level, so that old links keep
+  their rounds. The dealer and Hint share `best_question`, so a change there can fail it.
+- **The play.** Tests check that the radio has a key for each question that the dealer or Hint may choose,
+  that a question is whispered just when the switch is on, and that the call is what the notebook shows.
+  They also check the explanations, and that looking back leaves whispers out of the children’s notebooks.
+- **The third star.** Noticing that you had help is tested by playing beside someone with no helper. Any
+  difference between the two screens has to cost the star.
+- **The secret.** The compiler lets only game.stet deal a round, and that file is tested with twin rounds,
+  which hide the children differently and have to look the same at each step.
+- **The notebook and the bulbs.** Tests check that the tips and warnings come just when they should,
+  which turn they blame, the sizes of the dots, and that nobody has a bulb before the first question.
+- **Links and keeping.** The address is checked after each event of every page test. Each kind of work is
+  tried against each way of leaving it, and [frozen_pages.mjs](test/frozen_pages.mjs) goes Back to a page
+  that Chromium had frozen.
+- **Access.** Tests check that the keyboard can bring up each tip, that a tap gives each cross’s reason,
+  and that looking at the map changes no question and costs no star.
+  [high_contrast.mjs](test/high_contrast.mjs) measures pictures of Chromium’s dark and light themes.
 
-### Where the proofs stop
-
-- **Only code in rules/ is proved.** The compiler also keeps the hiding places from the code that draws
-  the page: only game.stet may deal a round, and a round gives them out only after the call. game.stet
-  itself is tested, with twin rounds that hide the children differently and have to look the same at
-  each step.
-- **The secret is kept from the screen, and not from a cheat.** The address names the round, so anyone
-  can open it in a second tab and make a call there. Par, and the fact that the dealer accepted the
-  hiding places, also narrow them down for someone who runs the dealer on each way. At Noon that
-  leaves just the truth in about half of the rounds.
-- **The definitions share four small functions with the code:** where a child is, who is in a place,
-  whether one place sees another, and whether two ways agree on a topic. A slip in those might not
-  break a proof, so they’re tested against riddles worked by hand and a slow model.
-- **A proof says nothing of code that crashes or never ends.** Indexes and sums are checked at run time.
-
-The dealer searches, and **checks each round as it deals it**. So it’s proved that a round which is
-dealt is settled and is a riddle, but not that one is ever found.
-
-These are **only tested**:
-
-- that the dealer does find a round, and that each place sees at least one other and can’t see at least two;
-- that a link goes on dealing the same round. One whole deal is pinned for each level, and played on
-  the page, and twenty more are pinned by a fingerprint. The dealer and the hint share
-  `best_question`, so [links.tests](site/src/rules/links.tests) fails if a change there alters those deals;
-- that the address and the copied link name the round on the screen. The address is checked after each
-  event of every page test;
-- that a link which doesn’t open its round gets the notice, and that no other does;
-- that each level’s places, glimpses, steps and whispers are the numbers in the table above;
-- that the radio has a key for each question that the dealer or Hint may choose;
-- when the Whisper switch goes off, and that a question is whispered just when it’s on;
-- that “Call them out!” calls the places that the notebook shows at that moment, and that a question
-  which was left open goes when its round moves on;
-- noticing that the helper or a hint was used. [helper.tests](site/src/helper.tests) plays beside someone
-  with no helper, and any difference between their screens has to cost the third star;
-- that the notebook shows the advice, unless there’s a warning that the placements don’t fit;
-- that the tips and the warning of a foreseen answer need the helper;
-- that the radio draws each bulb on the right key, with its description, and that nobody has one before
-  the first question. What Chromium gives a screen reader was checked by hand;
-- which turn a tip or the advice blames, the sizes of the dots, and the explanations;
-- that your best stars are kept, and that a round comes back as you left it, with no step, whisper, peek
-  or call refunded. [keeping.tests](site/src/keeping.tests) tries each kind of work against each way
-  of leaving it. Going Back to a page that the browser had frozen is imitated there, and done in
-  Chromium by [frozen_pages.mjs](test/frozen_pages.mjs);
-- that looking at the map never changes your question or costs a star. A pen was only tried by hand;
-- that looking back leaves the whispers out of the children’s notebooks;
-- that the keyboard can bring up each tip, and a tap the reason for each of the helper’s crosses;
-- that the stars, Sound, the dots and the rest can be seen in a high-contrast theme.
-  [high_contrast.mjs](test/high_contrast.mjs) measures pictures of Chromium’s dark and light ones;
-- everything that’s drawn or worded, including the arrows, the notebook’s squares and the transcript.
-
-Nothing checks how the sounds sound.
+A pen, storage that’s full, and what Chromium gives a screen reader were only tried by hand. Nothing
+checks how the sounds sound.
 
 ## Where things are
 
 | In site/src | What it has |
 |-|-|
-| rules/ | The rules, with no vars or views. Start with logic.stet, then talk.stet, deal.stet, known.stet and round.stet. way_out.stet looks a question ahead for advice.stet. secrecy.stet and fair_play.stet have only proofs |
-| game.stet, draft.stet, review.stet, profile.stet | The page’s state |
-| app.stet, and the other views beside it | The radio, the map, the notebook and the rest |
-| picture/ | The SVG drawings, and where they go |
-| words.stet | The sentences that are built from the rules’ values |
-
-The scripts in test/ drive the built site in Chromium, for what a page test can’t do.
+| rules/ | These are the rules, with no vars or views. Start with logic.stet, then talk.stet, deal.stet, known.stet and round.stet. secrecy.stet and fair_play.stet have only proofs. |
+| game.stet, draft.stet | These hold the round in play, and the question that’s being put together. |
+| saves.stet, profile.stet, address.stet | These keep the tab’s rounds, the player’s stars and choices, and the address. |
+| app.stet, and the views beside it | These are the radio, the map, the notebook and the rest. |
+| picture/, words.stet | These have the drawings, and the sentences that are built from the rules’ values. |
+| *.tests | Each file of page tests is named for its subject, such as peek, stars or keeping, and playing.tests has their helpers. |
 
 The page uses Stet’s look, icons, dialogs, menus, tabs, toasts and tooltips. Tooltips don’t answer to
 a tap, so a tapped cross has its reason in a floating panel. The notice of a damaged link is the

@@ -1,9 +1,26 @@
 // The page as a whole: its size, its sound and its tips. Each rule's tests are in the file that's
 // named for it, and playing.tests has the steps that they share.
 import test_tabs { BrowserTab, css, open_tab, role, wait }
-import ./playing { ask, open_round, open_sample, peek, settle }
+import ./playing { advice, ask, on_grid, open_round, open_sample, peek, reply, settle, ways_left }
 
 with test_tabs
+
+test "the first round in README.md goes just as shown" {
+  tab = open_sample()
+  expect tab.has_text(css(".opening"), "Ben hide in the kennel and Dev hide behind the laundry")
+  expect ways_left(tab) == "6 ways left"
+  ask(tab, "Ben", "where Ada is")
+  expect reply(tab) == "I don’t know." and ways_left(tab) == "4 ways left"
+  ask(tab, "Ada", "where Cleo is")
+  expect reply(tab) == "I don’t know either." and advice(tab) == "That settles it!"
+  for square in ["ada-tent", "cleo-oak", "elsie-shed"] {
+    expect tab.attribute(on_grid(square), "data-status") == "certain"
+  }
+
+  tab.click("Call them out!")
+  expect tab.is_visible("Found them all!") and tab.is_visible("It took 2 questions. Par is 3.")
+  expect tab.count(css(".earned")) == 2
+}
 
 test "the page fits a phone, a tablet and a laptop, in play and afterward" {
   set_time_limit(120s)
