@@ -3,6 +3,7 @@
 import ./deal { Level }
 import ./logic { fits, knows }
 import ./marks { Square }
+import ./move { Move }
 import ./question { Exchange }
 import ./talk { Talk }
 import ./way { Way, has_no_repeats, is_in_yard }
@@ -22,6 +23,15 @@ pub fn Event.exchange(self) -> Exchange? {
   match self {
     :heard(exchange) | :whispered(exchange) => exchange
     :peeked(_) => none
+  }
+}
+
+// What the player did to bring this about.
+pub fn Event.move(self) -> Move {
+  match self {
+    :heard(exchange) => :ask(exchange.question)
+    :whispered(exchange) => :whisper(exchange.question)
+    :peeked(peek) => :peek(peek.place)
   }
 }
 

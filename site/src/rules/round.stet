@@ -171,7 +171,20 @@ pub fn Round.peek(edit self, place: Place) {
   }
 }
 
+// The proofs in fair_play.stet rely on each move being made as the kind that it is.
 pub fn Round.make(edit self, move: Move) {
+  spec is_allowed = match move {
+    :ask(_) => old @known.can_ask()
+    :whisper(_) => old @known.can_whisper()
+    :peek(place) => old @known.can_peek(place)
+  }
+
+  claim if is_allowed {
+    @known.turns.last()?.event.move() == move
+  } else {
+    identical(self, old self)
+  }
+
   match move {
     :ask(question) => @ask(question)
     :whisper(question) => @whisper(question)

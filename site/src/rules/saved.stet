@@ -24,15 +24,9 @@ pub data Saved {
 pub Saved is Json
 
 pub fn Saved.of(play: Play) -> Saved {
-  moves = play.round.known.turns.map(turn => match turn.event {
-    :heard(exchange) => Move.ask(exchange.question)
-    :whispered(exchange) => Move.whisper(exchange.question)
-    :peeked(peek) => Move.peek(peek.place)
-  })
-
   Saved {
     code: play.round.code().text(),
-    moves,
+    moves: play.round.known.turns.map(turn => turn.event.move()),
     called: play.round.known.called,
     placed: play.marks.placed,
     crossed: play.marks.crossed,
